@@ -1,0 +1,78 @@
+// A line of speech, and the words in it.
+import unicode
+
+// `keys` has one item for each word, in the form in which words are compared.
+pub type Phrase { pub readonly text: Text, pub readonly keys: List<Text> }
+
+// Anything shorter is a fragment, which means nothing until it's been agreed on.
+pub const min_sentence_words = 4
+
+const zero_width_space: Char = '\u{200b}'
+
+// Control characters become spaces, so the text is safe to print.
+pub fn Phrase.new(line: Str) -> Phrase {
+  pieces = unicode.split_where(line, is_gap)
+  text = pieces.filter(piece => not piece.is_empty()).join(" ")
+  keys = split_words(text).map(word => key_of(word))
+  Phrase { text, keys }
+}
+
+pub fn Phrase.size(self) -> Size { @keys.size }
+
+pub fn Phrase.is_sentence(self) -> Bool { @size() >= min_sentence_words }
+
+// The words as they were written, without the punctuation between them.
+pub fn Phrase.words(self) -> List<Text> { split_words(@text) }
+
+// Whether this could be a shortening of `longer`. The order of the words doesn't matter.
+pub fn Phrase.is_part_of(self, longer: Phrase) -> Bool {
+  claim result == every key in @keys { longer.keys.has(key) }
+
+  @keys.all(key => longer.keys.has(key))
+}
+
+pub fn Phrase.has_same_words(self, other: Phrase) -> Bool {
+  @is_part_of(other) and other.is_part_of(self)
+}
+
+// Whether the other's words appear here side by side, and in order.
+pub fn Phrase.quotes(self, other: Phrase) -> Bool {
+  " {@keys.join(" ")} ".contains(" {other.keys.join(" ")} ")
+}
+
+// The words with a capital letter and a new closing mark, as in "Some slack?".
+pub fn Phrase.ending_in(self, mark: Str) -> Text {
+  var text = ""
+  for c in @words().join(" ").chars {
+    text.push_char(if text.is_empty() { unicode.title_char(c) } else { c })
+  }
+
+  text + mark
+}
+
+fn is_gap(c: Char) -> Bool {
+  c.is_space() or c.is_unsafe_to_print() or c == zero_width_space
+}
+
+fn is_apostrophe(c: Char) -> Bool { c is '\'' | '’' }
+
+fn is_in_word(c: Char) -> Bool {
+  is_apostrophe(c) or not (c.is_space() or unicode.is_punctuation_or_symbol(c))
+}
+
+// Hyphens and commas part words too, or "give-me-slack" would take only one word of breath.
+fn split_words(text: Str) -> List<Text> {
+  var words = List<Text>()
+  for piece in unicode.split_where(text, c => not is_in_word(c)) {
+    word = unicode.trim_where(piece, is_apostrophe)
+    if word.chars.any(c => unicode.is_letter(c) or unicode.is_digit(c)) { words.push(word) }
+  }
+
+  words
+}
+
+// Ignores case, apostrophes and a final s, so that "Lemons" recalls "lemon".
+fn key_of(word: Str) -> Text {
+  key = unicode.name_key(word).replace("'", "").replace("’", "")
+  if key.size > 3 { key.trim_suffix("s") } else { key }
+}
