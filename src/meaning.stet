@@ -1,0 +1,111 @@
+// The things that can be meant, and how to find them in a sentence that's never been said before.
+import ./phrase { Phrase }
+
+pub type Topic = ropes | rests | weather | home
+
+// The things that any climber might need to say. `question` asks whether that's what was meant.
+pub table Call | topic: Topic | plain: Str                | question: Str {
+  slack        | :ropes       | "Give me some slack."     | "You want more slack?"
+  tight        | :ropes       | "Keep the rope tight."    | "You want it tighter?"
+  rest         | :rests       | "I need to rest."         | "You need a rest?"
+  drink        | :rests       | "Pass me the flask."      | "You want the flask?"
+  onward       | :rests       | "I'm ready to go on."     | "Ready to go on?"
+  storm        | :weather     | "There's a storm coming." | "Is bad weather coming?"
+  cold         | :weather     | "My hands are freezing."  | "Are you getting cold?"
+  clear        | :weather     | "Look at that view."      | "You mean the view?"
+  glad         | :home        | "I'm glad you're here."   | "Are you thanking me?"
+}
+
+// A memory is anything that either climber says about home, in their own words.
+pub type Meaning = call(Call) | memory(Text)
+
+pub fn Meaning.topic(self) -> Topic {
+  match self {
+    :call(call) => call.topic
+    :memory(_) => :home
+  }
+}
+
+pub fn Meaning.plain(self) -> Text {
+  match self {
+    :call(call) => call.plain
+    :memory(sentence) => sentence
+  }
+}
+
+// What the partner can ask without relying on any shorthand.
+pub fn Meaning.question(self) -> Phrase {
+  match self {
+    :call(call) => Phrase(call.question)
+    :memory(_) => Phrase("Is that about home?")
+  }
+}
+
+table cues(call: Call) -> Str {
+  :slack  => "slack, slacken, loose, loosen, looser, pay out, let out, feed, more rope, extra rope"
+  :tight  => "tight, tighten, tighter, taut, tension, take in, pull, haul, reel, hold me, catch me"
+  :rest   => "rest, stop, pause, break, breather, breath, wait, sit, tired, exhausted, hold on"
+  :drink  => "drink, water, tea, flask, thirsty, sip, parched"
+  :onward => "go on, lets go, onward, ready, keep going, move on, carry on, climb on, set off"
+  :storm  => "storm, cloud, thunder, lightning, blizzard, wind, bad weather, shelter, snow coming"
+  :cold   => "cold, freezing, frozen, numb, frostbite, shivering, fingers, warm"
+  :clear  => "view, clear, clearing, beautiful, stars, sun, sunrise, sunset, gorgeous"
+  :glad   => "thank, glad, grateful, love you, trust you, without you, proud"
+}
+
+const home_cues = """
+  home, house, kitchen, garden, family, wife, husband, girlfriend, boyfriend, mother, father, mum,
+  mom, dad, parents, son, daughter, kids, children, baby, sister, brother, grandmother, grandfather,
+  grandma, grandpa, dog, cat, miss
+  """
+
+// These can turn a sentence around, as in "The rope is too tight".
+const hedges = "no, not, don't, never, can't, cannot, won't, isn't, aren't, too, less, enough"
+
+// Words that say nothing about which thing is meant.
+const fillers = """
+  a an the and or but so of to in on at by up out off for from with as if than then that this there
+  here it its is am are was were be been has have had do does did will would can could should i i'm
+  i'll i've me my you you're your we us our he him his she her they them their some any all one very
+  just now please need want give get let like what when where who how about always every really
+  """
+
+fn phrases(list: Str) -> List<Phrase> { list.split(',').map(item => Phrase(item)) }
+
+const cues_by_call: List<List<Phrase>> = Call.all.map(call => phrases(cues(call)))
+const home_phrases: List<Phrase> = phrases(home_cues)
+const hedge_phrases: List<Phrase> = phrases(hedges)
+const filler_keys: Set<Text> = Set.of(Phrase(fillers).keys)
+
+pub fn calls_in(phrase: Phrase) -> List<Call> {
+  Call.all.filter(call => cues_by_call[Int(call)].any(cue => phrase.quotes(cue)))
+}
+
+pub fn mentions_home(phrase: Phrase) -> Bool { home_phrases.any(cue => phrase.quotes(cue)) }
+
+pub fn is_hedged(phrase: Phrase) -> Bool { hedge_phrases.any(hedge => phrase.quotes(hedge)) }
+
+pub fn is_telling(key: Str) -> Bool { not filler_keys.has(key) }
+
+pub type Answer = yes | no
+
+// Reads a reply to a question. A whole sentence that begins with "no" is a correction, which needs
+// to be heard for itself, so it isn't an answer.
+pub fn answer_in(phrase: Phrase) -> Answer? {
+  first = try phrase.keys.first()
+  if is_objection(phrase) {
+    return if phrase.is_sentence() { none } else { :no }
+  }
+
+  if is_hedged(phrase) { return none }
+
+  match first {
+    "yes" | "y" | "yeah" | "yep" | "yup" | "aye" => :yes
+    "ok" | "okay" | "right" | "sure" | "exactly" | "correct" if phrase.size() == 1 => :yes
+    else => none
+  }
+}
+
+pub fn is_objection(phrase: Phrase) -> Bool {
+  phrase.keys.first() is some("no" | "n" | "nope" | "nah" | "wrong")
+}

@@ -1,0 +1,28 @@
+test "each call's plain sentence and question name that call alone" {
+  call = each(Call.all)
+  expect Phrase(call.plain).is_sentence()
+  expect calls_in(Phrase(call.plain)) == [call]
+  expect calls_in(Phrase(call.question)).all(named => named == call)
+}
+
+test "a call can be put in many ways" {
+  expect calls_in(Phrase("Could you pay out a bit more?")) == [:slack]
+  expect calls_in(Phrase("Hold me, I'm going to fall")) == [:tight]
+  expect calls_in(Phrase("Those clouds look nasty to me")) == [:storm]
+  expect calls_in(Phrase("Thanks for all of this")) == [:glad]
+  expect calls_in(Phrase("Take in the slack")) == [:slack, :tight]
+  expect calls_in(Phrase("An interesting restaurant")).is_empty()
+}
+
+test "home and hedges are noticed" {
+  expect mentions_home(Phrase("My daughter's cello is out of tune"))
+  expect not mentions_home(Phrase("Give me some slack"))
+  expect is_hedged(Phrase(each("The rope is too tight", "Don’t pull", "dont pull")))
+  expect not is_hedged(Phrase("Keep the knot tight"))
+}
+
+test "only a plain yes is a yes" {
+  expect answer_in(Phrase(each("Yes!", "y", "yes, that's what I meant", "OK"))) == :yes
+  expect answer_in(Phrase(each("No.", "nope", "no, the other"))) == :no
+  expect answer_in(Phrase(each("", "yes but not now", "right hand", "No, I need a rest"))) is none
+}
