@@ -1,0 +1,112 @@
+// The phrases that have worked between the two climbers, and what each one stood for.
+import ./meaning { Meaning, is_hedged, is_telling }
+import ./phrase { Phrase }
+import ./script { Speaker, Stage }
+
+// The whole sentence that a phrase goes back to.
+pub data Origin { sentence: Text, speaker: Speaker, stage: Stage }
+
+pub data Entry { phrase: Phrase, meaning: Meaning, origin: Origin }
+
+pub type Notebook { pub readonly entries: List<Entry> = [] }
+
+pub fn Notebook.new() -> Notebook { Notebook {} }
+
+pub fn Notebook.add(edit self, entry: Entry) {
+  claim @entries
+    == if (old self).knows(entry.phrase, entry.meaning) {
+      old @entries
+    } else {
+      old @entries + [entry]
+    }
+
+  if not @knows(entry.phrase, entry.meaning) { @entries.push(entry) }
+}
+
+pub fn Notebook.knows(self, phrase: Phrase, meaning: Meaning) -> Bool {
+  claim result == any entry in @entries {
+    entry.meaning == meaning and entry.phrase.has_same_words(phrase)
+  }
+
+  @entries.any(entry => entry.meaning == meaning and entry.phrase.has_same_words(phrase))
+}
+
+pub fn Notebook.entries_for(self, meaning: Meaning) -> List<Entry> {
+  @entries.filter(entry => entry.meaning == meaning)
+}
+
+// Every established meaning, oldest first.
+pub fn Notebook.meanings(self) -> List<Meaning> { meanings_of(@entries) }
+
+// Every established thing that the phrase could stand for.
+pub fn Notebook.readings(self, phrase: Phrase) -> List<Meaning> {
+  meanings_of(@entries.filter(entry => phrase.is_part_of(entry.phrase)))
+}
+
+// Whether the phrase could stand for this established thing, and for no other.
+pub fn Notebook.can_only_mean(self, phrase: Phrase, meaning: Meaning) -> Bool {
+  claim result
+    == ((any entry in @entries { phrase.is_part_of(entry.phrase) }) and every entry in @entries {
+      if phrase.is_part_of(entry.phrase) { entry.meaning == meaning }
+    })
+
+  @entries.any(entry => phrase.is_part_of(entry.phrase))
+    and @entries.all(entry => entry.meaning == meaning or not phrase.is_part_of(entry.phrase))
+}
+
+// The established things that the phrase brings to mind. One telling word in common is enough for a
+// fragment. A sentence needs two, unless the entry has only one.
+pub fn Notebook.near_misses(self, phrase: Phrase) -> List<Meaning> {
+  heard = Set.of(phrase.keys)
+  meanings_of(@entries.filter(entry => {
+    telling = entry.phrase.keys.filter(key => is_telling(key))
+    needed = if phrase.is_sentence() and telling.size > 1 { 2 } else { 1 }
+    telling.count(key => heard.has(key)) >= needed
+  }))
+}
+
+// Whether the phrase keeps at least half of one that has worked, along with its sense.
+pub fn Notebook.is_small_step(self, phrase: Phrase) -> Bool {
+  phrase.keys.any(key => is_telling(key)) and @entries.any(entry => {
+    phrase.is_part_of(entry.phrase)
+      and 2 * phrase.size() >= entry.phrase.size()
+      and is_hedged(phrase) == is_hedged(entry.phrase)
+  })
+}
+
+// The agreed phrases for a meaning that can't be taken for anything else, shortest first.
+pub fn Notebook.shorthand(self, meaning: Meaning) -> List<Entry> {
+  @entries_for(meaning)
+    .filter(entry => @can_only_mean(entry.phrase, meaning))
+    .sorted_by(entry => entry.phrase.size())
+}
+
+// The entry that would record this use of a phrase. It isn't added.
+pub fn Notebook.draft(
+  self,
+  phrase: Phrase,
+  meaning: Meaning,
+  speaker: Speaker,
+  stage: Stage,
+) -> Entry {
+  claim result.phrase == phrase and result.meaning == meaning
+
+  known = @entries_for(meaning)
+  origin = if known.first_where(entry => entry.phrase.has_same_words(phrase)) is some(same) {
+    same.origin
+  } else if known.first_where(entry => phrase.is_part_of(entry.phrase)) is some(longer) {
+    longer.origin
+  } else if phrase.is_sentence() and meaning is :call(_) {
+    Origin { sentence: phrase.text, speaker, stage }
+  } else if known.min_by(entry => entry.origin.speaker != speaker) is some(earlier) {
+    earlier.origin
+  } else {
+    Origin { sentence: meaning.plain(), speaker, stage }
+  }
+
+  Entry { phrase, meaning, origin }
+}
+
+fn meanings_of(entries: [Entry]) -> List<Meaning> {
+  Set.of(entries.map(entry => entry.meaning)).keys()
+}
