@@ -1,0 +1,182 @@
+// How the partner makes sense of a line, and when she lets it into the notebook. No other module
+// can change her notebook.
+import ./meaning { Call, Meaning, answer_in, calls_in, is_hedged, is_objection, mentions_home }
+import ./notebook { Entry, Notebook }
+import ./phrase { Phrase }
+import ./script { Stage }
+
+// What the moment is about.
+pub type Focus = need(Call) | home | anything
+
+// She's asking whether the phrase meant `guess`. After a no, she tries the others in turn.
+pub data Question { guess: Entry, others: List<Meaning> }
+
+pub type Footing =
+  | known        // It was already in the notebook.
+  | agreed       // It has just gone in.
+  | provisional  // It goes in unless the player's next line objects.
+
+pub type Response =
+  | acts(Entry, Footing)
+  | asks(Question)
+  | nods  // It was a yes or a no, but nothing had been asked.
+  | puzzled
+
+pub type Listener {
+  pub readonly notebook: Notebook,
+  pub readonly question: Question? = none,
+  pub readonly provisional: Entry? = none,
+}
+
+pub fn Listener.new() -> Listener { Listener { notebook: Notebook() } }
+
+// Call this with each thing that the player says, before `hear`, and with none when they act or
+// keep silent. Returns the provisional entry if it was taken back.
+pub fn Listener.settle(edit self, next: Phrase?) -> Entry? {
+  spec objects = next is some(phrase) and is_objection(phrase)
+
+  claim @notebook.entries.starts_with(old @notebook.entries)
+  claim every entry in @notebook.entries {
+    (old @notebook.entries).has(entry) or (old @provisional == entry and not objects)
+  }
+
+  claim result == if objects { old @provisional } else { none }
+  claim @provisional is none
+  claim if next is none { @question is none }
+
+  if next is none { @question = none }
+  entry = try @provisional.take()
+  if next is some(phrase) and is_objection(phrase) { return entry }
+  @notebook.add(entry)
+  none
+}
+
+pub fn Listener.hear(edit self, phrase: Phrase, stage: Stage, focus: Focus) -> Response {
+  spec is_confirmation = old @question is not none and answer_in(phrase) == :yes
+  spec before = old @notebook.entries
+
+  // If it could stand for two established things, she asks.
+  claim every a in before {
+    every b in before {
+      if phrase.is_part_of(a.phrase) and phrase.is_part_of(b.phrase) and a.meaning != b.meaning {
+        answer_in(phrase) is not none or result is :asks(_)
+      }
+    }
+  }
+
+  // Without a yes, she never acts on one thing when the words were part of another.
+  claim if result is :acts(entry, _) and not is_confirmation {
+    entry.phrase == phrase and every earlier in before {
+      if phrase.is_part_of(earlier.phrase) { earlier.meaning == entry.meaning }
+    }
+  }
+
+  // A yes confirms just what was asked.
+  claim if old @question is some(asked) and is_confirmation {
+    result is :acts(entry, _) and entry == asked.guess
+  }
+
+  // A phrase gains a meaning only if it was confirmed, or got the player what they needed.
+  claim every entry in @notebook.entries {
+    before.has(entry)
+      or (result is :acts(acted, _)
+        and acted == entry
+        and (is_confirmation or (focus is :need(call) and entry.meaning == :call(call))))
+  }
+
+  // Only something that she has just acted on can be left for `settle`.
+  claim @provisional == old @provisional
+    or (result is :acts(entry, :provisional) and @provisional == entry)
+
+  // Nothing is forgotten, and agreed shorthand that fits only one thing works.
+  claim @notebook.entries.starts_with(before)
+  claim every agreed in before {
+    if agreed.phrase.has_same_words(phrase)
+        and answer_in(phrase) is none
+        and (old @notebook).can_only_mean(phrase, agreed.meaning) {
+      result is :acts(entry, :known) and entry.meaning == agreed.meaning
+    }
+  }
+
+  answer = answer_in(phrase)
+  if @question.take() is some(asked) and answer is not none {
+    if answer == :no { return @ask(asked.guess.phrase, asked.others, stage) }
+    footing: Footing = if @knows(asked.guess) { :known } else { :agreed }
+    @notebook.add(asked.guess)
+    return :acts(asked.guess, footing)
+  }
+
+  if answer is not none and phrase.size() == 1 { return :nods }
+
+  meaning = sure_meaning(@notebook, phrase, focus)
+    else return @ask(phrase, guesses(@notebook, phrase, stage, focus), stage)
+
+  entry = @notebook.draft(phrase, meaning, :player, stage)
+  if @knows(entry) { return :acts(entry, :known) }
+  if focus.wants(meaning) {
+    @notebook.add(entry)
+    return :acts(entry, :agreed)
+  }
+
+  @provisional = entry
+  :acts(entry, :provisional)
+}
+
+fn Listener.knows(self, entry: Entry) -> Bool { @notebook.knows(entry.phrase, entry.meaning) }
+
+fn Listener.ask(edit self, phrase: Phrase, meanings: [Meaning], stage: Stage) -> Response {
+  first = meanings.first() else return :puzzled
+  question = Question {
+    guess: @notebook.draft(phrase, first, :player, stage),
+    others: copy meanings[1..],
+  }
+
+  @question = question
+  :asks(question)
+}
+
+pub fn Focus.wants(self, meaning: Meaning) -> Bool {
+  self is :need(call) and meaning == :call(call)
+}
+
+// What the phrase means, if there's no need to check.
+fn sure_meaning(notebook: Notebook, phrase: Phrase, focus: Focus) -> Meaning? {
+  if notebook.entries.first_where(entry => phrase.is_part_of(entry.phrase)) is some(longer) {
+    is_familiar = notebook.knows(phrase, longer.meaning) or notebook.is_small_step(phrase)
+    if is_familiar and notebook.can_only_mean(phrase, longer.meaning) { return longer.meaning }
+    return none
+  }
+
+  if phrase.is_sentence() { new_sentence_meaning(notebook, phrase, focus) } else { none }
+}
+
+fn new_sentence_meaning(notebook: Notebook, phrase: Phrase, focus: Focus) -> Meaning? {
+  if focus is :home { return :memory(phrase.text) }
+
+  meaning: Meaning = match (calls_in(phrase), mentions_home(phrase)) {
+    ([call], false) if not is_hedged(phrase) => :call(call)
+    ([], true) if focus is :anything => :memory(phrase.text)
+    else => return none
+  }
+
+  if notebook.near_misses(phrase).all(near => near == meaning) { meaning } else { none }
+}
+
+// What she would ask about, likeliest first. She can always point back to something established,
+// but she can suggest anything else only while she has the breath to ask in full.
+fn guesses(notebook: Notebook, phrase: Phrase, stage: Stage, focus: Focus) -> List<Meaning> {
+  readings = notebook.readings(phrase)
+  recalled = if readings.is_empty() { notebook.near_misses(phrase) } else { readings }
+  named = calls_in(phrase).map(call => Meaning.call(call))
+  likely = (recalled + askable(named, stage)).sorted_by(meaning => not focus.wants(meaning))
+
+  var hunches = List<Meaning>()
+  if focus is :need(call) { hunches.push(:call(call)) }
+  if phrase.is_sentence() { hunches.push(:memory(phrase.text)) }
+
+  Set.of(likely + askable(hunches, stage)).keys()
+}
+
+fn askable(meanings: [Meaning], stage: Stage) -> List<Meaning> {
+  meanings.filter(meaning => meaning.question().size() <= stage.allowance)
+}

@@ -1,0 +1,110 @@
+import ./fixtures { cello, slack, three_sentences, tight }
+
+fn acquainted() -> Listener { Listener { notebook: three_sentences() } }
+
+// Says a line, and describes the response in a few words.
+fn Listener.try_line(
+  edit self,
+  line: Str,
+  focus: Focus = :anything,
+  stage: Stage = :base_camp,
+) -> Text {
+  phrase = Phrase(line)
+  _ = @settle(phrase)
+  match @hear(phrase, stage, focus) {
+    :acts(entry, footing) => "{footing.name} {name_of(entry.meaning)}"
+    :asks(question) => "{name_of(question.guess.meaning)}?"
+    :nods => "nods"
+    :puzzled => "puzzled"
+  }
+}
+
+fn name_of(meaning: Meaning) -> Text {
+  if meaning is :call(call) { call.name } else if meaning == cello { "cello" } else { "memory" }
+}
+
+test "a phrase that's shortened gradually needs no check" {
+  var ines = Listener()
+  expect ines.try_line("Could you give me some slack?", :need(:slack)) == "agreed slack"
+  expect ines.try_line("give me slack", :need(:slack)) == "agreed slack"
+  expect ines.try_line("give slack", :need(:slack)) == "agreed slack"
+  expect ines.try_line("slack", :need(:slack)) == "agreed slack"
+  expect ines.try_line("Slack!", :anything, :summit) == "known slack"
+}
+
+test "a sudden cut is checked, and learned only after a yes" {
+  var ines = acquainted()
+  expect ines.try_line("cello") == "cello?"
+  expect ines.try_line("no") == "puzzled"
+  expect ines.try_line("cello") == "cello?"
+  expect ines.try_line("yeti") == "puzzled"
+  expect ines.try_line("yes") == "nods"
+  expect ines.notebook.entries == three_sentences().entries
+
+  expect ines.try_line("cello") == "cello?"
+  expect ines.try_line("yes") == "agreed cello"
+  expect ines.try_line("cello") == "known cello"
+}
+
+test "a fragment of two things is asked about every time, even with one word" {
+  var ines = acquainted()
+  stage = each(Stage.all)
+  expect ines.try_line("rope", :anything, stage) == "slack?"
+  expect ines.try_line("no", :anything, stage) == "tight?"
+  expect ines.try_line("yes", :anything, stage) == "agreed tight"
+  expect ines.try_line("rope", :need(:tight), stage) == "tight?"
+  expect ines.try_line("yes", :need(:tight), stage) == "known tight"
+}
+
+test "agreed shorthand is asked about once a later sentence makes it ambiguous" {
+  var ines = acquainted()
+  _ = ines.try_line("slack")
+  _ = ines.try_line("yes")
+  expect ines.try_line("Take in the slack", :need(:tight)) == "tight?"
+  expect ines.try_line("yes", :need(:tight)) == "agreed tight"
+  expect ines.try_line("slack", :need(:slack)) == "slack?"
+}
+
+test "a reading that the player objects to is never learned" {
+  var ines = acquainted()
+  expect ines.try_line("Anna is learning cello") == "provisional cello"
+  expect ines.settle(Phrase("No, forget that")) is not none
+  expect ines.notebook.entries == three_sentences().entries
+
+  expect ines.try_line("Anna is learning cello") == "provisional cello"
+  expect ines.settle(none) is none
+  expect ines.notebook.knows(Phrase("Anna is learning cello"), cello)
+}
+
+test "silence isn't a yes" {
+  var ines = acquainted()
+  expect ines.try_line("cello") == "cello?"
+  _ = ines.settle(none)
+  expect ines.try_line("yes") == "nods"
+  expect ines.notebook.entries == three_sentences().entries
+}
+
+test "a sentence that could be turned around is checked" {
+  var ines = Listener()
+  expect ines.try_line("The rope is too tight", :need(:slack)) == "tight?"
+  expect ines.try_line("no", :need(:slack)) == "slack?"
+  expect ines.try_line("yes", :need(:slack)) == "agreed slack"
+}
+
+test "a private word can be coined low down, but not high up" {
+  var ines = Listener()
+  expect ines.try_line("banana", :need(:rest), :high_camp) == "puzzled"
+  expect ines.try_line("rest", :need(:rest), :high_camp) == "puzzled"
+  expect ines.try_line("banana", :need(:rest), :icefall) == "rest?"
+  expect ines.try_line("yes", :need(:rest), :icefall) == "agreed rest"
+  expect ines.try_line("banana", :anything, :summit) == "known rest"
+  expect ines.try_line("A banana for my dog") == "rest?"
+}
+
+test "anything can be a memory of home" {
+  var ines = acquainted()
+  expect ines.try_line("Tea on the cold back step", :home) == "provisional memory"
+  expect ines.try_line("My brother never calls") == "provisional memory"
+  expect ines.try_line("The number nine tram at night") == "memory?"
+  expect ines.try_line("My daughter and her cello") == "cello?"
+}
