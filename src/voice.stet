@@ -1,0 +1,96 @@
+// What the partner would like to say. Each function lists her choices, best first, and she says the
+// first that she has breath for.
+import ./meaning { Call, Meaning, is_telling }
+import ./notebook { Entry, Notebook }
+import ./phrase { Phrase }
+import ./script { Script }
+
+pub fn speak(edit script: Script, choices: [Text]) -> Phrase {
+  for choice in choices {
+    phrase = Phrase(choice)
+    if script.say(:partner, phrase) { return phrase }
+  }
+
+  panic("her last choice is always a single word")
+}
+
+pub const puzzlement: List<Text> = [
+  "I don't follow. Try it another way, as a whole sentence.",
+  "I don't follow. Again?",
+  "Say again?",
+  "What?",
+]
+
+// Asks whether the player meant `guess`. She tries for other words than the ones that she heard,
+// since saying them back would check nothing.
+pub fn question(notebook: Notebook, guess: Entry) -> List<Text> {
+  heard = guess.phrase
+  var choices = List<Text>()
+  if guess.meaning is :call(_) or notebook.entries_for(guess.meaning).is_empty() {
+    in_full = guess.meaning.question().text
+    if not heard.is_sentence() { choices.push("{heard.ending_in("?")} {in_full}") }
+    choices.push(in_full)
+  }
+
+  agreed = fragments(notebook, guess.meaning)
+  for pointer in agreed + telling_words(notebook, guess.meaning) {
+    if not pointer.is_part_of(heard) { choices.push(pointer.ending_in("?")) }
+  }
+
+  choices + [heard.ending_in("?"), "This?"]
+}
+
+// Her answer to something that she's understood. She says a fragment back, as climbers do.
+pub fn reply(notebook: Notebook, heard: Entry) -> List<Text> {
+  (long, short) = match heard.meaning {
+    :call(call) => call_replies(call)
+    :memory(sentence) => memory_replies(notebook, heard.phrase, sentence)
+  }
+
+  if heard.phrase.is_sentence() { return [long, short, "Yes."] }
+
+  echo = heard.phrase.ending_in(".")
+  is_clear = notebook.can_only_mean(heard.phrase, heard.meaning)
+  if is_clear { ["{echo} {short}", echo, "Yes."] } else { [short, "Yes."] }
+}
+
+// The agreed fragments that can only mean this, shortest first.
+pub fn fragments(notebook: Notebook, meaning: Meaning) -> List<Phrase> {
+  notebook.shorthand(meaning).map(entry => entry.phrase).filter(phrase => not phrase.is_sentence())
+}
+
+// The single words of this meaning's phrases that belong to nothing else, longest first.
+pub fn telling_words(notebook: Notebook, meaning: Meaning) -> List<Phrase> {
+  notebook.entries_for(meaning)
+    .flat_map(entry => entry.phrase.words().map(word => Phrase(word)))
+    .filter(word => word.keys.all(key => is_telling(key)) and notebook.can_only_mean(word, meaning))
+    .sorted_by(word => -word.text.size)
+}
+
+table call_replies(call: Call) -> (Text, Text) {
+  :slack  => ("Paying out. Take all the rope you need.", "All yours.")
+  :tight  => ("Taking in. You're not going anywhere.", "Got you.")
+  :rest   => ("Then we stop. The mountain will wait.", "No hurry.")
+  :drink  => ("Here. It was tea when we left.", "Here.")
+  :onward => ("Good. Same pace, and I'm right behind.", "With you.")
+  :storm  => ("I see it now. Heads down.", "Seen it.")
+  :cold   => ("Hands inside my jacket. Don't argue.", "Come here.")
+  :clear  => ("Oh. I'd only been watching my boots.", "Oh, look.")
+  :glad   => ("There's nobody else I'd tie on to.", "Me too.")
+}
+
+const new_memory_replies: List<Text> = [
+  "I can picture it. We'll take that up with us.",
+  "You never told me that before.",
+  "Keep hold of that for later.",
+  "Tell me the rest when we're down.",
+]
+
+fn memory_replies(notebook: Notebook, heard: Phrase, sentence: Str) -> (Text, Text) {
+  if heard.text != sentence {
+    return ("I remember. I was thinking of it too.", "I remember.")
+  }
+
+  told = notebook.meanings().count(meaning => meaning is :memory(_))
+  (new_memory_replies[told % new_memory_replies.size], "I'll remember.")
+}

@@ -1,0 +1,43 @@
+import ./fixtures { agree, cello, slack, three_sentences, tight }
+import ./script { Stage }
+
+fn said_at(stage: Stage, choices: [Text]) -> Text {
+  var script = Script()
+  script.climb_to(stage)
+  speak(edit script, choices).text
+}
+
+fn heard(notebook: Notebook, line: Str, meaning: Meaning) -> Entry {
+  notebook.draft(Phrase(line), meaning, :player, :base_camp)
+}
+
+test "a question shrinks with the air" {
+  notebook = three_sentences()
+  choices = question(notebook, heard(notebook, "rope", tight))
+  expect said_at(:base_camp, choices) == "Rope? You want it tighter?"
+  expect said_at(:high_camp, choices) == "Tight?"
+}
+
+test "she asks in shorthand that's been agreed, if it isn't what she just heard" {
+  var notebook = three_sentences()
+  agree(edit notebook, "Anna", cello)
+  expect said_at(:summit, question(notebook, heard(notebook, "cello", cello))) == "Anna?"
+  expect said_at(:summit, question(notebook, heard(notebook, "Anna", cello))) == "Daughter?"
+}
+
+test "she says a fragment back, unless it's ambiguous" {
+  notebook = three_sentences()
+  expect said_at(:glacier, reply(notebook, heard(notebook, "some slack", slack)))
+    == "Some slack. All yours."
+  expect said_at(:ridge, reply(notebook, heard(notebook, "some slack", slack))) == "Some slack."
+  expect said_at(:summit, reply(notebook, heard(notebook, "rope", slack))) == "Yes."
+}
+
+test "she has something to say at any height" {
+  notebook = each(Notebook(), three_sentences())
+  meaning = each(Call.all.map(call => Meaning.call(call)) + [cello])
+  entry = heard(notebook, each("the", "two words", "a line of five words"), meaning)
+  for choices in [question(notebook, entry), reply(notebook, entry), puzzlement] {
+    expect Phrase(said_at(:summit, choices)).size() == 1
+  }
+}
