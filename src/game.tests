@@ -1,0 +1,60 @@
+import ./script { Stage }
+
+// Plays the lines, and returns what the last one printed, as a single row.
+fn Game.after(edit self, lines: [Str]) -> Text {
+  for line in lines {
+    _ = @take_lines()
+    @play(line)
+  }
+
+  @take_lines().map(line => line.text()).join(" ").words().list().join(" ")
+}
+
+fn Game.keep_silent_until(edit self, stage: Stage) {
+  while @script.stage != stage { @play("") }
+}
+
+test "a need that's understood moves the climb on" {
+  var game = Game()
+  expect game.after(["Could I have some slack?"]).contains("The rope eases")
+  expect game.position == 1
+}
+
+test "a line that's too long isn't spoken, and changes nothing" {
+  var game = Game()
+  expect game.after(["slack-".repeat(15)])
+    == "(That's 15 words, and you have breath for 14. Nothing comes out.)"
+  expect game.position == 0 and game.misses == 0 and game.listener == Listener()
+}
+
+test "she waits for an answer before she acts" {
+  var game = Game()
+  expect game.after(["banana"]) == """
+    You: banana Ines: Banana? You want more slack? (She's asking if you mean “Give me some slack.” Yes or no?)
+    """
+  expect game.position == 0
+  expect game.after(["yes"])
+    .contains("(“banana” now stands for “Give me some slack.”) The rope eases")
+}
+
+test "after three misses the player manages without" {
+  var game = Game()
+  expect game.after(["yeti", "no", "Look at that view"]).contains("try “Give me some slack.”")
+  expect game.after(["no"]).contains("She lets “Look at that view” go.")
+  expect game.after(["yeti", "no"]).contains("You climb down.")
+  expect game.listener.notebook.entries.is_empty()
+}
+
+test "a camp lasts until the player is ready" {
+  var game = Game()
+  while game.scene().task is not :camp { game.play("") }
+  expect game.after(["My son keeps bees", "bees", "yes", "bees"])
+    == "You: bees Ines: Bees. I remember. (Between you, that's “My son keeps bees”)"
+  expect game.after(["I'm ready to go on"]).contains("THE GLACIER")
+}
+
+test "words that were never agreed on are no use high up" {
+  var game = Game()
+  game.keep_silent_until(:ridge)
+  expect game.after(["slack"]).contains("Ines: Say again? (You never agreed on words for this")
+}

@@ -1,0 +1,88 @@
+// The notes that tell the player where things stand. None of this is spoken, so it takes no breath.
+import ./listener { Footing }
+import ./meaning { Call }
+import ./notebook { Entry, Notebook }
+import ./phrase { Phrase, min_sentence_words }
+import ./script { Stage }
+
+// Above this, the player is only reminded of a phrase after a miss.
+pub const last_coached_stage: Stage = :camp_one
+
+pub const about_home: Text =
+  "Answer in a sentence of {min_sentence_words} words or more. She'll remember it as you put it."
+
+pub fn quoted(text: Str) -> Text { "“{text}”" }
+
+pub fn out_of_breath(phrase: Phrase, stage: Stage) -> Text {
+  "That's {phrase.size()} words, and you have breath for {stage.allowance}. Nothing comes out."
+}
+
+pub fn reminder(notebook: Notebook, call: Call, stage: Stage) -> Text {
+  known = notebook.entries_for(:call(call))
+  if known.min_by(entry => (entry.origin.speaker != :player, entry.phrase.size())) is some(best) {
+    advice = if best.phrase.size() > 1 { " Try fewer of the same words." } else { "" }
+    "{quoted(best.phrase.text)} has worked before.{advice}"
+  } else if Phrase(call.question).size() <= stage.allowance {
+    "Say it in a sentence of your own, or try {quoted(call.plain)}"
+  } else {
+    "You never agreed on words for this, and it's too late now. An empty line moves on."
+  }
+}
+
+pub fn at_camp(notebook: Notebook, stage: Stage) -> Text {
+  above = Stage.all[Int(stage) + 1]
+  advice = if worth_shortening(notebook) is some(entry) {
+    "You could try just a few words of {quoted(entry.phrase.text)} "
+  } else {
+    ""
+  }
+
+  "{advice}An empty line climbs on, to where you'll have {above.allowance} words."
+}
+
+// Of the things that have no single word yet, a memory of the player's if there is one.
+fn worth_shortening(notebook: Notebook) -> Entry? {
+  notebook.meanings()
+    .filter_map(meaning => notebook.shorthand(meaning).first())
+    .filter(entry => entry.phrase.size() > 1)
+    .min_by(entry => (entry.origin.speaker != :player, entry.meaning is :call(_)))
+}
+
+// Spells out her question, so that a yes is never given blind.
+pub fn asking(notebook: Notebook, guess: Entry) -> Text {
+  count = notebook.readings(guess.phrase).size
+  doubt = if count > 1 { "{quoted(guess.phrase.text)} could be {count} things. " } else { "" }
+  is_new_memory = guess.meaning is :memory(_) and notebook.entries_for(guess.meaning).is_empty()
+  subject = if is_new_memory { "something about home." } else { quoted(sense(guess)) }
+  "{doubt}She's asking if you mean {subject} Yes or no?"
+}
+
+// Says how she took a line, unless that's plain from what happens next.
+pub fn understood(notebook: Notebook, entry: Entry, footing: Footing, is_wanted: Bool) -> Text? {
+  words = quoted(entry.phrase.text)
+  meant = quoted(sense(entry))
+  if footing is :provisional {
+    return if entry.meaning == :memory(entry.phrase.text) {
+      "She'll keep that as a piece of home, unless you say no."
+    } else {
+      "She takes that to mean {meant} It'll stand unless you say no."
+    }
+  }
+
+  if entry.phrase.is_sentence() { return none }
+  if not notebook.can_only_mean(entry.phrase, entry.meaning) {
+    return "{words} fits something else too, so she'll ask every time."
+  }
+
+  if footing is :agreed { return "{words} now stands for {meant}" }
+  if is_wanted { none } else { "Between you, that's {meant}" }
+}
+
+// A sentence can't explain itself, so a new one is put in plain words.
+fn sense(entry: Entry) -> Text {
+  if entry.origin.sentence == entry.phrase.text {
+    entry.meaning.plain()
+  } else {
+    entry.origin.sentence
+  }
+}
