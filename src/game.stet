@@ -1,8 +1,10 @@
 // The climb as it's played: takes the player's lines, and adds what follows to the script.
 import ./guide
 import ./listener { Focus, Listener }
+import ./meaning { Meaning }
 import ./notebook { Entry }
 import ./phrase { Phrase }
+import ./request { Action, action_in, serves }
 import ./route { Outcomes, Scene, scenes }
 import ./script { Line, Script }
 import ./voice
@@ -15,6 +17,7 @@ pub type Game {
   listener: Listener,
   position: Size = 0,
   misses: Size = 0,
+  request: Entry? = none,  // What she has asked for in this scene, if she found the words.
   pub readonly is_over: Bool = false,
 }
 
@@ -26,7 +29,10 @@ pub fn Game.new() -> Game {
 
 pub fn Game.take_lines(edit self) -> List<Line> { @script.take_lines() }
 
-pub fn Game.prompt(self) -> Text { "  You [{@script.stage.allowance}]: " }
+pub fn Game.prompt(self) -> Text {
+  if @scene().task is :request(_, _) { return "  Do [1-{Action.all.size}]: " }
+  "  You [{@script.stage.allowance}]: "
+}
 
 pub fn Game.play(edit self, line: Str) {
   require not @is_over
@@ -34,6 +40,9 @@ pub fn Game.play(edit self, line: Str) {
   phrase = Phrase(line)
   if phrase.text.is_empty() {
     @keep_silent()
+  } else if @scene().task is :request(meaning, outcomes)
+      and action_in(phrase.text) is some(action) {
+    @take_action(action, meaning, outcomes)
   } else if phrase.size() == 0 {
     @script.note("There are no words in that. An empty line says nothing, and moves on.")
   } else if @script.say(:player, phrase) {
@@ -54,7 +63,7 @@ fn Game.focus(self) -> Focus {
   match @scene().task {
     :need(call, _) => :need(call)
     :home(_) => :home
-    :camp => :anything
+    :request(_, _) | :camp => :anything
   }
 }
 
@@ -66,6 +75,7 @@ fn Game.open_scene(edit self) {
     :need(call, _) => if Int(scene.stage) <= Int(guide.last_coached_stage) {
       @script.note(guide.reminder(@listener.notebook, call, scene.stage))
     }
+    :request(meaning, _) => @make_request(meaning)
     :home(question) => {
       _ = voice.speak(edit @script, [question, "Home?"])
       @script.note(guide.about_home)
@@ -89,7 +99,7 @@ fn Game.next_scene(edit self) {
 fn Game.keep_silent(edit self) {
   _ = @listener.settle(none)
   match @scene().task {
-    :need(_, outcomes) => @go_without(outcomes)
+    :need(_, outcomes) | :request(_, outcomes) => @go_without(outcomes)
     :home(_) | :camp => @next_scene()
   }
 }
@@ -100,6 +110,11 @@ fn Game.hear(edit self, phrase: Phrase) {
 
     // A whole sentence goes on to say what was meant instead.
     if not phrase.is_sentence() { return }
+  }
+
+  if @scene().task is :request(meaning, _) {
+    @script.note("She needs you to do something. Choose a number.")
+    return @make_request(meaning)
   }
 
   match @listener.hear(phrase, @script.stage, @focus()) {
@@ -132,8 +147,39 @@ fn Game.act_on(edit self, entry: Entry) {
     }
     (:need(_, _), _) => @miss()
     (:home(_), :memory(_)) | (:camp, :call(:onward)) => @next_scene()
-    (:home(_) | :camp, _) => {}
+    (:request(_, _) | :home(_) | :camp, _) => {}
   }
+}
+
+fn Game.make_request(edit self, meaning: Meaning) {
+  @request = none
+  for wording in request.wordings(@listener.notebook, meaning) {
+    if @script.say(:partner, wording) {
+      @request = @listener.notebook.draft(wording, meaning, :partner, @script.stage)
+      break
+    }
+  }
+
+  if @request is none {
+    @script.note("She has no words short enough, and can only wave an arm.")
+  }
+
+  for row in guide.action_menu() { @script.row(row) }
+}
+
+fn Game.take_action(edit self, action: Action, meaning: Meaning, outcomes: Outcomes) {
+  _ = @listener.settle(none)
+  if @request.take() is some(said) {
+    is_new = not @listener.notebook.knows(said.phrase, said.meaning)
+    if @listener.watch(said, action) and is_new and not said.phrase.is_sentence() {
+      @script.note(guide.learned(said))
+    }
+  }
+
+  @script.tell(
+    "{action.deed} {if serves(action, meaning) { outcomes.understood } else { outcomes.missed }}"
+  )
+  @next_scene()
 }
 
 fn Game.miss(edit self) {

@@ -1,3 +1,4 @@
+import ./fixtures { tight }
 import ./script { Stage }
 
 // Plays the lines, and returns what the last one printed, as a single row.
@@ -57,4 +58,34 @@ test "words that were never agreed on are no use high up" {
   var game = Game()
   game.keep_silent_until(:ridge)
   expect game.after(["slack"]).contains("Ines: Say again? (You never agreed on words for this")
+}
+
+test "her words are learned only if the player does what she needed" {
+  var game = Game()
+  expect game.after([""]).contains("my father's sardines. 1 pay out rope 2 take in rope")
+  action = each(Action.all)
+  _ = game.after(["{Int(action) + 1}"])
+  expect game.listener.notebook.can_only_mean(Phrase("sardines"), tight) == (action == :take_in)
+  expect game.position == 2
+}
+
+test "she repeats a request for as long as the player only talks" {
+  var game = Game()
+  expect game.after(["", "what?", "7"]).contains("Choose a number.) Ines: Take in the rope!")
+  expect game.position == 1
+}
+
+test "she uses the player's own word when she needs the same thing" {
+  var game = Game()
+  _ = game.after(["banana", "yes"])
+  game.keep_silent_until(:icefall)
+  expect game.after([""]).contains("Ines: Banana!")
+}
+
+test "with no words in common, she can only gesture" {
+  var game = Game()
+  game.keep_silent_until(:ridge)
+  expect game.after([""]).contains("can only wave an arm")
+  expect game.after(["2"]).contains("You land her on the snow.")
+  expect game.listener.notebook.entries.is_empty()
 }

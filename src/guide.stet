@@ -3,6 +3,7 @@ import ./listener { Footing }
 import ./meaning { Call }
 import ./notebook { Entry, Notebook }
 import ./phrase { Phrase, min_sentence_words }
+import ./request { Action }
 import ./script { Stage }
 
 // Above this, the player is only reminded of a phrase after a miss.
@@ -15,6 +16,11 @@ pub fn quoted(text: Str) -> Text { "“{text}”" }
 
 pub fn out_of_breath(phrase: Phrase, stage: Stage) -> Text {
   "That's {phrase.size()} words, and you have breath for {stage.allowance}. Nothing comes out."
+}
+
+pub fn action_menu() -> List<Text> {
+  labels = Action.all.map(action => "{Int(action) + 1} {action.label}".pad_end(20))
+  labels.chunks(3).map(row => "        {row.join("").trim_end()}")
 }
 
 pub fn reminder(notebook: Notebook, call: Call, stage: Stage) -> Text {
@@ -74,8 +80,12 @@ pub fn understood(notebook: Notebook, entry: Entry, footing: Footing, is_wanted:
     return "{words} fits something else too, so she'll ask every time."
   }
 
-  if footing is :agreed { return "{words} now stands for {meant}" }
+  if footing is :agreed { return learned(entry) }
   if is_wanted { none } else { "Between you, that's {meant}" }
+}
+
+pub fn learned(entry: Entry) -> Text {
+  "{quoted(entry.phrase.text)} now stands for {quoted(sense(entry))}"
 }
 
 // A sentence can't explain itself, so a new one is put in plain words.

@@ -3,6 +3,7 @@
 import ./meaning { Call, Meaning, answer_in, calls_in, is_hedged, is_objection, mentions_home }
 import ./notebook { Entry, Notebook }
 import ./phrase { Phrase }
+import ./request { Action, serves }
 import ./script { Stage }
 
 // What the moment is about.
@@ -120,6 +121,19 @@ pub fn Listener.hear(edit self, phrase: Phrase, stage: Stage, focus: Focus) -> R
 
   @provisional = entry
   :acts(entry, :provisional)
+}
+
+// She has said something, and sees what the player does about it. Returns whether that was right.
+pub fn Listener.watch(edit self, said: Entry, action: Action) -> Bool {
+  claim result == serves(action, said.meaning)
+  claim @notebook.entries == old @notebook.entries
+    or (result and @notebook.entries == old @notebook.entries + [said])
+  claim if result { @notebook.knows(said.phrase, said.meaning) }
+  claim @provisional == old @provisional and @question == old @question
+
+  if not serves(action, said.meaning) { return false }
+  @notebook.add(said)
+  true
 }
 
 fn Listener.knows(self, entry: Entry) -> Bool { @notebook.knows(entry.phrase, entry.meaning) }

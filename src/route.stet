@@ -1,19 +1,32 @@
 // The climb, as a list of scenes.
-import ./meaning { Call }
+import ./meaning { Call, Meaning }
+import ./request { lemon_tree }
 import ./script { Stage }
 
 // How a scene can turn out. `echo` is what the call carries from then on, if it was understood.
 pub data Outcomes { understood: Text, missed: Text, echo: Text }
 
 pub type Task =
-  | need(Call, Outcomes)  // The player has to get this across.
-  | home(Text)            // She asks this question about home.
-  | camp                  // They can talk for as long as they like.
+  | need(Call, Outcomes)        // The player has to get this across.
+  | request(Meaning, Outcomes)  // She has to.
+  | home(Text)                  // She asks this question about home.
+  | camp                        // They can talk for as long as they like.
 
 pub data Scene { stage: Stage, opening: Text, task: Task }
 
 fn need(stage: Stage, call: Call, opening: Str, understood: Str, missed: Str, echo: Str) -> Scene {
   Scene { stage, opening, task: :need(call, Outcomes { understood, missed, echo }) }
+}
+
+fn hers(
+  stage: Stage,
+  meaning: Meaning,
+  opening: Str,
+  understood: Str,
+  missed: Str,
+  echo: Str,
+) -> Scene {
+  Scene { stage, opening, task: :request(meaning, Outcomes { understood, missed, echo }) }
 }
 
 const base_camp: List<Scene> = [
@@ -28,6 +41,14 @@ const base_camp: List<Scene> = [
     missed: "You climb down. It's only a boulder, today.",
     echo: "Like on the boulder, when we were still being polite.",
   ),
+  hers(
+    :base_camp,
+    :call(:tight),
+    opening: "You change places. Near the top she slows down, and one of her knees starts to shake.",
+    understood: "She hangs there, grinning. Her people are fishermen, and it shows in how she talks.",
+    missed: "She'd wanted it tight. She slithers down the boulder, and looks at you thoughtfully.",
+    echo: "Like that first day, when you landed me.",
+  ),
   need(
     :base_camp,
     :tight,
@@ -35,6 +56,14 @@ const base_camp: List<Scene> = [
     understood: "She leans back, and you dangle a yard above the grass, perfectly safe.",
     missed: "You land on your back in the grass. The cook applauds.",
     echo: "Like the day you held me a yard above the grass.",
+  ),
+  hers(
+    :base_camp,
+    lemon_tree,
+    opening: "Supper. She turns a dried-out lemon over in her fingers, and doesn't cut it.",
+    understood: "You see it: green leaves, white tiles, everyone washing at the sink until April.",
+    missed: "She was only talking about home. She puts the lemon away.",
+    echo: "Green leaves, white tiles.",
   ),
   Scene {
     stage: :base_camp,
@@ -57,6 +86,14 @@ const glacier: List<Scene> = [
     missed: "You daren't jump on a short rope, and walk half a mile around.",
     echo: "Like at the crevasse, when you let me jump.",
   ),
+  hers(
+    :glacier,
+    :call(:rest),
+    opening: "An hour later, the rope behind you goes heavy.",
+    understood: "She counts, gets ten, and seems pleased with the total.",
+    missed: "She'd needed a rest. She takes it anyway, face down.",
+    echo: "All ten, so far.",
+  ),
   need(
     :glacier,
     :rest,
@@ -72,6 +109,14 @@ const glacier: List<Scene> = [
     understood: "She holds your hands under her arms until they hurt again, which is good.",
     missed: "You stop to beat your hands on your thighs while the light drains away.",
     echo: "Like the evening you thawed my hands and never mentioned it.",
+  ),
+  hers(
+    :glacier,
+    :call(:storm),
+    opening: "Ines has stopped, and is squinting up at the summit.",
+    understood: "You sit out the hail under an ice ledge, sharing a biscuit.",
+    missed: "She'd seen hail coming. It finds you both in the open.",
+    echo: "Like the hail, and half a biscuit each.",
   ),
 ]
 
@@ -100,6 +145,14 @@ const camp_one: List<Scene> = [
     missed: "The moment passes. You lie awake over it, and oversleep.",
     echo: "For the socks, and for everything after the socks.",
   ),
+  hers(
+    :camp_one,
+    lemon_tree,
+    opening: "Later, with the stove out, she speaks toward the roof.",
+    understood: "For a moment the tent smells of it.",
+    missed: "She was far away, at home, and now she's back. You both sleep badly.",
+    echo: "I could smell it in the tent.",
+  ),
   Scene {
     stage: :camp_one,
     opening: "The tent booms. Neither of you is going to sleep.",
@@ -121,6 +174,14 @@ const icefall: List<Scene> = [
     missed: "You go with the ladder, as far as the rope allows. It's a long climb out.",
     echo: "Like when the ladder went, and I didn't.",
   ),
+  hers(
+    :icefall,
+    :call(:slack),
+    opening: "She leads around a tower of ice, out of sight. Her voice comes back in pieces.",
+    understood: "She has been listening to how you say it. The rope slides away around the corner.",
+    missed: "She'd wanted slack. She has to climb all the way back to tell you so.",
+    echo: "Like when I couldn't see you, and you knew anyway.",
+  ),
   need(
     :icefall,
     :rest,
@@ -128,6 +189,14 @@ const icefall: List<Scene> = [
     understood: "She stands between you and the drop until the spots clear.",
     missed: "You come round with snow in your mouth, and no idea how long it's been.",
     echo: "Like in the icefall, when you stood between me and the drop.",
+  ),
+  hers(
+    :icefall,
+    :call(:storm),
+    opening: "She tugs the rope twice.",
+    understood: "You watch the whiteout go by from a blue cave, like people in an aquarium.",
+    missed: "She'd seen the weather turn. You're an hour finding the route again.",
+    echo: "Like the blue cave.",
   ),
   need(
     :icefall,
@@ -148,6 +217,14 @@ const high_camp: List<Scene> = [
     missed: "You melt more snow instead, which takes half the night.",
     echo: "Like the last two mouthfuls, one each.",
   ),
+  hers(
+    :high_camp,
+    :call(:cold),
+    opening: "She's been trying to do up the same zip for some time.",
+    understood: "It's your turn. You hold them until she swears, which is good.",
+    missed: "Her hands were freezing. By the time you notice, they take hours to thaw.",
+    echo: "Like the night you held my hands until I swore.",
+  ),
   Scene {
     stage: :high_camp,
     opening: "You lie side by side with your boots on. After tonight there's no more time to practice.",
@@ -163,6 +240,14 @@ const ridge: List<Scene> = [
     understood: "She gives you exactly one stride of rope.",
     missed: "You climb down into the gap and up the other side.",
     echo: "Like on the ridge, when you knew the length of my stride.",
+  ),
+  hers(
+    :ridge,
+    :call(:tight),
+    opening: "She's ahead, on the crest. There's a soft thump, and she's suddenly a foot shorter.",
+    understood: "The cornice drops away into the next country. She doesn't. You land her on the snow.",
+    missed: "The cornice goes, and she goes with it, ten meters. The rope holds. Nobody moves for a while.",
+    echo: "Like at the cornice, with a whole life on the line.",
   ),
   need(
     :ridge,
@@ -182,6 +267,14 @@ const last_step: List<Scene> = [
     understood: "The hold falls for a very long time. You stay where you are.",
     missed: "You fall the length of the loose rope, and have to climb it all again.",
     echo: "Like just now, when one word was enough.",
+  ),
+  hers(
+    :last_step,
+    :call(:rest),
+    opening: "Above the rock there's only a slope of snow, with sky on three sides. She turns her head.",
+    understood: "You wait, twenty steps from the top, so that you can take them together.",
+    missed: "She'd needed a rest. The rope pulls her onto her knees, and you go back for her.",
+    echo: "Twenty steps from the top, and nobody went ahead.",
   ),
 ]
 

@@ -1,4 +1,5 @@
 import ./phrase { Phrase }
+import ./request { Action, serves }
 
 test "the route only goes up" {
   expect scenes[0].stage == :base_camp
@@ -15,5 +16,13 @@ test "each call is first needed where there's breath to say it, and to ask about
 test "she has the breath for her questions about home" {
   for scene in scenes {
     if scene.task is :home(question) { expect Phrase(question).size() <= scene.stage.allowance }
+  }
+}
+
+test "exactly one action serves each of her requests" {
+  for scene in scenes {
+    if scene.task is :request(meaning, _) {
+      expect Action.all.count(action => serves(action, meaning)) == 1
+    }
   }
 }
