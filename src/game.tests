@@ -50,7 +50,7 @@ test "a camp lasts until the player is ready" {
   var game = Game()
   while game.scene().task is not :camp { game.play("") }
   expect game.after(["My son keeps bees", "bees", "yes", "bees"])
-    == "You: bees Ines: Bees. I remember. (Between you, that's “My son keeps bees”)"
+    == "You: bees Ines: Bees. I remember. (Between you, that's “My son keeps bees.”)"
   expect game.after(["I'm ready to go on"]).contains("THE GLACIER")
 }
 

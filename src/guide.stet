@@ -90,7 +90,7 @@ pub fn learned(entry: Entry) -> Text {
 
 // A sentence can't explain itself, so a new one is put in plain words.
 fn sense(entry: Entry) -> Text {
-  if entry.origin.sentence == entry.phrase.text {
+  if entry.meaning is :call(_) and entry.origin.sentence == entry.phrase.punctuated() {
     entry.meaning.plain()
   } else {
     entry.origin.sentence

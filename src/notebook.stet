@@ -97,11 +97,11 @@ pub fn Notebook.draft(
   } else if known.first_where(entry => phrase.is_part_of(entry.phrase)) is some(longer) {
     longer.origin
   } else if phrase.is_sentence() and meaning is :call(_) {
-    Origin { sentence: phrase.text, speaker, stage }
+    Origin { sentence: phrase.punctuated(), speaker, stage }
   } else if known.min_by(entry => entry.origin.speaker != speaker) is some(earlier) {
     earlier.origin
   } else {
-    Origin { sentence: meaning.plain(), speaker, stage }
+    Origin { sentence: Phrase(meaning.plain()).punctuated(), speaker, stage }
   }
 
   Entry { phrase, meaning, origin }

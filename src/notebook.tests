@@ -49,7 +49,7 @@ fn source(notebook: Notebook, line: Str, meaning: Meaning) -> Text {
 test "a phrase goes back to the sentence that it came from" {
   var notebook = three_sentences()
   agree(edit notebook, "Let the dog off the lead", slack)
-  expect source(notebook, "dog", slack) == "Let the dog off the lead"
+  expect source(notebook, "dog", slack) == "Let the dog off the lead."
   expect source(notebook, each("slack", "banana"), slack) == "Give me some slack on the rope."
   expect source(notebook, "Anna plays it every night", cello) == cello.plain()
   expect source(notebook, "tea", :call(:drink)) == "Pass me the flask."

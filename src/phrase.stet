@@ -41,13 +41,21 @@ pub fn Phrase.quotes(self, other: Phrase) -> Bool {
 }
 
 // The words with a capital letter and a new closing mark, as in "Some slack?".
-pub fn Phrase.ending_in(self, mark: Str) -> Text {
-  var text = ""
-  for c in @words().join(" ").chars {
-    text.push_char(if text.is_empty() { unicode.title_char(c) } else { c })
+pub fn Phrase.ending_in(self, mark: Str) -> Text { capitalized(@words().join(" ")) + mark }
+
+// The text as it would be written in a paragraph, since players seldom type capitals or periods.
+pub fn Phrase.punctuated(self) -> Text {
+  is_closed = @text.char_list().last() is some('.' | '!' | '?' | '…')
+  capitalized(@text) + if is_closed { "" } else { "." }
+}
+
+fn capitalized(text: Str) -> Text {
+  var output = ""
+  for c in text.chars {
+    output.push_char(if output.is_empty() { unicode.title_char(c) } else { c })
   }
 
-  text + mark
+  output
 }
 
 fn is_gap(c: Char) -> Bool {

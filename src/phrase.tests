@@ -37,3 +37,8 @@ test "words are counted whatever stands between them" (gaps: List<u8>) {
   line = gaps.map(gap => "it's" + marks[Int(gap) % marks.size]).join("")
   expect Phrase(line).size() == gaps.size
 }
+
+test "a sentence gets a capital and a period, if it lacks them" {
+  expect Phrase("my son, the beekeeper").punctuated() == "My son, the beekeeper."
+  expect Phrase("Are you there?").punctuated() == "Are you there?"
+}

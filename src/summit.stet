@@ -1,0 +1,116 @@
+// The conversation on the summit, kept so that it can be printed twice.
+import ./guide { quoted }
+import ./meaning { Meaning, answer_in }
+import ./notebook { Entry, Notebook }
+import ./phrase { Phrase }
+import ./script { Speaker, Stage }
+
+// A time lower down when the speaker got this meaning across, and what it has carried since.
+pub data Memento { meaning: Meaning, speaker: Speaker, stage: Stage, echo: Text }
+
+pub type Sense =
+  | meant(Entry)
+  | asked(Entry)
+  | assent  // She has understood, but has no word to answer with.
+  | puzzled
+  | unshared  // Nothing has been agreed about it.
+
+pub data Turn { speaker: Speaker, phrase: Phrase, sense: Sense }
+
+// The two printings have one of these for each turn.
+pub data Row { speaker: Speaker, text: Text }
+
+pub type Talk { pub readonly turns: List<Turn> = [] }
+
+pub fn Talk.new() -> Talk { Talk {} }
+
+pub fn Talk.add(edit self, turn: Turn) { @turns.push(turn) }
+
+// Records what the player's latest use of a phrase turned out to mean, which may be several turns
+// on.
+pub fn Talk.explain(edit self, phrase: Phrase, sense: Sense) {
+  at = @turns.find_last_where(turn => turn.speaker is :player and turn.phrase == phrase) else return
+  @turns[at].sense = sense
+}
+
+// One agreed word that neither has said up here yet, on the same topic as `heard` if she has one.
+pub fn Talk.fresh_word(self, notebook: Notebook, heard: Meaning) -> Entry? {
+  claim if result is some(word) {
+    notebook.entries.has(word)
+      and word.phrase.size() == 1
+      and notebook.can_only_mean(word.phrase, word.meaning)
+  }
+
+  notebook.entries
+    .filter(entry => entry.phrase.size() == 1 and not @has_covered(entry.meaning))
+    .filter(entry => notebook.can_only_mean(entry.phrase, entry.meaning))
+    .min_by(
+      entry => (
+        entry.meaning.topic() != heard.topic(),
+        entry.meaning is :call(_),
+        entry.origin.speaker != :player,
+      )
+    )
+}
+
+fn Talk.has_covered(self, meaning: Meaning) -> Bool {
+  @turns.any(turn => turn.sense is :meant(entry) and entry.meaning == meaning)
+}
+
+pub fn Talk.as_spoken(self) -> List<Row> {
+  claim result.size == @turns.size
+  claim every at, turn in @turns {
+    result[at] == Row { speaker: turn.speaker, text: turn.phrase.text }
+  }
+
+  @turns.map(turn => Row { speaker: turn.speaker, text: turn.phrase.text })
+}
+
+pub fn Talk.as_meant(self, mementos: [Memento]) -> List<Row> {
+  claim result.size == @turns.size
+  claim every at, turn in @turns { result[at].speaker == turn.speaker }
+
+  @turns.map(turn => Row { speaker: turn.speaker, text: gloss(turn, mementos) })
+}
+
+fn gloss(turn: Turn, mementos: [Memento]) -> Text {
+  match turn.sense {
+    :meant(entry) => in_full(entry, turn.speaker, mementos)
+    :asked(entry) => "Do you mean {quoted(entry.origin.sentence)} I want to get this right."
+    :assent => "Yes. I know what you mean, and I haven't a word to give you back."
+    :puzzled => "I don't know that one. I wish we'd had time for it."
+    :unshared => match answer_in(turn.phrase) {
+      some(:yes) => "Yes, just that."
+      some(:no) => "No, not that."
+      none => "{turn.phrase.ending_in(".")} [Only you know what this meant.]"
+    }
+  }
+}
+
+// The sentence that a word goes back to, and then everything that has happened to it since.
+fn in_full(entry: Entry, speaker: Speaker, mementos: [Memento]) -> Text {
+  origin = entry.origin
+  sentence = origin.sentence
+  is_own = origin.speaker == speaker
+  opening = if is_own {
+    sentence
+  } else {
+    "As you said at {origin.stage.title}: {quoted(sentence)}"
+  }
+
+  shared = mementos.filter(memento => memento.meaning == entry.meaning)
+  echoes = shared.filter(memento => memento.speaker == speaker).map(memento => memento.echo)
+  history = if not echoes.is_empty() {
+    echoes.join(" ")
+  } else if entry.meaning is :memory(_) and not is_own {
+    "I've carried that all the way up."
+  } else if shared.last() is some(latest) {
+    "I haven't forgotten {latest.stage.title}."
+  } else if is_own {
+    "I told you so at {origin.stage.title}, and it's still true."
+  } else {
+    "I was listening."
+  }
+
+  "{opening} {history}"
+}
