@@ -1,16 +1,21 @@
 // The climb as it's played: takes the player's lines, and adds what follows to the script.
 import ./guide
-import ./listener { Focus, Listener }
+import ./listener { Focus, Footing, Listener }
 import ./meaning { Meaning }
 import ./notebook { Entry }
 import ./phrase { Phrase }
 import ./request { Action, action_in, serves }
 import ./route { Outcomes, Scene, scenes }
-import ./script { Line, Script }
+import ./script { Line, Script, Speaker }
+import ./summit { Memento, Row, Sense, Talk, Turn }
 import ./voice
 
 // After this many lines that don't get a need across, the player manages without.
 const max_misses = 3
+
+// Each mishap above base camp costs a minute on the summit, down to the minimum.
+const max_summit_minutes = 8
+const min_summit_minutes = 3
 
 pub type Game {
   script: Script,
@@ -18,11 +23,14 @@ pub type Game {
   position: Size = 0,
   misses: Size = 0,
   request: Entry? = none,  // What she has asked for in this scene, if she found the words.
+  mementos: List<Memento> = [],
+  summit_minutes: Size = max_summit_minutes,
+  talk: Talk,
   pub readonly is_over: Bool = false,
 }
 
 pub fn Game.new() -> Game {
-  var game = Game { script: Script(), listener: Listener() }
+  var game = Game { script: Script(), listener: Listener(), talk: Talk() }
   game.open_scene()
   game
 }
@@ -46,6 +54,7 @@ pub fn Game.play(edit self, line: Str) {
   } else if phrase.size() == 0 {
     @script.note("There are no words in that. An empty line says nothing, and moves on.")
   } else if @script.say(:player, phrase) {
+    @record(:player, phrase, :unshared)
     @hear(phrase)
   } else {
     @script.note(guide.out_of_breath(phrase, @script.stage))
@@ -53,6 +62,7 @@ pub fn Game.play(edit self, line: Str) {
 }
 
 pub fn Game.quit(edit self) {
+  if @scene().task is :summit { return @descend() }
   @script.tell("You point down the mountain, and Ines nods. It'll still be there next year.")
   @is_over = true
 }
@@ -63,7 +73,7 @@ fn Game.focus(self) -> Focus {
   match @scene().task {
     :need(call, _) => :need(call)
     :home(_) => :home
-    :request(_, _) | :camp => :anything
+    :request(_, _) | :camp | :summit => :anything
   }
 }
 
@@ -81,17 +91,12 @@ fn Game.open_scene(edit self) {
       @script.note(guide.about_home)
     }
     :camp => @script.note(guide.at_camp(@listener.notebook, scene.stage))
+    :summit => @script.note(guide.at_summit(@summit_minutes))
   }
 }
 
 fn Game.next_scene(edit self) {
   @misses = 0
-  if @position + 1 == scenes.size {
-    @script.climb_to(:summit)
-    @is_over = true
-    return
-  }
-
   @position += 1
   @open_scene()
 }
@@ -99,14 +104,16 @@ fn Game.next_scene(edit self) {
 fn Game.keep_silent(edit self) {
   _ = @listener.settle(none)
   match @scene().task {
-    :need(_, outcomes) | :request(_, outcomes) => @go_without(outcomes)
+    :need(_, outcomes) | :request(_, outcomes) => @suffer(outcomes.missed)
     :home(_) | :camp => @next_scene()
+    :summit => @descend()
   }
 }
 
 fn Game.hear(edit self, phrase: Phrase) {
   if @listener.settle(phrase) is some(dropped) {
     @script.note("She lets {guide.quoted(dropped.phrase.text)} go. It stands for nothing new.")
+    @talk.explain(dropped.phrase, :unshared)
 
     // A whole sentence goes on to say what was meant instead.
     if not phrase.is_sentence() { return }
@@ -119,35 +126,48 @@ fn Game.hear(edit self, phrase: Phrase) {
 
   match @listener.hear(phrase, @script.stage, @focus()) {
     :acts(entry, footing) => {
-      _ = voice.speak(edit @script, voice.reply(@listener.notebook, entry))
-      is_wanted = @focus().wants(entry.meaning)
-      if guide.understood(@listener.notebook, entry, footing, is_wanted) is some(note) {
-        @script.note(note)
+      if @scene().task is :summit {
+        @answer_on_summit(entry, footing)
+      } else {
+        @act_on(entry, footing)
       }
-
-      @act_on(entry)
     }
     :asks(question) => {
-      _ = voice.speak(edit @script, voice.question(@listener.notebook, question.guess))
+      @speak(voice.question(@listener.notebook, question.guess), :asked(question.guess))
       @script.note(guide.asking(@listener.notebook, question.guess))
     }
     :nods => @script.note("She nods, and waits for more.")
     :puzzled => {
-      _ = voice.speak(edit @script, voice.puzzlement)
+      @speak(voice.puzzlement, :puzzled)
       @miss()
     }
   }
 }
 
-fn Game.act_on(edit self, entry: Entry) {
+fn Game.speak(edit self, choices: [Text], sense: Sense) {
+  phrase = voice.speak(edit @script, choices)
+  @record(:partner, phrase, sense)
+}
+
+fn Game.record(edit self, speaker: Speaker, phrase: Phrase, sense: Sense) {
+  if @scene().task is :summit { @talk.add(Turn { speaker, phrase, sense }) }
+}
+
+fn Game.act_on(edit self, entry: Entry, footing: Footing) {
+  @speak(voice.reply(@listener.notebook, entry), :assent)
+  is_wanted = @focus().wants(entry.meaning)
+  if guide.understood(@listener.notebook, entry, footing, is_wanted) is some(note) {
+    @script.note(note)
+  }
+
   match (@scene().task, entry.meaning) {
     (:need(needed, outcomes), :call(call)) if call == needed => {
       @script.tell(outcomes.understood)
-      @next_scene()
+      @succeed(entry.meaning, :player, outcomes)
     }
     (:need(_, _), _) => @miss()
     (:home(_), :memory(_)) | (:camp, :call(:onward)) => @next_scene()
-    (:request(_, _) | :home(_) | :camp, _) => {}
+    (:request(_, _) | :home(_) | :camp | :summit, _) => {}
   }
 }
 
@@ -176,23 +196,75 @@ fn Game.take_action(edit self, action: Action, meaning: Meaning, outcomes: Outco
     }
   }
 
-  @script.tell(
-    "{action.deed} {if serves(action, meaning) { outcomes.understood } else { outcomes.missed }}"
-  )
-  @next_scene()
+  if serves(action, meaning) {
+    @script.tell("{action.deed} {outcomes.understood}")
+    @succeed(meaning, :partner, outcomes)
+  } else {
+    @suffer("{action.deed} {outcomes.missed}")
+  }
 }
 
 fn Game.miss(edit self) {
+  if @scene().task is :summit { return @spend_minute() }
   :need(call, outcomes) = @scene().task else return
   @misses += 1
   if @misses < max_misses {
     @script.note(guide.reminder(@listener.notebook, call, @script.stage))
   } else {
-    @go_without(outcomes)
+    @suffer(outcomes.missed)
   }
 }
 
-fn Game.go_without(edit self, outcomes: Outcomes) {
-  @script.tell(outcomes.missed)
+fn Game.succeed(edit self, meaning: Meaning, speaker: Speaker, outcomes: Outcomes) {
+  @mementos.push(Memento { meaning, speaker, stage: @script.stage, echo: outcomes.echo })
   @next_scene()
+}
+
+fn Game.suffer(edit self, mishap: Str) {
+  @script.tell(mishap)
+  if @script.stage != :base_camp and @summit_minutes > min_summit_minutes {
+    @summit_minutes -= 1
+    @script.note("Time lost. You'll have {@summit_minutes} minutes on the summit.")
+  }
+
+  @next_scene()
+}
+
+// Up here she answers with a word of their shorthand, and nothing is explained until the way down.
+fn Game.answer_on_summit(edit self, heard: Entry, footing: Footing) {
+  @talk.explain(heard.phrase, :meant(heard))
+  if @talk.fresh_word(@listener.notebook, heard.meaning) is some(word) {
+    @say_word(word)
+  } else if @listener.notebook.can_only_mean(heard.phrase, heard.meaning) {
+    @say_word(heard)
+  } else {
+    @speak(["Yes."], :assent)
+  }
+
+  if footing is :provisional { @script.note(guide.provisional(heard)) }
+  @spend_minute()
+}
+
+fn Game.say_word(edit self, word: Entry) { @speak([word.phrase.ending_in(".")], :meant(word)) }
+
+fn Game.spend_minute(edit self) {
+  @summit_minutes -= 1
+  if @summit_minutes == 1 { @script.note("One minute left.") }
+  if @summit_minutes == 0 { @descend() }
+}
+
+fn Game.descend(edit self) {
+  @is_over = true
+  @script.tell("The wind gets up. She taps her watch, and you start down, on the same rope.")
+  if @talk.turns.is_empty() {
+    return @script.tell("Neither of you said a word on the summit.")
+  }
+
+  @print_rows("THE SUMMIT, AS SPOKEN", @talk.as_spoken())
+  @print_rows("THE SUMMIT, AS MEANT", @talk.as_meant(@mementos))
+}
+
+fn Game.print_rows(edit self, title: Str, rows: [Row]) {
+  @script.row("\n== {title} ==\n")
+  for row in rows { @script.row(row.speaker.saying(row.text)) }
 }

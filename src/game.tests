@@ -89,3 +89,48 @@ test "with no words in common, she can only gesture" {
   expect game.after(["2"]).contains("You land her on the snow.")
   expect game.listener.notebook.entries.is_empty()
 }
+
+// A climb with every mishap, and one memory that was cut down to "bees".
+fn on_summit() -> Game {
+  var game = Game()
+  while game.scene().task is not :camp { game.play("") }
+  _ = game.after(["my son keeps bees", "bees", "yes"])
+  game.keep_silent_until(:summit)
+  game
+}
+
+test "the summit conversation is printed as spoken, and then as meant" {
+  var game = on_summit()
+  ending = game.after(["bees", "love", ""])
+  expect game.is_over
+  expect ending.cut_text("== THE SUMMIT, AS SPOKEN == ").1
+    == """
+      You: bees Ines: Bees. You: love Ines: What?
+      == THE SUMMIT, AS MEANT ==
+      You: My son keeps bees. I told you so at Base Camp, and it's still true.
+      Ines: As you said at Base Camp: “My son keeps bees.” I've carried that all the way up.
+      You: Love. [Only you know what this meant.]
+      Ines: I don't know that one. I wish we'd had time for it.
+      """.replace("\n", " ")
+}
+
+test "a word that she checks on the summit is printed with the meaning that was confirmed" {
+  var game = on_summit()
+  ending = game.after(["son", "no", "son", "yes", ""])
+  expect ending.contains("AS MEANT == You: Son. [Only you know what this meant.] Ines: Do you mean")
+  expect ending.contains("You: My son keeps bees. I told you so")
+}
+
+test "mishaps shorten the stay, but there's always time for three words" {
+  var game = on_summit()
+  expect game.after(["bees", "bees"]).contains("One minute left.")
+  expect game.after(["bees"]).contains("AS MEANT")
+  expect game.is_over
+}
+
+test "leaving the game on the summit still prints the conversation" {
+  var game = on_summit()
+  _ = game.after(["bees"])
+  game.quit()
+  expect game.after([]).contains("AS MEANT")
+}

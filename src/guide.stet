@@ -46,6 +46,10 @@ pub fn at_camp(notebook: Notebook, stage: Stage) -> Text {
   "{advice}An empty line climbs on, to where you'll have {above.allowance} words."
 }
 
+pub fn at_summit(minutes: Int) -> Text {
+  "You can stay {minutes} minutes, and each word takes one. An empty line starts down."
+}
+
 // Of the things that have no single word yet, a memory of the player's if there is one.
 fn worth_shortening(notebook: Notebook) -> Entry? {
   notebook.meanings()
@@ -67,14 +71,7 @@ pub fn asking(notebook: Notebook, guess: Entry) -> Text {
 pub fn understood(notebook: Notebook, entry: Entry, footing: Footing, is_wanted: Bool) -> Text? {
   words = quoted(entry.phrase.text)
   meant = quoted(sense(entry))
-  if footing is :provisional {
-    return if entry.meaning == :memory(entry.phrase.text) {
-      "She'll keep that as a piece of home, unless you say no."
-    } else {
-      "She takes that to mean {meant} It'll stand unless you say no."
-    }
-  }
-
+  if footing is :provisional { return provisional(entry) }
   if entry.phrase.is_sentence() { return none }
   if not notebook.can_only_mean(entry.phrase, entry.meaning) {
     return "{words} fits something else too, so she'll ask every time."
@@ -82,6 +79,14 @@ pub fn understood(notebook: Notebook, entry: Entry, footing: Footing, is_wanted:
 
   if footing is :agreed { return learned(entry) }
   if is_wanted { none } else { "Between you, that's {meant}" }
+}
+
+pub fn provisional(entry: Entry) -> Text {
+  if entry.meaning == :memory(entry.phrase.text) {
+    "She'll keep that as a piece of home, unless you say no."
+  } else {
+    "She takes that to mean {quoted(sense(entry))} It'll stand unless you say no."
+  }
 }
 
 pub fn learned(entry: Entry) -> Text {

@@ -11,6 +11,7 @@ pub type Task =
   | request(Meaning, Outcomes)  // She has to.
   | home(Text)                  // She asks this question about home.
   | camp                        // They can talk for as long as they like.
+  | summit                      // They can talk until the time runs out.
 
 pub data Scene { stage: Stage, opening: Text, task: Task }
 
@@ -278,5 +279,14 @@ const last_step: List<Scene> = [
   ),
 ]
 
+const summit = Scene {
+  stage: :summit,
+  opening: """
+    Then there's no more up. The shadow of the mountain lies across two countries, and somewhere past
+    the end of it is home. Ines pulls down her scarf and looks at you. It's a good time to say things.
+    """,
+  task: :summit,
+}
+
 pub const scenes: List<Scene> =
-  base_camp + glacier + camp_one + icefall + high_camp + ridge + last_step
+  base_camp + glacier + camp_one + icefall + high_camp + ridge + last_step + [summit]

@@ -2,7 +2,7 @@ import ./phrase { Phrase }
 import ./request { Action, serves }
 
 test "the route only goes up" {
-  expect scenes[0].stage == :base_camp
+  expect scenes[0].stage == :base_camp and scenes.last() == summit
   expect scenes.map(scene => Int(scene.stage)).is_sorted()
 }
 
