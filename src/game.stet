@@ -48,6 +48,8 @@ pub fn Game.play(edit self, line: Str) {
   phrase = Phrase(line)
   if phrase.text.is_empty() {
     @keep_silent()
+  } else if phrase.text.strip_prefix("/") is some(command) {
+    @run_command(command)
   } else if @scene().task is :request(meaning, outcomes)
       and action_in(phrase.text) is some(action) {
     @take_action(action, meaning, outcomes)
@@ -65,6 +67,17 @@ pub fn Game.quit(edit self) {
   if @scene().task is :summit { return @descend() }
   @script.tell("You point down the mountain, and Ines nods. It'll still be there next year.")
   @is_over = true
+}
+
+fn Game.run_command(edit self, command: Str) {
+  rows = match command.lower_ascii() {
+    "quit" => return @quit()
+    "words" => guide.word_list(@listener.notebook)
+    "help" => guide.help
+    else => return @script.note("The commands are /words, /help and /quit.")
+  }
+
+  for row in [""] + rows + [""] { @script.row(row) }
 }
 
 fn Game.scene(self) -> Scene { scenes[@position] }
@@ -241,7 +254,7 @@ fn Game.answer_on_summit(edit self, heard: Entry, footing: Footing) {
     @speak(["Yes."], :assent)
   }
 
-  if footing is :provisional { @script.note(guide.provisional(heard)) }
+  if footing is :provisional and @summit_minutes > 1 { @script.note(guide.provisional(heard)) }
   @spend_minute()
 }
 

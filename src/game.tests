@@ -134,3 +134,22 @@ test "leaving the game on the summit still prints the conversation" {
   game.quit()
   expect game.after([]).contains("AS MEANT")
 }
+
+test "the word list shows each sentence with its fragments, and warns of ambiguous ones" {
+  var game = Game()
+  expect game.after(["/words"]) == "You have no words in common yet."
+  _ = game.after(["more rope over here", "2", "rope", "yes"])
+  expect game.after(["/words"])
+    == """
+      ROPES More rope over here.
+      Take in the rope! Reel me in like one of my father's sardines.
+      = Rope (fits something else too, so she'll ask)
+      """.replace("\n", " ")
+}
+
+test "a command takes no breath, and leaves a question open" {
+  var game = Game()
+  _ = game.after(["banana", each("/words", "/HELP", "/dance")])
+  expect game.after(["yes"]).contains("The rope eases")
+  expect game.after(["/quit"]).contains("next year") and game.is_over
+}

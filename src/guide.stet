@@ -4,10 +4,23 @@ import ./meaning { Call }
 import ./notebook { Entry, Notebook }
 import ./phrase { Phrase, min_sentence_words }
 import ./request { Action }
-import ./script { Stage }
+import ./script { Stage, hanging }
 
 // Above this, the player is only reminded of a phrase after a miss.
 pub const last_coached_stage: Stage = :camp_one
+
+pub const help: List<Text> = [
+  "FEW WORDS AT ALTITUDE",
+  "",
+  "Type what you want to say to Ines, your partner. The higher you climb, the",
+  "fewer words you'll have, so shorten what has worked while there's still time",
+  "to be misunderstood. On the summit you'll have one word each.",
+  "",
+  "  (empty line)  say nothing, and move on",
+  "  /words        list the shorthand that you share",
+  "  /help         show this again",
+  "  /quit         turn back",
+]
 
 pub const about_home: Text =
   "Answer in a sentence of {min_sentence_words} words or more. She'll remember it as you put it."
@@ -21,6 +34,42 @@ pub fn out_of_breath(phrase: Phrase, stage: Stage) -> Text {
 pub fn action_menu() -> List<Text> {
   labels = Action.all.map(action => "{Int(action) + 1} {action.label}".pad_end(20))
   labels.chunks(3).map(row => "        {row.join("").trim_end()}")
+}
+
+// Each established sentence, and below it the fragments that stand for the same thing.
+pub fn word_list(notebook: Notebook) -> List<Text> {
+  if notebook.entries.is_empty() { return ["You have no words in common yet."] }
+
+  var rows = List<Text>()
+  for topic, meanings in notebook.meanings()
+      .sorted_by(meaning => Int(meaning.topic()))
+      .group_by(meaning => meaning.topic()) {
+    rows.push(topic.name.upper_ascii())
+    for meaning in meanings {
+      rows.append(meaning_rows(notebook, notebook.entries_for(meaning)))
+    }
+  }
+
+  rows
+}
+
+fn meaning_rows(notebook: Notebook, entries: [Entry]) -> List<Text> {
+  var rows = List<Text>()
+  for sentence, same in entries.group_by(entry => entry.origin.sentence) {
+    rows.push(hanging("  ", sentence))
+    for entry in same {
+      if entry.phrase.punctuated() == sentence { continue }
+      warning = if notebook.can_only_mean(entry.phrase, entry.meaning) {
+        ""
+      } else {
+        " (fits something else too, so she'll ask)"
+      }
+
+      rows.push(hanging("    = ", entry.phrase.ending_in(warning)))
+    }
+  }
+
+  rows
 }
 
 pub fn reminder(notebook: Notebook, call: Call, stage: Stage) -> Text {

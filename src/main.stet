@@ -2,6 +2,7 @@
 import cli
 import io
 import ./game { Game }
+import ./guide
 import ./script { Line }
 
 // Climb with a partner as the air shortens your sentences.
@@ -19,6 +20,7 @@ fn show(lines: [Line], is_typed: Bool) {
 
 fn climb() {
   is_typed = Terminal.is_terminal(:input) and Terminal.is_terminal(:output)
+  for row in guide.help { Console.print(row) }
   var game = Game(), input = io.stdin()
   loop {
     show(game.take_lines(), is_typed)
