@@ -4,16 +4,20 @@ import ./phrase { Phrase }
 pub type Topic = ropes | rests | weather | home
 
 // The things that any climber might need to say. `question` asks whether that's what was meant.
-pub table Call | topic: Topic | plain: Str                | question: Str {
-  slack        | :ropes       | "Give me some slack."     | "You want more slack?"
-  tight        | :ropes       | "Keep the rope tight."    | "You want it tighter?"
-  rest         | :rests       | "I need to rest."         | "You need a rest?"
-  drink        | :rests       | "Pass me the flask."      | "You want the flask?"
-  onward       | :rests       | "I'm ready to go on."     | "Ready to go on?"
-  storm        | :weather     | "There's a storm coming." | "Is bad weather coming?"
-  cold         | :weather     | "My hands are freezing."  | "Are you getting cold?"
-  clear        | :weather     | "Look at that view."      | "You mean the view?"
-  glad         | :home        | "I'm glad you're here."   | "Are you thanking me?"
+pub table Call | topic: Topic | plain: Str                  | question: Str {
+  slack        | :ropes       | "Give me some slack."       | "You want more slack?"
+  tight        | :ropes       | "Keep the rope tight."      | "You want it tighter?"
+  knots        | :ropes       | "Will you check my knot?"   | "You mean the knots?"
+  rest         | :rests       | "I need to rest."           | "You need a rest?"
+  drink        | :rests       | "Pass me the flask."        | "You want the flask?"
+  onward       | :rests       | "I'm ready to go on."       | "Ready to go on?"
+  health       | :rests       | "How are you doing?"        | "You're asking about me?"
+  storm        | :weather     | "There's a storm coming."   | "Is bad weather coming?"
+  cold         | :weather     | "My hands are freezing."    | "Are you getting cold?"
+  clear        | :weather     | "Look at that view."        | "You mean the view?"
+  forecast     | :weather     | "What will the weather do?" | "You want the forecast?"
+  afraid       | :home        | "I'm scared of this."       | "Are you feeling scared?"
+  glad         | :home        | "I'm glad you're here."     | "Are you thanking me?"
 }
 
 // A memory is anything that either climber says about home, in their own words.
@@ -42,15 +46,19 @@ pub fn Meaning.question(self) -> Phrase {
 }
 
 table cues(call: Call) -> Str {
-  :slack  => "slack, slacken, loose, loosen, looser, pay out, let out, feed, more rope, extra rope"
-  :tight  => "tight, tighten, tighter, taut, tension, take in, pull, haul, reel, hold me, catch me"
-  :rest   => "rest, stop, pause, break, breather, breath, wait, sit, tired, exhausted, hold on"
-  :drink  => "drink, water, tea, flask, thirsty, sip, parched"
-  :onward => "go on, lets go, onward, ready, keep going, move on, carry on, climb on, set off"
-  :storm  => "storm, cloud, thunder, lightning, blizzard, wind, bad weather, shelter, snow coming"
-  :cold   => "cold, freezing, frozen, numb, frostbite, shivering, fingers, warm"
-  :clear  => "view, clear, clearing, beautiful, stars, sun, sunrise, sunset, gorgeous"
-  :glad   => "thank, glad, grateful, love you, trust you, without you, proud"
+  :slack    => "slack, slacken, loose, loosen, looser, pay out, let out, feed, more rope, extra rope"
+  :tight    => "tight, tighten, tighter, taut, tension, take in, pull, haul, reel, hold me, catch me"
+  :knots    => "knot, harness, anchor, belay, carabiner, tie in, tied in"
+  :rest     => "rest, stop, pause, break, breather, breath, wait, sit, tired, exhausted, hold on"
+  :drink    => "drink, water, tea, flask, thirsty, sip, parched"
+  :onward   => "go on, lets go, onward, ready, keep going, move on, carry on, climb on, set off"
+  :health   => "how are you, you ok, you okay, you all right, you alright, holding up, you feel"
+  :storm    => "storm, cloud, thunder, lightning, blizzard, wind, bad weather, shelter, snow coming"
+  :cold     => "cold, freezing, frozen, numb, frostbite, shivering, fingers, warm"
+  :clear    => "view, clear, clearing, beautiful, stars, sun, sunrise, sunset, gorgeous"
+  :forecast => "weather, forecast, sky, snow, rain"
+  :afraid   => "scared, afraid, frightened, terrified, nervous, worried, fear"
+  :glad     => "thank, glad, grateful, love you, trust you, without you, proud"
 }
 
 const home_cues = """
@@ -78,7 +86,11 @@ const hedge_phrases: List<Phrase> = phrases(hedges)
 const filler_keys: Set<Text> = Set.of(Phrase(fillers).keys)
 
 pub fn calls_in(phrase: Phrase) -> List<Call> {
-  Call.all.filter(call => cues_by_call[Int(call)].any(cue => phrase.quotes(cue)))
+  named = Call.all.filter(call => cues_by_call[Int(call)].any(cue => phrase.quotes(cue)))
+
+  // "Bad weather" or "a clear sky" says something definite, so it isn't also a question.
+  is_definite = named.any(call => call.topic is :weather and call != :forecast)
+  named.filter(call => not (is_definite and call == :forecast))
 }
 
 pub fn mentions_home(phrase: Phrase) -> Bool { home_phrases.any(cue => phrase.quotes(cue)) }

@@ -10,6 +10,8 @@ test "a call can be put in many ways" {
   expect calls_in(Phrase("Hold me, I'm going to fall")) == [:tight]
   expect calls_in(Phrase("Those clouds look nasty to me")) == [:storm]
   expect calls_in(Phrase("Thanks for all of this")) == [:glad]
+  expect calls_in(Phrase("What's the weather going to be like?")) == [:forecast]
+  expect calls_in(Phrase("Bad weather on the way")) == [:storm]
   expect calls_in(Phrase("Take in the slack")) == [:slack, :tight]
   expect calls_in(Phrase("An interesting restaurant")).is_empty()
 }

@@ -68,15 +68,19 @@ pub fn telling_words(notebook: Notebook, meaning: Meaning) -> List<Phrase> {
 }
 
 table call_replies(call: Call) -> (Text, Text) {
-  :slack  => ("Paying out. Take all the rope you need.", "All yours.")
-  :tight  => ("Taking in. You're not going anywhere.", "Got you.")
-  :rest   => ("Then we stop. The mountain will wait.", "No hurry.")
-  :drink  => ("Here. It was tea when we left.", "Here.")
-  :onward => ("Good. Same pace, and I'm right behind.", "With you.")
-  :storm  => ("I see it now. Heads down.", "Seen it.")
-  :cold   => ("Hands inside my jacket. Don't argue.", "Come here.")
-  :clear  => ("Oh. I'd only been watching my boots.", "Oh, look.")
-  :glad   => ("There's nobody else I'd tie on to.", "Me too.")
+  :slack    => ("Paying out. Take all the rope you need.", "All yours.")
+  :tight    => ("Taking in. You're not going anywhere.", "Got you.")
+  :knots    => ("Checked, and checked again. Now do mine.", "All good.")
+  :rest     => ("Then we stop. The mountain will wait.", "No hurry.")
+  :drink    => ("Here. It was tea when we left.", "Here.")
+  :onward   => ("Good. Same pace, and I'm right behind.", "With you.")
+  :health   => ("Everything hurts, and I wouldn't be anywhere else.", "Still here.")
+  :storm    => ("I see it now. Heads down.", "Seen it.")
+  :cold     => ("Hands inside my jacket. Don't argue.", "Come here.")
+  :clear    => ("Oh. I'd only been watching my boots.", "Oh, look.")
+  :forecast => ("It'll do as it likes. Watch the west.", "Watch west.")
+  :afraid   => ("So am I. It keeps us careful.", "I'm here.")
+  :glad     => ("There's nobody else I'd tie on to.", "Me too.")
 }
 
 const new_memory_replies: List<Text> = [
