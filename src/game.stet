@@ -103,7 +103,7 @@ fn Game.open_scene(edit self) {
       _ = voice.speak(edit @script, [question, "Home?"])
       @script.note(guide.about_home)
     }
-    :camp => @script.note(guide.at_camp(@listener.notebook, scene.stage))
+    :camp => @script.note(guide.at_camp(@listener.notebook, @listener.provisional, scene.stage))
     :summit => @script.note(guide.at_summit(@summit_minutes))
   }
 }
@@ -133,7 +133,7 @@ fn Game.hear(edit self, phrase: Phrase) {
   }
 
   if @scene().task is :request(meaning, _) {
-    @script.note("She needs you to do something. Choose a number.")
+    @script.note("Talk won't help, so she tries again.")
     return @make_request(meaning)
   }
 
@@ -146,8 +146,9 @@ fn Game.hear(edit self, phrase: Phrase) {
       }
     }
     :asks(question) => {
-      @speak(voice.question(@listener.notebook, question.guess), :asked(question.guess))
-      @script.note(guide.asking(@listener.notebook, question.guess))
+      spoken = voice.speak(edit @script, voice.question(@listener.notebook, question.guess))
+      @record(:partner, spoken, :asked(question.guess))
+      @script.note(guide.asking(@listener.notebook, question.guess, spoken))
     }
     :nods => @script.note("She nods, and waits for more.")
     :puzzled => {
@@ -197,6 +198,7 @@ fn Game.make_request(edit self, meaning: Meaning) {
     @script.note("She has no words short enough, and can only wave an arm.")
   }
 
+  @script.note("What do you do? Answer with a number.")
   for row in guide.action_menu() { @script.row(row) }
 }
 
@@ -222,7 +224,7 @@ fn Game.miss(edit self) {
   :need(call, outcomes) = @scene().task else return
   @misses += 1
   if @misses < max_misses {
-    @script.note(guide.reminder(@listener.notebook, call, @script.stage))
+    @script.note("You still need this. {guide.reminder(@listener.notebook, call, @script.stage)}")
   } else {
     @suffer(outcomes.missed)
   }

@@ -30,9 +30,7 @@ test "a line that's too long isn't spoken, and changes nothing" {
 
 test "she waits for an answer before she acts" {
   var game = Game()
-  expect game.after(["banana"]) == """
-    You: banana Ines: Banana? You want more slack? (She's asking if you mean “Give me some slack.” Yes or no?)
-    """
+  expect game.after(["banana"]) == "You: banana Ines: Banana? You want more slack? (Yes or no?)"
   expect game.position == 0
   expect game.after(["yes"])
     .contains("(“banana” now stands for “Give me some slack.”) The rope eases")
@@ -57,12 +55,15 @@ test "a camp lasts until the player is ready" {
 test "words that were never agreed on are no use high up" {
   var game = Game()
   game.keep_silent_until(:ridge)
-  expect game.after(["slack"]).contains("Ines: Say again? (You never agreed on words for this")
+  expect game.after(["slack"])
+    .contains("Ines: Say again? (You still need this. You never agreed on words for this")
 }
 
 test "her words are learned only if the player does what she needed" {
   var game = Game()
-  expect game.after([""]).contains("my father's sardines. 1 pay out rope 2 take in rope")
+  expect game.after([""]).contains(
+    "my father's sardines. (What do you do? Answer with a number.) 1 pay out rope 2 take in rope"
+  )
   action = each(Action.all)
   _ = game.after(["{Int(action) + 1}"])
   expect game.listener.notebook.can_only_mean(Phrase("sardines"), tight) == (action == :take_in)
@@ -71,7 +72,7 @@ test "her words are learned only if the player does what she needed" {
 
 test "she repeats a request for as long as the player only talks" {
   var game = Game()
-  expect game.after(["", "what?", "7"]).contains("Choose a number.) Ines: Take in the rope!")
+  expect game.after(["", "what?", "7"]).contains("she tries again.) Ines: Take in the rope!")
   expect game.position == 1
 }
 
@@ -152,4 +153,12 @@ test "a command takes no breath, and leaves a question open" {
   _ = game.after(["banana", each("/words", "/HELP", "/dance")])
   expect game.after(["yes"]).contains("The rope eases")
   expect game.after(["/quit"]).contains("next year") and game.is_over
+}
+
+test "a question that's only a word is spelled out, and a camp suggests the latest memory" {
+  var game = Game()
+  while game.scene().task is not :home(_) { game.play("") }
+  expect game.after(["My son keeps bees"]).contains("fewer words of “My son keeps bees”")
+  expect game.after(["bees"])
+    == "You: bees Ines: Keeps? (She's asking if you mean “My son keeps bees.” Yes or no?)"
 }

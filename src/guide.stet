@@ -14,7 +14,8 @@ pub const help: List<Text> = [
   "",
   "Type what you want to say to Ines, your partner. The higher you climb, the",
   "fewer words you'll have, so shorten what has worked while there's still time",
-  "to be misunderstood. On the summit you'll have one word each.",
+  "to be misunderstood. Keep half of the words and she'll follow. Cut deeper,",
+  "and she'll check. On the summit you'll have one word each.",
   "",
   "  (empty line)  say nothing, and move on",
   "  /words        list the shorthand that you share",
@@ -84,15 +85,16 @@ pub fn reminder(notebook: Notebook, call: Call, stage: Stage) -> Text {
   }
 }
 
-pub fn at_camp(notebook: Notebook, stage: Stage) -> Text {
+// `latest` is the line that the player has just said, if it isn't in the notebook yet.
+pub fn at_camp(notebook: Notebook, latest: Entry?, stage: Stage) -> Text {
   above = Stage.all[Int(stage) + 1]
-  advice = if worth_shortening(notebook) is some(entry) {
-    "You could try just a few words of {quoted(entry.phrase.text)} "
+  advice = if (latest else worth_shortening(notebook)) is some(entry) {
+    " Before that, you could try fewer words of {quoted(entry.phrase.text)}"
   } else {
     ""
   }
 
-  "{advice}An empty line climbs on, to where you'll have {above.allowance} words."
+  "An empty line climbs on, to where you'll have {above.allowance} words.{advice}"
 }
 
 pub fn at_summit(minutes: Int) -> Text {
@@ -107,13 +109,12 @@ fn worth_shortening(notebook: Notebook) -> Entry? {
     .min_by(entry => (entry.origin.speaker != :player, entry.meaning is :call(_)))
 }
 
-// Spells out her question, so that a yes is never given blind.
-pub fn asking(notebook: Notebook, guess: Entry) -> Text {
+// Spells out her question if she couldn't, so that a yes is never given blind.
+pub fn asking(notebook: Notebook, guess: Entry, question: Phrase) -> Text {
   count = notebook.readings(guess.phrase).size
   doubt = if count > 1 { "{quoted(guess.phrase.text)} could be {count} things. " } else { "" }
-  is_new_memory = guess.meaning is :memory(_) and notebook.entries_for(guess.meaning).is_empty()
-  subject = if is_new_memory { "something about home." } else { quoted(sense(guess)) }
-  "{doubt}She's asking if you mean {subject} Yes or no?"
+  if question.quotes(guess.meaning.question()) { return "{doubt}Yes or no?" }
+  "{doubt}She's asking if you mean {quoted(sense(guess))} Yes or no?"
 }
 
 // Says how she took a line, unless that's plain from what happens next.

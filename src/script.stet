@@ -78,8 +78,11 @@ const page_width = 78
 
 // Wraps the text to the page, with `lead` before its first row, and the others indented to match.
 pub fn hanging(lead: Str, text: Str) -> Text {
-  rows =
-    wrapping.at_spaces(text, F64(page_width - lead.size), word => F64(unicode.display_width(word)))
+  rows = wrapping.at_spaces(
+    text.replace("\n", " "),
+    F64(page_width - lead.size),
+    word => F64(unicode.display_width(word)),
+  )
   lead + rows.join("\n" + " ".repeat(lead.size))
 }
 

@@ -25,3 +25,7 @@ test "long speech wraps beside the speaker's name" {
   expect Speaker.partner.saying("avalanche ".repeat(8))
     == "  Ines: {"avalanche ".repeat(6)}avalanche\n        avalanche"
 }
+
+test "a paragraph is wrapped afresh, wherever its source was broken" {
+  expect Line.story("Halfway\nup").text() == "\nHalfway up"
+}
