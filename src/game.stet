@@ -13,7 +13,8 @@ import ./voice
 // After this many lines that don't get a need across, the player manages without.
 const max_misses = 3
 
-// Each mishap above base camp costs a minute on the summit, down to the minimum.
+// Each mishap above base camp costs a minute on the summit, down to the minimum. Where it's too
+// exposed to stand and talk, so does a scene in which she has to check.
 const max_summit_minutes = 8
 const min_summit_minutes = 3
 
@@ -22,7 +23,8 @@ pub type Game {
   listener: Listener,
   position: Size = 0,
   misses: Size = 0,
-  request: Entry? = none,  // What she has asked for in this scene, if she found the words.
+  has_checked: Bool = false,  // Whether she has had to ask in this scene.
+  request: Entry? = none,     // What she has asked for in this scene, if she found the words.
   mementos: List<Memento> = [],
   summit_minutes: Size = max_summit_minutes,
   talk: Talk,
@@ -110,6 +112,7 @@ fn Game.open_scene(edit self) {
 
 fn Game.next_scene(edit self) {
   @misses = 0
+  @has_checked = false
   @position += 1
   @open_scene()
 }
@@ -148,6 +151,11 @@ fn Game.hear(edit self, phrase: Phrase) {
     :asks(question) => {
       spoken = voice.speak(edit @script, voice.question(@listener.notebook, question.guess))
       @record(:partner, spoken, :asked(question.guess))
+      if @script.stage is :ridge | :last_step and not @has_checked {
+        @lose_minute("Checking takes time, up here.")
+      }
+
+      @has_checked = true
       @script.note(guide.asking(@listener.notebook, question.guess, spoken))
     }
     :nods => @script.note("She nods, and waits for more.")
@@ -237,12 +245,14 @@ fn Game.succeed(edit self, meaning: Meaning, speaker: Speaker, outcomes: Outcome
 
 fn Game.suffer(edit self, mishap: Str) {
   @script.tell(mishap)
-  if @script.stage != :base_camp and @summit_minutes > min_summit_minutes {
-    @summit_minutes -= 1
-    @script.note("Time lost. You'll have {@summit_minutes} minutes on the summit.")
-  }
-
+  if @script.stage != :base_camp { @lose_minute("Time lost.") }
   @next_scene()
+}
+
+fn Game.lose_minute(edit self, reason: Str) {
+  if @summit_minutes <= min_summit_minutes { return }
+  @summit_minutes -= 1
+  @script.note("{reason} You'll have {@summit_minutes} minutes on the summit.")
 }
 
 // Up here she answers with a word of their shorthand, and nothing is explained until the way down.

@@ -162,3 +162,23 @@ test "a question that's only a word is spelled out, and a camp suggests the late
   expect game.after(["bees"])
     == "You: bees Ines: Keeps? (She's asking if you mean “My son keeps bees.” Yes or no?)"
 }
+
+// Skips to the first scene of a stage, without the mishaps on the way.
+fn Game.jump_to(edit self, stage: Stage) {
+  @position = scenes.find_where(scene => scene.stage == stage) else panic("every stage has a scene")
+  @open_scene()
+}
+
+test "on the ridge a check costs a minute, and shorthand from lower down saves it" {
+  var game = Game()
+  _ = game.after(["Give me some slack"])
+  game.jump_to(:high_camp)
+  is_practiced = each(false, true)
+  if is_practiced { _ = game.after(["slack", "yes"]) }
+  expect game.summit_minutes == 8
+
+  game.jump_to(:ridge)
+  if not is_practiced { _ = game.after(["slack", "slack"]) }
+  expect game.after([if is_practiced { "slack" } else { "yes" }]).contains("one stride of rope")
+  expect game.summit_minutes == if is_practiced { 8 } else { 7 }
+}

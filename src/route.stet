@@ -228,7 +228,7 @@ const high_camp: List<Scene> = [
   ),
   Scene {
     stage: :high_camp,
-    opening: "You lie side by side with your boots on. After tonight there's no more time to practice.",
+    opening: "You lie side by side with your boots on. Tomorrow, every word that she has to check will cost you daylight.",
     task: :camp,
   },
 ]
