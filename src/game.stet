@@ -105,7 +105,13 @@ fn Game.open_scene(edit self) {
       _ = voice.speak(edit @script, [question, "Home?"])
       @script.note(guide.about_home)
     }
-    :camp => @script.note(guide.at_camp(@listener.notebook, @listener.provisional, scene.stage))
+    :camp => {
+      if voice.keepsake(@listener.notebook, scene.stage.allowance) is some(keepsake) {
+        @say_shorthand(keepsake)
+      }
+
+      @script.note(guide.at_camp(@listener.notebook, @listener.provisional, scene.stage))
+    }
     :summit => @script.note(guide.at_summit(@summit_minutes))
   }
 }
@@ -259,9 +265,9 @@ fn Game.lose_minute(edit self, reason: Str) {
 fn Game.answer_on_summit(edit self, heard: Entry, footing: Footing) {
   @talk.explain(heard.phrase, :meant(heard))
   if @talk.fresh_word(@listener.notebook, heard.meaning) is some(word) {
-    @say_word(word)
+    @say_shorthand(word)
   } else if @listener.notebook.can_only_mean(heard.phrase, heard.meaning) {
-    @say_word(heard)
+    @say_shorthand(heard)
   } else {
     @speak(["Yes."], :assent)
   }
@@ -270,7 +276,9 @@ fn Game.answer_on_summit(edit self, heard: Entry, footing: Footing) {
   @spend_minute()
 }
 
-fn Game.say_word(edit self, word: Entry) { @speak([word.phrase.ending_in(".")], :meant(word)) }
+fn Game.say_shorthand(edit self, entry: Entry) {
+  @speak([entry.phrase.ending_in(".")], :meant(entry))
+}
 
 fn Game.spend_minute(edit self) {
   @summit_minutes -= 1

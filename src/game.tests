@@ -182,3 +182,11 @@ test "on the ridge a check costs a minute, and shorthand from lower down saves i
   expect game.after([if is_practiced { "slack" } else { "yes" }]).contains("one stride of rope")
   expect game.summit_minutes == if is_practiced { 8 } else { 7 }
 }
+
+test "at a camp she brings up the player's memory, in the player's shorthand" {
+  var game = Game()
+  while game.scene().task is not :camp { game.play("") }
+  _ = game.after(["my son keeps bees", "bees", "yes"])
+  game.jump_to(:high_camp)
+  expect game.after(["", ""]).contains("daylight. Ines: Bees.")
+}

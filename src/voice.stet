@@ -98,3 +98,18 @@ fn memory_replies(notebook: Notebook, heard: Phrase, sentence: Str) -> (Text, Te
   told = notebook.meanings().count(meaning => meaning is :memory(_))
   (new_memory_replies[told % new_memory_replies.size], "I'll remember.")
 }
+
+// A fragment for one of the player's memories, which she can bring up unasked.
+pub fn keepsake(notebook: Notebook, allowance: Int) -> Entry? {
+  claim if result is some(entry) {
+    notebook.entries.has(entry) and notebook.can_only_mean(entry.phrase, entry.meaning)
+  }
+
+  notebook.entries.last_where(entry => {
+    entry.meaning is :memory(_)
+      and entry.origin.speaker is :player
+      and not entry.phrase.is_sentence()
+      and entry.phrase.size() <= allowance
+      and notebook.can_only_mean(entry.phrase, entry.meaning)
+  })
+}
