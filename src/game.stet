@@ -218,19 +218,17 @@ fn Game.make_request(edit self, meaning: Meaning) {
 
 fn Game.take_action(edit self, action: Action, meaning: Meaning, outcomes: Outcomes) {
   _ = @listener.settle(none)
-  if @request.take() is some(said) {
+  if not serves(action, meaning) { return @suffer("{action.deed} {outcomes.missed}") }
+
+  @script.tell("{action.deed} {outcomes.understood}")
+  if @request is some(said) {
     is_new = not @listener.notebook.knows(said.phrase, said.meaning)
     if @listener.watch(said, action) and is_new and not said.phrase.is_sentence() {
       @script.note(guide.learned(said))
     }
   }
 
-  if serves(action, meaning) {
-    @script.tell("{action.deed} {outcomes.understood}")
-    @succeed(meaning, :partner, outcomes)
-  } else {
-    @suffer("{action.deed} {outcomes.missed}")
-  }
+  @succeed(meaning, :partner, outcomes)
 }
 
 fn Game.miss(edit self) {

@@ -86,7 +86,7 @@ pub fn reminder(notebook: Notebook, call: Call, stage: Stage) -> Text {
 }
 
 // `latest` is the line that the player has just said, if it isn't in the notebook yet.
-pub fn at_camp(notebook: Notebook, latest: Entry?, stage: Stage) -> Text {
+pub fn at_camp(notebook: Notebook, take latest: Entry?, stage: Stage) -> Text {
   above = Stage.all[Int(stage) + 1]
   advice = if (latest else worth_shortening(notebook)) is some(entry) {
     " Before that, you could try fewer words of {quoted(entry.phrase.text)}"

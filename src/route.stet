@@ -179,7 +179,7 @@ const icefall: List<Scene> = [
     :icefall,
     :call(:slack),
     opening: "She leads around a tower of ice, out of sight. Her voice comes back in pieces.",
-    understood: "She has been listening to how you say it. The rope slides away around the corner.",
+    understood: "It slides away around the corner, and a whoop comes back.",
     missed: "She'd wanted slack. She has to climb all the way back to tell you so.",
     echo: "Like when I couldn't see you, and you knew anyway.",
   ),
