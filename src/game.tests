@@ -108,7 +108,7 @@ test "the summit conversation is printed as spoken, and then as meant" {
     == """
       You: bees Ines: Bees. You: love Ines: What?
       == THE SUMMIT, AS MEANT ==
-      You: My son keeps bees. I told you so at Base Camp, and it's still true.
+      You: My son keeps bees. I told you that at Base Camp, and it's still true.
       Ines: As you said at Base Camp: “My son keeps bees.” I've carried that all the way up.
       You: Love. [Only you know what this meant.]
       Ines: I don't know that one. I wish we'd had time for it.
@@ -118,8 +118,10 @@ test "the summit conversation is printed as spoken, and then as meant" {
 test "a word that she checks on the summit is printed with the meaning that was confirmed" {
   var game = on_summit()
   ending = game.after(["son", "no", "son", "yes", ""])
-  expect ending.contains("AS MEANT == You: Son. [Only you know what this meant.] Ines: Do you mean")
-  expect ending.contains("You: My son keeps bees. I told you so")
+  expect ending.contains(
+    "AS MEANT == You: Son. [Only you know what this meant.] Ines: I want to get this right."
+  )
+  expect ending.contains("You: My son keeps bees. I told you that")
 }
 
 test "mishaps shorten the stay, but there's always time for three words" {
@@ -188,5 +190,5 @@ test "at a camp she brings up the player's memory, in the player's shorthand" {
   while game.scene().task is not :camp { game.play("") }
   _ = game.after(["my son keeps bees", "bees", "yes"])
   game.jump_to(:high_camp)
-  expect game.after(["", ""]).contains("daylight. Ines: Bees.")
+  expect game.after(["", "", ""]).contains("daylight. Ines: Bees.")
 }

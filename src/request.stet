@@ -38,7 +38,7 @@ table idioms(meaning: Meaning) -> List<Text> {
   :call(:tight)                   => ["Take in the rope! Reel me in like one of my father's sardines.", "Father's sardines!", "Sardines!"]
   :call(:rest)                    => ["I need to stop and count my toes.", "Count my toes.", "Toes."]
   :call(:storm)                   => ["Bad weather: the mountain has her hat on.", "Her hat on.", "Hat on!", "Hat!"]
-  :memory(request.lemon_sentence) => [lemon_sentence, "The lemon tree in the bath.", "Lemon tree.", "Lemons."]
+  :memory(request.lemon_sentence) => [lemon_sentence, "The lemon tree in the bath.", "Lemons."]
   else                            => []
 }
 

@@ -226,6 +226,14 @@ const high_camp: List<Scene> = [
     missed: "Her hands were freezing. By the time you notice, they take hours to thaw.",
     echo: "Like the night you held my hands until I swore.",
   ),
+  hers(
+    :high_camp,
+    lemon_tree,
+    opening: "The sun goes down below you, small and yellow. She nods at it.",
+    understood: "You laugh, and it costs you a dozen breaths. It's worth them.",
+    missed: "She'd been thinking of home. She lies awake with it, and you both start late.",
+    echo: "I saw one set, from High Camp, and you laughed.",
+  ),
   Scene {
     stage: :high_camp,
     opening: "You lie side by side with your boots on. Tomorrow, every word that she has to check will cost you daylight.",
@@ -273,7 +281,7 @@ const last_step: List<Scene> = [
     :last_step,
     :call(:rest),
     opening: "Above the rock there's only a slope of snow, with sky on three sides. She turns her head.",
-    understood: "You wait, twenty steps from the top, so that you can take them together.",
+    understood: "It's twenty steps to the top, and you'll take them together.",
     missed: "She'd needed a rest. The rope pulls her onto her knees, and you go back for her.",
     echo: "Twenty steps from the top, and nobody went ahead.",
   ),

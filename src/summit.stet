@@ -76,7 +76,7 @@ pub fn Talk.as_meant(self, mementos: [Memento]) -> List<Row> {
 fn gloss(turn: Turn, mementos: [Memento]) -> Text {
   match turn.sense {
     :meant(entry) => in_full(entry, turn.speaker, mementos)
-    :asked(entry) => "Do you mean {quoted(entry.origin.sentence)} I want to get this right."
+    :asked(entry) => "I want to get this right. Do you mean {quoted(entry.origin.sentence)}"
     :assent => "Yes. I know what you mean, and I haven't a word to give you back."
     :puzzled => "I don't know that one. I wish we'd had time for it."
     :unshared => match answer_in(turn.phrase) {
@@ -107,7 +107,7 @@ fn in_full(entry: Entry, speaker: Speaker, mementos: [Memento]) -> Text {
   } else if shared.last() is some(latest) {
     "I haven't forgotten {latest.stage.title}."
   } else if is_own {
-    "I told you so at {origin.stage.title}, and it's still true."
+    "I told you that at {origin.stage.title}, and it's still true."
   } else {
     "I was listening."
   }

@@ -16,7 +16,7 @@ test "a word means its whole sentence, and the times that it was needed" {
   expect gloss(saying(:player, "slack", slack), [crevasse])
     == "Give me some slack on the rope. Like at the crevasse."
   expect gloss(saying(:player, "tight", tight), [crevasse])
-    == "Keep the rope good and tight. I told you so at Base Camp, and it's still true."
+    == "Keep the rope good and tight. I told you that at Base Camp, and it's still true."
 }
 
 test "she doesn't speak of the player's life as her own" {
