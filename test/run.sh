@@ -1,6 +1,24 @@
 #!/bin/sh
-# Plays the built program, $PROGRAM, through a pipe.
+# Plays the built program, $PROGRAM, through a pipe. It runs in an empty folder.
 set -eu
+here=$(dirname "$0")
 
-printf 'Give me some slack\n' | "$PROGRAM" > out
-grep -q 'Ines: Paying out' out
+# A careful climb loses no time, and ends with the expected conversation.
+"$PROGRAM" < "$here/climb.in" > out
+grep -q 'You can stay 8 minutes' out
+sed -n '/AS SPOKEN/,$p' out | diff "$here/summit.out" -
+
+# A huge line is refused, and bytes that aren't text do no harm.
+{ yes word | head -n 500000 | tr '\n' ' '; printf '\n\377\033[2J slack\n'; } | "$PROGRAM" > out
+grep -q "That's 500000 words, and you have breath for 14" out
+grep -q 'You want more slack?' out
+if grep -q "$(printf '\033')" out; then echo 'an escape code was printed'; exit 1; fi
+
+# After a very long evening at base camp, the first word agreed on still works on the summit.
+{
+  yes '' | head -n 5
+  for n in $(seq 1000); do printf 'my cat a%s b%s\na%s\nyes\n' "$n" "$n" "$n"; done
+  yes '' | head -n 28  # One for each scene that's left.
+  echo a1
+} | "$PROGRAM" > out
+sed -n '/AS MEANT/,$p' out | grep -q 'You:  My cat a1 b1\.'
