@@ -17,3 +17,27 @@
 4. Shorthand that we've agreed on is never lost, and if it fits only one thing, it works.
 5. She only uses shorthand that comes from things we've both understood.
 6. The summit conversation is printed twice, line for line: as spoken, and with all that it meant.
+
+## Other rules
+
+- The allowances are 14, 10, 7, 5, 3, 2, 1 and 1 words, from base camp to the summit. A line that's
+  too long isn't spoken, and changes nothing.
+- Any punctuation but an apostrophe parts words. Case, apostrophes, a final s and the order of the
+  words don't matter when a fragment is matched.
+- A sentence has four words or more. A new one is checked if it names two things or none, has a
+  negative in it, or recalls a different established thing. When she has just asked about home, any
+  new sentence is a memory.
+- A fragment needs no check if it fits one thing only, keeps at least half of a phrase that has
+  worked, has more than filler words, and doesn't drop a negative.
+- While she has breath for a four-word question, she can guess from the situation, so any word can
+  be made to stand for what you need. Above the Icefall, only words that were used before can work.
+- She asks about one meaning at a time. Any line but a yes or a no drops the question.
+- After three lines that don't get a need across, or an empty line, you manage without. There's one
+  try at doing what she needs, and talking makes her repeat it.
+- Saying that you're ready to go on leaves a camp.
+- The summit allows 8 exchanges, and a check there is free. Each mishap above base camp costs one,
+  and so does each scene on the Ridge or the Last Step in which she has to check, down to 3. The
+  summit is always reached, unless you turn back.
+- On the summit she answers with an agreed word that hasn't come up yet, or else says yours back.
+- The end of input is the same as `/quit`. On the summit, both still print the conversation.
+- When input or output isn't a terminal, there's no prompt, and your lines are printed as speech.
