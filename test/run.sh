@@ -18,7 +18,7 @@ if grep -q "$(printf '\033')" out; then echo 'an escape code was printed'; exit 
 {
   yes '' | head -n 5
   for n in $(seq 1000); do printf 'my cat a%s b%s\na%s\nyes\n' "$n" "$n" "$n"; done
-  yes '' | head -n 28  # One for each scene that's left.
+  yes '' | head -n 26  # One for each scene that's left.
   echo a1
 } | "$PROGRAM" > out
 sed -n '/AS MEANT/,$p' out | grep -q 'You:  My cat a1 b1\.'
