@@ -108,3 +108,8 @@ test "anything can be a memory of home" {
   expect ines.try_line("The number nine tram at night") == "memory?"
   expect ines.try_line("My daughter and her cello") == "cello?"
 }
+
+test "a plea not to let go is asked about as a tight rope, before it's taken for 'let's go'" {
+  var ines = Listener()
+  expect ines.try_line("don't let go of me", :need(:tight)) == "tight?"
+}

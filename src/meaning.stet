@@ -47,7 +47,10 @@ pub fn Meaning.question(self) -> Phrase {
 
 table cues(call: Call) -> Str {
   :slack    => "slack, slacken, loose, loosen, looser, pay out, let out, feed, more rope, extra rope"
-  :tight    => "tight, tighten, tighter, taut, tension, take in, pull, haul, reel, hold me, catch me"
+  :tight    => """
+    tight, tighten, tighter, taut, tension, take in, pull, haul, reel, hold me, catch me, falling,
+    slipping, don't let go
+    """
   :knots    => "knot, harness, anchor, belay, carabiner, tie in, tied in"
   :rest     => "rest, stop, pause, break, breather, breath, wait, sit, tired, exhausted, hold on"
   :drink    => "drink, water, tea, flask, thirsty, sip, parched"
