@@ -38,7 +38,7 @@ each other, by their key words, and she remembers anything that you tell her abo
   that fits can be said. Counting a line's words, and printing it, are only tested.
 - If all of your words are part of the phrases for two established things, she asks. The exception
   is a line that reads as a yes or a no. Without a yes, she never acts on one thing when your words
-  were part of another.
+  were part of another. (While she waits for you to do something, she only repeats her request.)
 - A phrase enters her notebook only if you said yes to it, if it got you what you needed, if you did
   what she needed, or if she acted on it and you didn't object next. That the game reports each of
   those to her correctly, and what counts as a yes or an objection, are only tested.
