@@ -24,9 +24,11 @@
   too long isn't spoken, and changes nothing.
 - Any punctuation but an apostrophe parts words. Case, apostrophes, a final s and the order of the
   words don't matter when a fragment is matched.
-- A sentence has four words or more. A new one is checked if it names two things or none, has a
-  negative in it, or recalls a different established thing. When she has just asked about home, any
-  new sentence is a memory.
+- A word that's repeated takes breath each time, but counts once toward a sentence, or toward half
+  of a phrase.
+- A sentence has four different words or more. A new one is checked if it names two things or none,
+  has a negative in it, or recalls a different established thing. When she has just asked about
+  home, any new sentence is a memory.
 - A fragment needs no check if it fits one thing only, keeps at least half of a phrase that has
   worked, has more than filler words, and doesn't drop a negative.
 - While she has breath for a four-word question, she can guess from the situation, so any word can

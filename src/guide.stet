@@ -23,8 +23,7 @@ pub const help: List<Text> = [
   "  /quit         turn back",
 ]
 
-pub const about_home: Text =
-  "Answer in a sentence of {min_sentence_words} words or more. She'll remember it as you put it."
+pub const about_home: Text = "Answer in a sentence of {min_sentence_words} different words or more. She'll remember it as you put it."
 
 pub fn quoted(text: Str) -> Text { "“{text}”" }
 

@@ -32,6 +32,20 @@ test "a phrase that's shortened gradually needs no check" {
   expect ines.try_line("Slack!", :anything, :summit) == "known slack"
 }
 
+test "saying a word again doesn't make it a small step" {
+  var ines = Listener()
+  expect ines.try_line("Give me some slack", :need(:slack)) == "agreed slack"
+  expect ines.try_line(each("Slack! Slack!", "slack, SLACKS, slack"), :need(:slack)) == "slack?"
+  expect ines.notebook.entries.size == 1
+}
+
+test "saying a word again doesn't make it a sentence" {
+  var ines = Listener()
+  expect ines.try_line("slack slack slack slack", :need(:slack)) == "slack?"
+  expect ines.try_line("dog dog dog dog", :home) == "puzzled"
+  expect ines.settle(none) is none and ines.notebook.entries.is_empty()
+}
+
 test "a sudden cut is checked, and learned only after a yes" {
   var ines = acquainted()
   expect ines.try_line("cello") == "cello?"

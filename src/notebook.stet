@@ -69,7 +69,7 @@ pub fn Notebook.near_misses(self, phrase: Phrase) -> List<Meaning> {
 pub fn Notebook.is_small_step(self, phrase: Phrase) -> Bool {
   phrase.keys.any(key => is_telling(key)) and @entries.any(entry => {
     phrase.is_part_of(entry.phrase)
-      and 2 * phrase.size() >= entry.phrase.size()
+      and 2 * phrase.different_words >= entry.phrase.size()
       and is_hedged(phrase) == is_hedged(entry.phrase)
   })
 }

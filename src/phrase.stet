@@ -1,8 +1,14 @@
 // A line of speech, and the words in it.
 import unicode
 
-// `keys` has one item for each word, in the form in which words are compared.
-pub type Phrase { pub readonly text: Text, pub readonly keys: List<Text> }
+pub type Phrase {
+  pub readonly text: Text,
+  pub readonly keys: List<Text>,  // One for each word, in the form in which words are compared.
+
+  // Saying a word again takes breath, but tells her nothing more.
+  pub readonly different_words: Size,
+}
+  claim @different_words == Set.of(@keys).size
 
 // Anything shorter is a fragment, which means nothing until it's been agreed on.
 pub const min_sentence_words = 4
@@ -14,12 +20,12 @@ pub fn Phrase.new(line: Str) -> Phrase {
   pieces = unicode.split_where(line, is_gap)
   text = pieces.filter(piece => not piece.is_empty()).join(" ")
   keys = split_words(text).map(word => key_of(word))
-  Phrase { text, keys }
+  Phrase { text, different_words: Set.of(keys).size, keys }
 }
 
 pub fn Phrase.size(self) -> Size { @keys.size }
 
-pub fn Phrase.is_sentence(self) -> Bool { @size() >= min_sentence_words }
+pub fn Phrase.is_sentence(self) -> Bool { @different_words >= min_sentence_words }
 
 // The words as they were written, without the punctuation between them.
 pub fn Phrase.words(self) -> List<Text> { split_words(@text) }
