@@ -7,7 +7,11 @@
   them. Otherwise she could pay out rope to someone who is falling.
 - **What counts as an exchange that both understood?** Here, one of three things: she asked and you
   said yes; what one of you did was what the other needed; or she answered your line, you were shown
-  how she took it, and you went on without saying no.
+  how she took it, and you went on without objecting.
+- **What counts as objecting?** She goes by English key words, and takes a doubtful line as an
+  objection, since a meaning that has stood is kept for good. So "I don't miss the rain" takes back
+  the memory that was told just before it, and she says so. An objection with none of her key words,
+  such as "you have it backwards", still passes for going on.
 
 ## Rules that must always hold
 
@@ -33,7 +37,12 @@
   worked, has more than filler words, and doesn't drop a negative.
 - While she has breath for a four-word question, she can guess from the situation, so any word can
   be made to stand for what you need. Above the Icefall, only words that were used before can work.
-- She asks about one meaning at a time. Any line but a yes or a no drops the question.
+- A line objects to her reading if it's a no, begins with one, or has a negative or a correction
+  ("not", "misunderstood", "I meant ...") that isn't just a shortening of the line that she read.
+  Unless it's a plain no, it's then heard for itself.
+- She asks about one meaning at a time. Any line but a yes or a no drops the question. A denial that
+  names nothing else, such as "That's not what I meant", is a no. A yes with a negative or a "but"
+  in it isn't a yes.
 - After three lines that don't get a need across, or an empty line, you manage without. There's one
   try at doing what she needs, and talking makes her repeat it.
 - Saying that you're ready to go on leaves a camp.

@@ -1,7 +1,7 @@
 // The climb as it's played: takes the player's lines, and adds what follows to the script.
 import ./guide
 import ./listener { Focus, Footing, Listener }
-import ./meaning { Meaning }
+import ./meaning { Meaning, answer_in }
 import ./notebook { Entry }
 import ./phrase { Phrase }
 import ./request { Action, action_in, serves }
@@ -137,8 +137,8 @@ fn Game.hear(edit self, phrase: Phrase) {
     @script.note("She lets {guide.quoted(dropped.phrase.text)} go. It stands for nothing new.")
     @talk.explain(dropped.phrase, :unshared)
 
-    // A whole sentence goes on to say what was meant instead.
-    if not phrase.is_sentence() { return }
+    // Anything but a plain no goes on to say something else.
+    if answer_in(phrase) == :no { return }
   }
 
   if @scene().task is :request(meaning, _) {

@@ -44,6 +44,35 @@ test "after three misses the player manages without" {
   expect game.listener.notebook.entries.is_empty()
 }
 
+// At the first camp, just after she has said how she takes "give slack".
+fn after_a_reading() -> Game {
+  var game = Game()
+  _ = game.after(["Give me some slack"])
+  while game.scene().task is not :camp { game.play("") }
+  expect game.after(["give slack"]).contains("She takes that to mean “Give me some slack.”")
+  game
+}
+
+test "an objection in the player's own words takes a reading back" {
+  var game = after_a_reading()
+  line = each("That's not what I meant", "I didn't mean that", "You've got it wrong", "not that")
+  expect game.after([line]) == "You: {line} (She lets “give slack” go. It stands for nothing new.)"
+  expect not game.after(["", "/words"]).contains("= Give slack")
+}
+
+test "an objection that says something more is heard for itself" {
+  var game = after_a_reading()
+  expect game.after([each("I meant tight", "don't let go")])
+    .contains("She lets “give slack” go. It stands for nothing new.) Ines:")
+  expect not game.after(["", "/words"]).contains("= Give slack")
+}
+
+test "a reading stands if the player agrees, or just goes on" {
+  var game = after_a_reading()
+  expect game.after([each("yes", "That's what I meant", "I need to rest", ""), "/words"])
+    .contains("= Give slack")
+}
+
 test "a camp lasts until the player is ready" {
   var game = Game()
   while game.scene().task is not :camp { game.play("") }

@@ -1,6 +1,6 @@
 // How the partner makes sense of a line, and when she lets it into the notebook. No other module
 // can change her notebook.
-import ./meaning { Call, Meaning, answer_in, calls_in, is_hedged, is_objection, mentions_home }
+import ./meaning { Call, Meaning, answer_in, calls_in, is_hedged, mentions_home, objects_to }
 import ./notebook { Entry, Notebook }
 import ./phrase { Phrase }
 import ./request { Action, serves }
@@ -34,7 +34,8 @@ pub fn Listener.new() -> Listener { Listener { notebook: Notebook() } }
 // Call this with each thing that the player says, before `hear`, and with none when they act or
 // keep silent. Returns the provisional entry if it was taken back.
 pub fn Listener.settle(edit self, next: Phrase?) -> Entry? {
-  spec objects = next is some(phrase) and is_objection(phrase)
+  spec objects =
+    next is some(phrase) and old @provisional is some(entry) and objects_to(phrase, entry.phrase)
 
   claim @notebook.entries.starts_with(old @notebook.entries)
   claim every entry in @notebook.entries {
@@ -47,7 +48,7 @@ pub fn Listener.settle(edit self, next: Phrase?) -> Entry? {
 
   if next is none { @question = none }
   entry = try @provisional.take()
-  if next is some(phrase) and is_objection(phrase) { return entry }
+  if next is some(phrase) and objects_to(phrase, entry.phrase) { return entry }
   @notebook.add(entry)
   none
 }

@@ -73,6 +73,17 @@ const home_cues = """
 // These can turn a sentence around, as in "The rope is too tight".
 const hedges = "no, not, don't, never, can't, cannot, won't, isn't, aren't, too, less, enough"
 
+// Anywhere in a line, these may be telling her that she has got something wrong.
+const denials = """
+  no, nope, nah, not, never, don't, didn't, doesn't, isn't, wasn't, aren't, ain't, haven't, can't,
+  cannot, won't, wrong, incorrect, mistake, mistaken, misheard, misunderstood, misunderstand,
+  misunderstanding, forget that, forget it, scratch that, take that back, take it back, cancel, undo,
+  something else
+  """
+
+// Words that go with a denial, without saying what was meant instead.
+const denial_padding = "mean meant say said right quite sorry mind understand understood you've got"
+
 // Words that say nothing about which thing is meant.
 const fillers = """
   a an the and or but so of to in on at by up out off for from with as if than then that this there
@@ -86,6 +97,9 @@ fn phrases(list: Str) -> List<Phrase> { list.split(',').map(item => Phrase(item)
 const cues_by_call: List<List<Phrase>> = Call.all.map(call => phrases(cues(call)))
 const home_phrases: List<Phrase> = phrases(home_cues)
 const hedge_phrases: List<Phrase> = phrases(hedges)
+const denial_phrases: List<Phrase> = phrases(denials)
+const correction_phrases: List<Phrase> = phrases("I mean, I meant")
+const denial_keys: Set<Text> = Set.of(Phrase(denials).keys + Phrase(denial_padding).keys)
 const filler_keys: Set<Text> = Set.of(Phrase(fillers).keys)
 
 pub fn calls_in(phrase: Phrase) -> List<Call> {
@@ -104,15 +118,12 @@ pub fn is_telling(key: Str) -> Bool { not filler_keys.has(key) }
 
 pub type Answer = yes | no
 
-// Reads a reply to a question. A whole sentence that begins with "no" is a correction, which needs
-// to be heard for itself, so it isn't an answer.
+// Reads a reply to a question. A sentence that goes on from "no" to say something else is a
+// correction, which needs to be heard for itself, so it isn't an answer.
 pub fn answer_in(phrase: Phrase) -> Answer? {
   first = try phrase.keys.first()
-  if is_objection(phrase) {
-    return if phrase.is_sentence() { none } else { :no }
-  }
-
-  if is_hedged(phrase) { return none }
+  if is_only_denial(phrase) or (opens_with_no(phrase) and not phrase.is_sentence()) { return :no }
+  if has_denial(phrase) or is_hedged(phrase) or phrase.keys.has("but") { return none }
 
   match first {
     "yes" | "y" | "yeah" | "yep" | "yup" | "aye" => :yes
@@ -121,6 +132,34 @@ pub fn answer_in(phrase: Phrase) -> Answer? {
   }
 }
 
-pub fn is_objection(phrase: Phrase) -> Bool {
+// Whether `next` may be saying that she has misread `earlier`. In doubt it is, since the player can
+// say a line again, but can never take back a meaning that has stood.
+pub fn objects_to(next: Phrase, earlier: Phrase) -> Bool {
+  // A no always counts, and a yes never does.
+  claim if answer_in(next) is some(answer) { result == (answer == :no) }
+
+  if answer_in(next) is some(answer) { return answer == :no }
+  if opens_with_no(next) { return true }
+
+  // "Never calls" only shortens "My brother never calls".
+  (has_denial(next) or is_correction(next)) and not next.is_part_of(earlier)
+}
+
+fn opens_with_no(phrase: Phrase) -> Bool {
   phrase.keys.first() is some("no" | "n" | "nope" | "nah" | "wrong")
+}
+
+fn has_denial(phrase: Phrase) -> Bool { denial_phrases.any(denial => phrase.quotes(denial)) }
+
+// As in "That's not what I meant", which names nothing in place of what it denies.
+fn is_only_denial(phrase: Phrase) -> Bool {
+  phrase.different_words > 1
+    and has_denial(phrase)
+    and phrase.keys.all(key => not is_telling(key) or denial_keys.has(key))
+}
+
+// "I meant the other rope" is one, and "That's what I meant" isn't.
+fn is_correction(phrase: Phrase) -> Bool {
+  correction_phrases.any(cue => phrase.quotes(cue))
+    and phrase.keys.last() is not some("mean" | "meant")
 }

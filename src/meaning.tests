@@ -28,3 +28,27 @@ test "only a plain yes is a yes" {
   expect answer_in(Phrase(each("No.", "nope", "no, the other"))) == :no
   expect answer_in(Phrase(each("", "yes but not now", "right hand", "No, I need a rest"))) is none
 }
+
+test "a yes that goes on to take itself back isn't one" {
+  expect answer_in(Phrase(each("yeah, nah", "yes, you misheard", "yes but tighter"))) != :yes
+  expect answer_in(Phrase("yes, I meant slack")) == :yes
+}
+
+test "a denial that names nothing else is a no" {
+  line = each("That's not what I meant", "No, I didn't mean that", "not quite", "Never mind")
+  expect answer_in(Phrase(line)) == :no
+  expect answer_in(Phrase(each("don't let go", "not the rope", "never"))) is none
+}
+
+test "a negative or a correction objects to a reading, unless it only shortens the same line" {
+  earlier = Phrase("My brother never calls")
+  for line in [
+    "no", "No, I need a rest", "not the rope", "I meant my sister", "you misunderstood",
+  ] {
+    expect objects_to(Phrase(line), earlier)
+  }
+
+  for line in ["yes", "That's what I meant", "never calls", "Keep the knot tight", "banana"] {
+    expect not objects_to(Phrase(line), earlier)
+  }
+}
