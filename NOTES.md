@@ -49,6 +49,10 @@
 - The summit allows 8 exchanges, and a check there is free. Each mishap above base camp costs one,
   and so does each scene on the Ridge or the Last Step in which she has to check, down to 3. The
   summit is always reached, unless you turn back.
-- On the summit she answers with an agreed word that hasn't come up yet, or else says yours back.
-- The end of input is the same as `/quit`. On the summit, both still print the conversation.
+- In the summit's last minute she checks any word that hasn't been agreed, since there's no next
+  line in which to object.
+- On the summit she answers with an agreed word that hasn't come up yet. If she has none, she says
+  yours back if it's agreed and fits one thing, or else just "Yes."
+- The end of input is the same as `/quit`. On the summit, both are like an empty line: her last
+  reading stands, and the conversation is printed.
 - When input or output isn't a terminal, there's no prompt, and your lines are printed as speech.

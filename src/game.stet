@@ -58,7 +58,6 @@ pub fn Game.play(edit self, line: Str) {
   } else if phrase.size() == 0 {
     @script.note("There are no words in that. An empty line says nothing, and moves on.")
   } else if @script.say(:player, phrase) {
-    @record(:player, phrase, :unshared)
     @hear(phrase)
   } else {
     @script.note(guide.out_of_breath(phrase, @script.stage))
@@ -66,7 +65,7 @@ pub fn Game.play(edit self, line: Str) {
 }
 
 pub fn Game.quit(edit self) {
-  if @scene().task is :summit { return @descend() }
+  if @scene().task is :summit { return @keep_silent() }
   @script.tell("You point down the mountain, and Ines nods. It'll still be there next year.")
   @is_over = true
 }
@@ -88,6 +87,7 @@ fn Game.focus(self) -> Focus {
   match @scene().task {
     :need(call, _) => :need(call)
     :home(_) => :home
+    :summit if @summit_minutes == 1 => :last_word
     :request(_, _) | :camp | :summit => :anything
   }
 }
@@ -123,8 +123,17 @@ fn Game.next_scene(edit self) {
   @open_scene()
 }
 
+// A word on the summit gets its meaning only once her reading has stood. Returns the reading if it
+// was taken back.
+fn Game.settle(edit self, next: Phrase?) -> Entry? {
+  pending = @listener.provisional
+  dropped = @listener.settle(next)
+  if pending is some(entry) and dropped is none { @talk.explain(entry) }
+  dropped
+}
+
 fn Game.keep_silent(edit self) {
-  _ = @listener.settle(none)
+  _ = @settle(none)
   match @scene().task {
     :need(_, outcomes) | :request(_, outcomes) => @suffer(outcomes.missed)
     :home(_) | :camp => @next_scene()
@@ -133,9 +142,10 @@ fn Game.keep_silent(edit self) {
 }
 
 fn Game.hear(edit self, phrase: Phrase) {
-  if @listener.settle(phrase) is some(dropped) {
-    @script.note("She lets {guide.quoted(dropped.phrase.text)} go. It stands for nothing new.")
-    @talk.explain(dropped.phrase, :unshared)
+  dropped = @settle(phrase)
+  @record(:player, phrase, :unshared)
+  if dropped is some(entry) {
+    @script.note("She lets {guide.quoted(entry.phrase.text)} go. It stands for nothing new.")
 
     // Anything but a plain no goes on to say something else.
     if answer_in(phrase) == :no { return }
@@ -217,7 +227,7 @@ fn Game.make_request(edit self, meaning: Meaning) {
 }
 
 fn Game.take_action(edit self, action: Action, meaning: Meaning, outcomes: Outcomes) {
-  _ = @listener.settle(none)
+  _ = @settle(none)
   if not serves(action, meaning) { return @suffer("{action.deed} {outcomes.missed}") }
 
   @script.tell("{action.deed} {outcomes.understood}")
@@ -261,16 +271,17 @@ fn Game.lose_minute(edit self, reason: Str) {
 
 // Up here she answers with a word of their shorthand, and nothing is explained until the way down.
 fn Game.answer_on_summit(edit self, heard: Entry, footing: Footing) {
-  @talk.explain(heard.phrase, :meant(heard))
+  is_agreed = footing is not :provisional
+  if is_agreed { @talk.explain(heard) }
   if @talk.fresh_word(@listener.notebook, heard.meaning) is some(word) {
     @say_shorthand(word)
-  } else if @listener.notebook.can_only_mean(heard.phrase, heard.meaning) {
+  } else if is_agreed and @listener.notebook.can_only_mean(heard.phrase, heard.meaning) {
     @say_shorthand(heard)
   } else {
     @speak(["Yes."], :assent)
   }
 
-  if footing is :provisional and @summit_minutes > 1 { @script.note(guide.provisional(heard)) }
+  if not is_agreed { @script.note(guide.provisional(heard)) }
   @spend_minute()
 }
 

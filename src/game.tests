@@ -153,6 +153,47 @@ test "a word that she checks on the summit is printed with the meaning that was 
   expect ending.contains("You: My son keeps bees. I told you that")
 }
 
+// "Dog" is half of "dog snores", so it needs no check. There are three minutes on the summit.
+fn on_summit_with_dog() -> Game {
+  var game = Game()
+  while game.scene().task is not :camp { game.play("") }
+  _ = game.after(["My dog snores loudly", "dog snores"])
+  game.keep_silent_until(:summit)
+  game
+}
+
+const dog_in_full = "You: My dog snores loudly. I told you that at Base Camp"
+
+test "in the last minute she checks a new word, and only a yes gives it a meaning" {
+  var game = on_summit_with_dog()
+  expect game.after(["yeti", "yeti", "dog"])
+    == "You: dog Ines: Snores? (She's asking if you mean “My dog snores loudly.” Yes or no?)"
+
+  reply = each("yes", "no", "", "/quit")
+  ending = game.after([reply])
+  expect game.is_over
+  expect ending.contains(dog_in_full) == (reply == "yes")
+  expect ending.contains("You: Dog. [Only you know what this meant.]") == (reply != "yes")
+}
+
+test "a reading that's taken back on the summit gives neither speaker's word a meaning" {
+  var game = on_summit_with_dog()
+  expect game.after(["dog"]).contains("She takes that to mean “My dog snores loudly.”")
+  expect game.after(["no", ""]).cut_text("AS MEANT == ").1
+    == """
+      You: Dog. [Only you know what this meant.]
+      Ines: Yes. I know what you mean, and I haven't a word to give you back.
+      You: No, not that.
+      """.replace("\n", " ")
+}
+
+test "a reading that stands on the summit is printed for each time that the word was said" {
+  var game = on_summit_with_dog()
+  times = each(1, 2)
+  for _ in 0..times { _ = game.after(["dog"]) }
+  expect game.after([each("", "/quit")]).count(dog_in_full) == times
+}
+
 test "mishaps shorten the stay, but there's always time for three words" {
   var game = on_summit()
   expect game.after(["bees", "bees"]).contains("One minute left.")

@@ -7,7 +7,11 @@ import ./request { Action, serves }
 import ./script { Stage }
 
 // What the moment is about.
-pub type Focus = need(Call) | home | anything
+pub type Focus =
+  | need(Call)
+  | home
+  | anything
+  | last_word  // The player won't get another line in which to object.
 
 // She's asking whether the phrase meant `guess`. After a no, she tries the others in turn.
 pub data Question { guess: Entry, others: List<Meaning> }
@@ -90,6 +94,9 @@ pub fn Listener.hear(edit self, phrase: Phrase, stage: Stage, focus: Focus) -> R
   claim @provisional == old @provisional
     or (result is :acts(entry, :provisional) and @provisional == entry)
 
+  // A reading is never left to stand when it's too late to object.
+  claim if focus is :last_word { result is not :acts(_, :provisional) }
+
   // Nothing is forgotten, and agreed shorthand that fits only one thing works.
   claim @notebook.entries.starts_with(before)
   claim every agreed in before {
@@ -120,6 +127,7 @@ pub fn Listener.hear(edit self, phrase: Phrase, stage: Stage, focus: Focus) -> R
     return :acts(entry, :agreed)
   }
 
+  if focus is :last_word { return @ask(phrase, [meaning], stage) }
   @provisional = entry
   :acts(entry, :provisional)
 }

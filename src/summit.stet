@@ -28,9 +28,10 @@ pub fn Talk.add(edit self, turn: Turn) { @turns.push(turn) }
 
 // Records what the player's latest use of a phrase turned out to mean, which may be several turns
 // on.
-pub fn Talk.explain(edit self, phrase: Phrase, sense: Sense) {
-  at = @turns.find_last_where(turn => turn.speaker is :player and turn.phrase == phrase) else return
-  @turns[at].sense = sense
+pub fn Talk.explain(edit self, entry: Entry) {
+  at = @turns.find_last_where(turn => turn.speaker is :player and turn.phrase == entry.phrase)
+    else return
+  @turns[at].sense = :meant(entry)
 }
 
 // One agreed word that neither has said up here yet, on the same topic as `heard` if she has one.
@@ -42,7 +43,8 @@ pub fn Talk.fresh_word(self, notebook: Notebook, heard: Meaning) -> Entry? {
   }
 
   notebook.entries
-    .filter(entry => entry.phrase.size() == 1 and not @has_covered(entry.meaning))
+    .filter(entry => entry.phrase.size() == 1)
+    .filter(entry => entry.meaning != heard and not @has_covered(entry.meaning))
     .filter(entry => notebook.can_only_mean(entry.phrase, entry.meaning))
     .min_by(
       entry => (

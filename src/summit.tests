@@ -31,7 +31,7 @@ test "a word means nothing until it's explained, and then only its latest use do
     talk.add(Turn { speaker: :player, phrase: Phrase(word), sense: :unshared })
   }
 
-  talk.explain(Phrase("rope"), saying(:player, "rope", slack).sense)
+  talk.explain(three_sentences().draft(Phrase("rope"), slack, :player, :summit))
   expect talk.as_spoken().map(row => row.text) == ["rope", "rope", "yes"]
   expect talk.as_meant([crevasse]).map(row => row.text) == [
     "Rope. [Only you know what this meant.]",
