@@ -147,8 +147,8 @@ fn Game.hear(edit self, phrase: Phrase) {
   if dropped is some(entry) {
     @script.note("She lets {guide.quoted(entry.phrase.text)} go. It stands for nothing new.")
 
-    // Anything but a plain no goes on to say something else.
-    if answer_in(phrase) == :no { return }
+    // Anything but a plain no goes on to say something else, and so does shorthand like "no slack".
+    if answer_in(phrase) == :no and not @listener.notebook.has(phrase) { return }
   }
 
   if @scene().task is :request(meaning, _) {

@@ -67,6 +67,13 @@ test "an objection that says something more is heard for itself" {
   expect not game.after(["", "/words"]).contains("= Give slack")
 }
 
+test "shorthand that begins with a no still works while a reading is waiting to stand" {
+  var game = Game()
+  _ = game.after(["no slack", "yes"])
+  while game.scene().task is not :camp { game.play("") }
+  expect game.after(["My dog snores loudly", "no slack"]).contains("Ines: No slack. All yours.")
+}
+
 test "a reading stands if the player agrees, or just goes on" {
   var game = after_a_reading()
   expect game.after([each("yes", "That's what I meant", "I need to rest", ""), "/words"])

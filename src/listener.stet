@@ -1,6 +1,8 @@
 // How the partner makes sense of a line, and when she lets it into the notebook. No other module
 // can change her notebook.
-import ./meaning { Call, Meaning, answer_in, calls_in, is_hedged, mentions_home, objects_to }
+import ./meaning {
+  Call, Meaning, answer_in, calls_in, is_hedged, is_lone_answer, mentions_home, objects_to,
+}
 import ./notebook { Entry, Notebook }
 import ./phrase { Phrase }
 import ./request { Action, serves }
@@ -58,6 +60,7 @@ pub fn Listener.settle(edit self, next: Phrase?) -> Entry? {
 }
 
 pub fn Listener.hear(edit self, phrase: Phrase, stage: Stage, focus: Focus) -> Response {
+  spec is_answer = old @question is not none and answer_in(phrase) is not none
   spec is_confirmation = old @question is not none and answer_in(phrase) == :yes
   spec before = old @notebook.entries
 
@@ -65,7 +68,7 @@ pub fn Listener.hear(edit self, phrase: Phrase, stage: Stage, focus: Focus) -> R
   claim every a in before {
     every b in before {
       if phrase.is_part_of(a.phrase) and phrase.is_part_of(b.phrase) and a.meaning != b.meaning {
-        answer_in(phrase) is not none or result is :asks(_)
+        is_answer or result is :asks(_) or (is_lone_answer(phrase) and result is :nods)
       }
     }
   }
@@ -101,7 +104,7 @@ pub fn Listener.hear(edit self, phrase: Phrase, stage: Stage, focus: Focus) -> R
   claim @notebook.entries.starts_with(before)
   claim every agreed in before {
     if agreed.phrase.has_same_words(phrase)
-        and answer_in(phrase) is none
+        and not is_answer
         and (old @notebook).can_only_mean(phrase, agreed.meaning) {
       result is :acts(entry, :known) and entry.meaning == agreed.meaning
     }
@@ -115,7 +118,7 @@ pub fn Listener.hear(edit self, phrase: Phrase, stage: Stage, focus: Focus) -> R
     return :acts(asked.guess, footing)
   }
 
-  if answer is not none and phrase.size() == 1 { return :nods }
+  if is_lone_answer(phrase) and not @notebook.has(phrase) { return :nods }
 
   meaning = sure_meaning(@notebook, phrase, focus)
     else return @ask(phrase, guesses(@notebook, phrase, stage, focus), stage)

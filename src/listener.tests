@@ -98,6 +98,11 @@ test "silence isn't a yes" {
   expect ines.notebook.entries == three_sentences().entries
 }
 
+test "a yes or a no can't be coined as shorthand, even by saying it twice" {
+  var ines = Listener()
+  expect ines.try_line(each("no", "no, no", "ok ok"), :need(:slack)) == "nods"
+}
+
 test "a sentence that could be turned around is checked" {
   var ines = Listener()
   expect ines.try_line("The rope is too tight", :need(:slack)) == "tight?"

@@ -127,9 +127,14 @@ pub fn answer_in(phrase: Phrase) -> Answer? {
 
   match first {
     "yes" | "y" | "yeah" | "yep" | "yup" | "aye" => :yes
-    "ok" | "okay" | "right" | "sure" | "exactly" | "correct" if phrase.size() == 1 => :yes
+    "ok" | "okay" | "right" | "sure" | "exactly" | "correct" if phrase.different_words == 1 => :yes
     else => none
   }
+}
+
+// A yes or a no, and nothing more.
+pub fn is_lone_answer(phrase: Phrase) -> Bool {
+  phrase.different_words == 1 and answer_in(phrase) is not none
 }
 
 // Whether `next` may be saying that she has misread `earlier`. In doubt it is, since the player can

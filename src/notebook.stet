@@ -31,6 +31,11 @@ pub fn Notebook.knows(self, phrase: Phrase, meaning: Meaning) -> Bool {
   @entries.any(entry => entry.meaning == meaning and entry.phrase.has_same_words(phrase))
 }
 
+// Whether the phrase has been agreed on, whatever it stands for.
+pub fn Notebook.has(self, phrase: Phrase) -> Bool {
+  @entries.any(entry => entry.phrase.has_same_words(phrase))
+}
+
 pub fn Notebook.entries_for(self, meaning: Meaning) -> List<Entry> {
   @entries.filter(entry => entry.meaning == meaning)
 }

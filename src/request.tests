@@ -28,6 +28,12 @@ test "she borrows the player's shorthand" {
   expect texts(notebook, slack)[0] == "Banana!"
 }
 
+test "she doesn't make shorthand of a word that's needed for answering her" {
+  var notebook = Notebook()
+  agree(edit notebook, "Yes, pay out right now", slack)
+  expect texts(notebook, slack) == ["Give me some slack.", "Pay!"]
+}
+
 test "only a listed number is an action" {
   expect action_in("1") == :pay_out and action_in("6") == :listen
   expect action_in(each("0", "7", "-9223372036854775808", "one", "1 2")) is none

@@ -1,6 +1,6 @@
 // What the partner would like to say. Each function lists her choices, best first, and she says the
 // first that she has breath for.
-import ./meaning { Call, Meaning, is_telling }
+import ./meaning { Call, Meaning, is_lone_answer, is_telling }
 import ./notebook { Entry, Notebook }
 import ./phrase { Phrase }
 import ./script { Script }
@@ -59,11 +59,13 @@ pub fn fragments(notebook: Notebook, meaning: Meaning) -> List<Phrase> {
   notebook.shorthand(meaning).map(entry => entry.phrase).filter(phrase => not phrase.is_sentence())
 }
 
-// The single words of this meaning's phrases that belong to nothing else, longest first.
+// The single words of this meaning's phrases that belong to nothing else, longest first. She
+// leaves out words like "right", which the player needs for answering her.
 pub fn telling_words(notebook: Notebook, meaning: Meaning) -> List<Phrase> {
   notebook.entries_for(meaning)
     .flat_map(entry => entry.phrase.words().map(word => Phrase(word)))
     .filter(word => word.keys.all(key => is_telling(key)) and notebook.can_only_mean(word, meaning))
+    .filter(word => not is_lone_answer(word))
     .sorted_by(word => -word.text.size)
 }
 
