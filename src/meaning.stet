@@ -92,27 +92,32 @@ const fillers = """
   just now please need want give get let like what when where who how about always every really
   """
 
-fn phrases(list: Str) -> List<Phrase> { list.split(',').map(item => Phrase(item)) }
+// The keys of each phrase in a list. A constant Phrase would need a proof of its word count.
+type Cues = List<List<Text>>
 
-const cues_by_call: List<List<Phrase>> = Call.all.map(call => phrases(cues(call)))
-const home_phrases: List<Phrase> = phrases(home_cues)
-const hedge_phrases: List<Phrase> = phrases(hedges)
-const denial_phrases: List<Phrase> = phrases(denials)
-const correction_phrases: List<Phrase> = phrases("I mean, I meant")
+fn cues_in(list: Str) -> Cues { list.split(',').map(item => Phrase(item).keys) }
+
+fn has_cue(phrase: Phrase, wanted: Cues) -> Bool { wanted.any(cue => phrase.has_run(cue)) }
+
+const cues_by_call: List<Cues> = Call.all.map(call => cues_in(cues(call)))
+const home_phrases = cues_in(home_cues)
+const hedge_phrases = cues_in(hedges)
+const denial_phrases = cues_in(denials)
+const correction_phrases = cues_in("I mean, I meant")
 const denial_keys: Set<Text> = Set.of(Phrase(denials).keys + Phrase(denial_padding).keys)
 const filler_keys: Set<Text> = Set.of(Phrase(fillers).keys)
 
 pub fn calls_in(phrase: Phrase) -> List<Call> {
-  named = Call.all.filter(call => cues_by_call[Int(call)].any(cue => phrase.quotes(cue)))
+  named = Call.all.filter(call => has_cue(phrase, cues_by_call[Int(call)]))
 
   // "Bad weather" or "a clear sky" says something definite, so it isn't also a question.
   is_definite = named.any(call => call.topic is :weather and call != :forecast)
   named.filter(call => not (is_definite and call == :forecast))
 }
 
-pub fn mentions_home(phrase: Phrase) -> Bool { home_phrases.any(cue => phrase.quotes(cue)) }
+pub fn mentions_home(phrase: Phrase) -> Bool { has_cue(phrase, home_phrases) }
 
-pub fn is_hedged(phrase: Phrase) -> Bool { hedge_phrases.any(hedge => phrase.quotes(hedge)) }
+pub fn is_hedged(phrase: Phrase) -> Bool { has_cue(phrase, hedge_phrases) }
 
 pub fn is_telling(key: Str) -> Bool { not filler_keys.has(key) }
 
@@ -154,7 +159,7 @@ fn opens_with_no(phrase: Phrase) -> Bool {
   phrase.keys.first() is some("no" | "n" | "nope" | "nah" | "wrong")
 }
 
-fn has_denial(phrase: Phrase) -> Bool { denial_phrases.any(denial => phrase.quotes(denial)) }
+fn has_denial(phrase: Phrase) -> Bool { has_cue(phrase, denial_phrases) }
 
 // As in "That's not what I meant", which names nothing in place of what it denies.
 fn is_only_denial(phrase: Phrase) -> Bool {
@@ -165,6 +170,5 @@ fn is_only_denial(phrase: Phrase) -> Bool {
 
 // "I meant the other rope" is one, and "That's what I meant" isn't.
 fn is_correction(phrase: Phrase) -> Bool {
-  correction_phrases.any(cue => phrase.quotes(cue))
-    and phrase.keys.last() is not some("mean" | "meant")
+  has_cue(phrase, correction_phrases) and phrase.keys.last() is not some("mean" | "meant")
 }

@@ -8,7 +8,20 @@ pub type Phrase {
   // Saying a word again takes breath, but tells her nothing more.
   pub readonly different_words: Size,
 }
+  // The words that are counted are those of the text that gets printed.
+  claim @keys.size == word_count(@text)
   claim @different_words == Set.of(@keys).size
+
+// A word is whatever has a letter or a digit in it, between spaces and punctuation.
+pub spec fn word_count(text: Str) -> Int {
+  text.chars.remaining()
+    .split_where(c => parts_words(c))
+    .count(run => run.any(c => unicode.is_letter(c) or unicode.is_digit(c)))
+}
+
+spec fn parts_words(c: Char) -> Bool {
+  c != '\'' and c != '’' and (c.is_space() or unicode.is_punctuation_or_symbol(c))
+}
 
 // Anything shorter is a fragment, which means nothing until it's been agreed on.
 pub const min_sentence_words = 4
@@ -42,8 +55,10 @@ pub fn Phrase.has_same_words(self, other: Phrase) -> Bool {
 }
 
 // Whether the other's words appear here side by side, and in order.
-pub fn Phrase.quotes(self, other: Phrase) -> Bool {
-  " {@keys.join(" ")} ".contains(" {other.keys.join(" ")} ")
+pub fn Phrase.quotes(self, other: Phrase) -> Bool { @has_run(other.keys) }
+
+pub fn Phrase.has_run(self, keys: [Text]) -> Bool {
+  " {@keys.join(" ")} ".contains(" {keys.join(" ")} ")
 }
 
 // The words with a capital letter and a new closing mark, as in "Some slack?".
@@ -76,14 +91,20 @@ fn is_in_word(c: Char) -> Bool {
 
 // Hyphens and commas part words too, or "give-me-slack" would take only one word of breath.
 fn split_words(text: Str) -> List<Text> {
-  var words = List<Text>()
-  for piece in unicode.split_where(text, c => not is_in_word(c)) {
-    word = unicode.trim_where(piece, is_apostrophe)
-    if word.chars.any(c => unicode.is_letter(c) or unicode.is_digit(c)) { words.push(word) }
-  }
+  claim result.size == word_count(text)
 
-  words
+  chars = text.char_list()
+  runs = chars.split_where(c => not is_in_word(c))
+  prove every c: Char { parts_words(c) == not is_in_word(c) }
+  prove identical(runs, chars.split_where(c => parts_words(c)))
+  prove runs.count(run => run.any(c => unicode.is_letter(c) or unicode.is_digit(c)))
+    == word_count(text)
+  runs
+    .filter(run => run.any(c => unicode.is_letter(c) or unicode.is_digit(c)))
+    .map(run => without_quotes(Text.from_chars(run)))
 }
+
+fn without_quotes(word: Str) -> Text { unicode.trim_where(word, is_apostrophe) }
 
 // Ignores case, apostrophes and a final s, so that "Lemons" recalls "lemon".
 fn key_of(word: Str) -> Text {

@@ -1,7 +1,7 @@
 // Everything that the player gets to read. Speech can only be added within the allowance.
 import unicode
 import unicode/wrapping
-import ./phrase { Phrase }
+import ./phrase { Phrase, word_count }
 
 pub table Stage | title: Str      | meters: Int | allowance: Size {
   base_camp     | "Base Camp"     | 4200        | 14
@@ -32,7 +32,7 @@ pub type Speech {
   pub readonly phrase: Phrase,
 }
   // Neither speaker ever exceeds the allowance.
-  claim @phrase.keys.size <= @stage.allowance
+  claim word_count(@phrase.text) <= @stage.allowance
 
 pub type Line =
   | arrival(Stage)
@@ -52,7 +52,7 @@ pub fn Script.climb_to(edit self, stage: Stage) {
 
 // Returns false, and says nothing, if there isn't breath for the phrase.
 pub fn Script.say(edit self, speaker: Speaker, phrase: Phrase) -> Bool {
-  claim result == (phrase.keys.size <= @stage.allowance)
+  claim result == (word_count(phrase.text) <= @stage.allowance)
   claim @stage == old @stage
   claim if result {
     @lines == old @lines + [:speech(Speech { stage: @stage, speaker, phrase })]
@@ -89,6 +89,8 @@ pub fn hanging(lead: Str, text: Str) -> Text {
 pub fn Speaker.saying(self, text: Str) -> Text { hanging("  {@label}:".pad_end(8), text) }
 
 pub fn Line.text(self) -> Text {
+  claim if self is :speech(speech) { result == speech.speaker.saying(speech.phrase.text) }
+
   match self {
     :arrival(stage) => {
       place = "{stage.title.upper_ascii()}, {stage.meters.with_commas()} m"

@@ -29,3 +29,10 @@ test "long speech wraps beside the speaker's name" {
 test "a paragraph is wrapped afresh, wherever its source was broken" {
   expect Line.story("Halfway\nup").text() == "\nHalfway up"
 }
+
+test "speech is printed with just its own words, however it wraps" (pieces: List<Text>) {
+  phrase = Phrase(pieces.join(" ").repeat(each(1, 12)))
+  printed = Speaker.partner.saying(phrase.text)
+  expect printed.words().list() == "Ines: {phrase.text}".words().list()
+  expect Phrase(printed).size() == phrase.size() + 1
+}
