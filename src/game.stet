@@ -3,7 +3,7 @@ import ./guide
 import ./listener { Focus, Footing, Listener }
 import ./meaning { Meaning, answer_in }
 import ./notebook { Entry }
-import ./phrase { Phrase }
+import ./phrase { Phrase, closed_word }
 import ./request { Action, action_in, serves }
 import ./route { Outcomes, Scene, scenes }
 import ./script { Line, Script, Speaker }
@@ -102,6 +102,7 @@ fn Game.open_scene(edit self) {
     }
     :request(meaning, _) => @make_request(meaning)
     :home(question) => {
+      proof closed_word("Home?")
       _ = voice.speak(edit @script, [question, "Home?"])
       @script.note(guide.about_home)
     }
@@ -176,6 +177,7 @@ fn Game.hear(edit self, phrase: Phrase) {
     }
     :nods => @script.note("She nods, and waits for more.")
     :puzzled => {
+      proof closed_word("What?")
       @speak(voice.puzzlement, :puzzled)
       @miss()
     }
@@ -183,6 +185,8 @@ fn Game.hear(edit self, phrase: Phrase) {
 }
 
 fn Game.speak(edit self, choices: [Text], sense: Sense) {
+  proved require voice.ends_with_one_word(choices)
+
   phrase = voice.speak(edit @script, choices)
   @record(:partner, phrase, sense)
 }
@@ -275,9 +279,12 @@ fn Game.answer_on_summit(edit self, heard: Entry, footing: Footing) {
   if is_agreed { @talk.explain(heard) }
   if @talk.fresh_word(@listener.notebook, heard.meaning) is some(word) {
     @say_shorthand(word)
-  } else if is_agreed and @listener.notebook.can_only_mean(heard.phrase, heard.meaning) {
+  } else if is_agreed
+      and heard.phrase.size() == 1
+      and @listener.notebook.can_only_mean(heard.phrase, heard.meaning) {
     @say_shorthand(heard)
   } else {
+    proof closed_word("Yes.")
     @speak(["Yes."], :assent)
   }
 
@@ -286,7 +293,12 @@ fn Game.answer_on_summit(edit self, heard: Entry, footing: Footing) {
 }
 
 fn Game.say_shorthand(edit self, entry: Entry) {
-  @speak([entry.phrase.ending_in(".")], :meant(entry))
+  proved require entry.phrase.size() <= @script.stage.allowance
+  claim @script.has_added(old @script, :partner, entry.phrase.as_statement())
+
+  phrase = entry.phrase.as_statement()
+  _ = @script.say(:partner, phrase)
+  @record(:partner, phrase, :meant(entry))
 }
 
 fn Game.spend_minute(edit self) {

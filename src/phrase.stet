@@ -19,6 +19,38 @@ pub spec fn word_count(text: Str) -> Int {
     .count(run => run.any(c => unicode.is_letter(c) or unicode.is_digit(c)))
 }
 
+// Anyone has the breath for this, at any height.
+pub spec fn is_one_word(text: Str) -> Bool {
+  opaque
+  has_no_gap(text) and word_count(text) == 1
+}
+
+// A few letters and a closing mark make one word.
+pub proof fn closed_word(text: Str) {
+  require text.size > 1, text[text.size - 1] is '.' | '?'
+  require every at in 0..text.size - 1 { text[at] is 'a'..='z' | 'A'..='Z' }
+  claim is_one_word(text)
+
+  chars = text.chars.remaining()
+  utf8_ascii(text)
+  prove chars.size == text.size
+  prove every at, c in chars { Int(c) == Int(text[at]) }
+  prove every c: Char {
+    if c is 'a'..='z' | 'A'..='Z' {
+      unicode.is_letter(c) and not parts_words(c) and not is_gap(c)
+    }
+  }
+
+  prove parts_words('.') and parts_words('?')
+  prove has_no_gap(text)
+  find_at(chars, c => parts_words(c), text.size - 1)
+  prove chars.split_where(c => parts_words(c)) == [chars[..text.size - 1], []]
+  prove unicode.is_letter(chars[0])
+  prove word_count(text) == 1
+}
+
+spec fn has_no_gap(text: Str) -> Bool { text.chars.remaining().all(c => not is_gap(c)) }
+
 spec fn parts_words(c: Char) -> Bool {
   c != '\'' and c != '’' and (c.is_space() or unicode.is_punctuation_or_symbol(c))
 }
@@ -30,8 +62,9 @@ const zero_width_space: Char = '\u{200b}'
 
 // Control characters become spaces, so the text is safe to print.
 pub fn Phrase.new(line: Str) -> Phrase {
-  pieces = unicode.split_where(line, is_gap)
-  text = pieces.filter(piece => not piece.is_empty()).join(" ")
+  claim if has_no_gap(line) { result.text == line }
+
+  text = if line.chars.any(is_gap) { single_spaced(line) } else { copy line }
   keys = split_words(text).map(word => key_of(word))
   Phrase { text, different_words: Set.of(keys).size, keys }
 }
@@ -64,10 +97,23 @@ pub fn Phrase.has_run(self, keys: [Text]) -> Bool {
 // The words with a capital letter and a new closing mark, as in "Some slack?".
 pub fn Phrase.ending_in(self, mark: Str) -> Text { capitalized(@words().join(" ")) + mark }
 
+// The same words with a capital and a period, unless the capital would make another word of the
+// first, as it does of a dotless i.
+pub fn Phrase.as_statement(self) -> Phrase {
+  claim result.keys == @keys
+
+  written = Phrase(@ending_in("."))
+  if written.keys == @keys { written } else { self }
+}
+
 // The text as it would be written in a paragraph, since players seldom type capitals or periods.
 pub fn Phrase.punctuated(self) -> Text {
   is_closed = @text.char_list().last() is some('.' | '!' | '?' | '…')
   capitalized(@text) + if is_closed { "" } else { "." }
+}
+
+fn single_spaced(line: Str) -> Text {
+  unicode.split_where(line, is_gap).filter(piece => not piece.is_empty()).join(" ")
 }
 
 fn capitalized(text: Str) -> Text {

@@ -42,3 +42,8 @@ test "a sentence gets a capital and a period, if it lacks them" {
   expect Phrase("my son, the beekeeper").punctuated() == "My son, the beekeeper."
   expect Phrase("Are you there?").punctuated() == "Are you there?"
 }
+
+test "shorthand is said back with a capital, unless that would change the word" {
+  expect Phrase("anna's cello!").as_statement().text == "Anna's cello."
+  expect Phrase("ılık").as_statement().text == "ılık"
+}

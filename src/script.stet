@@ -65,6 +65,15 @@ pub fn Script.say(edit self, speaker: Speaker, phrase: Phrase) -> Bool {
   true
 }
 
+// Whether this is the earlier script with just one more line, in which the phrase is spoken.
+pub spec fn Script.has_added(self, earlier: Script, speaker: Speaker, phrase: Phrase) -> Bool {
+  @lines.size == earlier.lines.size + 1
+    and @lines.starts_with(earlier.lines)
+    and @lines[earlier.lines.size] is :speech(speech)
+    and speech.speaker == speaker
+    and speech.phrase == phrase
+}
+
 pub fn Script.tell(edit self, text: Str) { @lines.push(:story(text)) }
 
 pub fn Script.note(edit self, text: Str) { @lines.push(:note(text)) }

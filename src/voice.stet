@@ -2,16 +2,25 @@
 // first that she has breath for.
 import ./meaning { Call, Meaning, is_lone_answer, is_telling }
 import ./notebook { Entry, Notebook }
-import ./phrase { Phrase }
+import ./phrase { Phrase, closed_word, is_one_word }
 import ./script { Script }
 
-pub fn speak(edit script: Script, choices: [Text]) -> Phrase {
-  for choice in choices {
-    phrase = Phrase(choice)
-    if script.say(:partner, phrase) { return phrase }
-  }
+pub spec fn ends_with_one_word(choices: [Text]) -> Bool {
+  choices.size > 0 and is_one_word(choices[choices.size - 1])
+}
 
-  panic("her last choice is always a single word")
+pub fn speak(edit script: Script, choices: [Text]) -> Phrase {
+  proved require ends_with_one_word(choices)
+
+  // She always has a line that fits.
+  claim script.stage == old script.stage
+  claim script.has_added(old script, :partner, result)
+
+  last = choices.size - 1
+  best = choices[..last].find_where(choice => Phrase(choice).size() <= script.stage.allowance)
+  phrase = Phrase(choices[best else last])
+  _ = script.say(:partner, phrase)
+  phrase
 }
 
 pub const puzzlement: List<Text> = [
@@ -24,6 +33,9 @@ pub const puzzlement: List<Text> = [
 // Asks whether the player meant `guess`. She tries for other words than the ones that she heard,
 // since saying them back would check nothing.
 pub fn question(notebook: Notebook, guess: Entry) -> List<Text> {
+  claim ends_with_one_word(result)
+
+  proof closed_word("This?")
   heard = guess.phrase
   var choices = List<Text>()
   if guess.meaning is :call(_) or notebook.entries_for(guess.meaning).is_empty() {
@@ -42,6 +54,9 @@ pub fn question(notebook: Notebook, guess: Entry) -> List<Text> {
 
 // Her answer to something that she's understood. She says a fragment back, as climbers do.
 pub fn reply(notebook: Notebook, heard: Entry) -> List<Text> {
+  claim ends_with_one_word(result)
+
+  proof closed_word("Yes.")
   (long, short) = match heard.meaning {
     :call(call) => call_replies(call)
     :memory(sentence) => memory_replies(notebook, heard.phrase, sentence)
@@ -104,7 +119,9 @@ fn memory_replies(notebook: Notebook, heard: Phrase, sentence: Str) -> (Text, Te
 // A fragment for one of the player's memories, which she can bring up unasked.
 pub fn keepsake(notebook: Notebook, allowance: Int) -> Entry? {
   claim if result is some(entry) {
-    notebook.entries.has(entry) and notebook.can_only_mean(entry.phrase, entry.meaning)
+    notebook.entries.has(entry)
+      and notebook.can_only_mean(entry.phrase, entry.meaning)
+      and entry.phrase.size() <= allowance
   }
 
   notebook.entries.last_where(entry => {
