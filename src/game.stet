@@ -185,13 +185,15 @@ fn Game.hear(edit self, phrase: Phrase) {
 }
 
 fn Game.speak(edit self, choices: [Text], sense: Sense) {
-  proved require voice.ends_with_one_word(choices)
+  proved require voice.ends_with_one_word(choices) and sense is not :meant(_)
 
   phrase = voice.speak(edit @script, choices)
   @record(:partner, phrase, sense)
 }
 
 fn Game.record(edit self, speaker: Speaker, phrase: Phrase, sense: Sense) {
+  proved require Turn { speaker, phrase, sense }.has_own_meaning()
+
   if @scene().task is :summit { @talk.add(Turn { speaker, phrase, sense }) }
 }
 

@@ -96,6 +96,11 @@ pub fn Notebook.draft(
 ) -> Entry {
   claim result.phrase == phrase and result.meaning == meaning
 
+  // It never goes back to a sentence that was about something else.
+  claim (any entry in @entries { entry.meaning == meaning and entry.origin == result.origin })
+    or (phrase.is_sentence() and result.origin.sentence == phrase.punctuated())
+    or result.origin.sentence == Phrase(meaning.plain()).punctuated()
+
   known = @entries_for(meaning)
   origin = if known.first_where(entry => entry.phrase.has_same_words(phrase)) is some(same) {
     same.origin

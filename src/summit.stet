@@ -21,17 +21,41 @@ pub data Turn { speaker: Speaker, phrase: Phrase, sense: Sense }
 pub data Row { speaker: Speaker, text: Text }
 
 pub type Talk { pub readonly turns: List<Turn> = [] }
+  claim every turn in @turns { turn.has_own_meaning() }
+
+// A turn is never given the meaning of some other words.
+pub spec fn Turn.has_own_meaning(self) -> Bool {
+  if @sense is :meant(entry) { entry.phrase.keys == @phrase.keys } else { true }
+}
 
 pub fn Talk.new() -> Talk { Talk {} }
 
-pub fn Talk.add(edit self, turn: Turn) { @turns.push(turn) }
+pub fn Talk.add(edit self, turn: Turn) {
+  proved require turn.has_own_meaning()
+  claim @turns == old @turns + [turn]
+
+  @turns.push(turn)
+}
 
 // Records what the player's latest use of a phrase turned out to mean, which may be several turns
 // on.
 pub fn Talk.explain(edit self, entry: Entry) {
+  spec before = old @turns
+
+  claim @turns.size == before.size
+  claim every at, turn in before {
+    is_latest_use = turn.is_use_of(entry)
+      and every later in at + 1..before.size { not before[later].is_use_of(entry) }
+    @turns[at] == if is_latest_use { Turn { ..turn, sense: :meant(entry) } } else { turn }
+  }
+
   at = @turns.find_last_where(turn => turn.speaker is :player and turn.phrase == entry.phrase)
     else return
   @turns[at].sense = :meant(entry)
+}
+
+pub spec fn Turn.is_use_of(self, entry: Entry) -> Bool {
+  @speaker == :player and @phrase == entry.phrase
 }
 
 // One agreed word that neither has said up here yet, on the same topic as `heard` if she has one.
@@ -70,12 +94,62 @@ pub fn Talk.as_spoken(self) -> List<Row> {
 
 pub fn Talk.as_meant(self, mementos: [Memento]) -> List<Row> {
   claim result.size == @turns.size
-  claim every at, turn in @turns { result[at].speaker == turn.speaker }
+  claim every at, turn in @turns {
+    result[at].speaker == turn.speaker and spells_out(result[at].text, turn, mementos)
+  }
 
   @turns.map(turn => Row { speaker: turn.speaker, text: gloss(turn, mementos) })
 }
 
+// What the second printing owes each turn.
+pub spec fn spells_out(text: Str, turn: Turn, mementos: [Memento]) -> Bool {
+  match turn.sense {
+    :meant(entry) => tells_all(text, entry, turn.speaker, mementos)
+    :asked(entry) => text.ends_with(quoted(entry.origin.sentence))
+    :assent => text.starts_with("Yes.")
+    :puzzled => text.starts_with("I don't know")
+
+    // Nothing is made up for a word that was never agreed.
+    :unshared => match answer_in(turn.phrase) {
+      some(:yes) => text.starts_with("Yes,")
+      some(:no) => text.starts_with("No,")
+      none => text == turn.phrase.ending_in(".") + " [Only you know what this meant.]"
+    }
+  }
+}
+
+// It opens with the word's whole sentence, credited to whoever said it first, and recalls each time
+// that the speaker got that meaning across.
+spec fn tells_all(text: Str, entry: Entry, speaker: Speaker, mementos: [Memento]) -> Bool {
+  origin = entry.origin
+  opens_with_sentence = if origin.speaker == speaker {
+    text.starts_with(origin.sentence)
+  } else {
+    text.starts_with("As you said at " + origin.stage.title + ": " + quoted(origin.sentence))
+  }
+
+  opens_with_sentence and every memento in mementos {
+    if memento.meaning == entry.meaning and memento.speaker == speaker {
+      text.contains(memento.echo)
+    }
+  }
+}
+
+// What happened with some other meaning never gets into a word's line.
+pub proof fn other_mementos_are_left_out(
+  entry: Entry,
+  speaker: Speaker,
+  a: [Memento],
+  b: [Memento],
+) {
+  require a.filter(memento => memento.meaning == entry.meaning)
+    == b.filter(memento => memento.meaning == entry.meaning)
+  claim in_full(entry, speaker, a) == in_full(entry, speaker, b)
+}
+
 fn gloss(turn: Turn, mementos: [Memento]) -> Text {
+  claim spells_out(result, turn, mementos)
+
   match turn.sense {
     :meant(entry) => in_full(entry, turn.speaker, mementos)
     :asked(entry) => "I want to get this right. Do you mean {quoted(entry.origin.sentence)}"
@@ -91,6 +165,8 @@ fn gloss(turn: Turn, mementos: [Memento]) -> Text {
 
 // The sentence that a word goes back to, and then everything that has happened to it since.
 fn in_full(entry: Entry, speaker: Speaker, mementos: [Memento]) -> Text {
+  claim tells_all(result, entry, speaker, mementos)
+
   origin = entry.origin
   sentence = origin.sentence
   is_own = origin.speaker == speaker
