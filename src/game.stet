@@ -1,7 +1,7 @@
 // The climb as it's played: takes the player's lines, and adds what follows to the script.
 import ./guide
 import ./listener { Focus, Footing, Listener }
-import ./meaning { Meaning, answer_in }
+import ./meaning { Meaning, answer_in, objects_to }
 import ./notebook { Entry }
 import ./phrase { Phrase, closed_word }
 import ./request { Action, action_in, serves }
@@ -30,6 +30,15 @@ pub type Game {
   talk: Talk,
   pub readonly is_over: Bool = false,
 }
+  // Shorthand that we've agreed on is never lost.
+  claim every method {
+    @listener.notebook.entries.starts_with(old @listener.notebook.entries)
+  }
+
+  // No word on the summit, from either of us, has a meaning that we haven't agreed on.
+  claim every turn in @talk.turns {
+    if turn.sense is :meant(entry) { @listener.notebook.knows(entry.phrase, entry.meaning) }
+  }
 
 pub fn Game.new() -> Game {
   var game = Game { script: Script(), listener: Listener(), talk: Talk() }
@@ -46,6 +55,9 @@ pub fn Game.prompt(self) -> Text {
 
 pub fn Game.play(edit self, line: Str) {
   require not @is_over
+
+  // A fragment gains a meaning only through an exchange that we both understood.
+  claim @has_learned_fairly(old self, Phrase(line))
 
   phrase = Phrase(line)
   if phrase.text.is_empty() {
@@ -64,13 +76,50 @@ pub fn Game.play(edit self, line: Str) {
   }
 }
 
+// Whether the line is said aloud. A command, a chosen action or a line that's too long isn't.
+spec fn Game.is_speech(self, line: Phrase) -> Bool {
+  1 <= line.size() <= @script.stage.allowance
+    and not line.text.is_empty()
+    and not line.text.starts_with("/")
+    and not (@scene().task is :request(_, _) and action_in(line.text) is not none)
+}
+
+spec fn Game.has_learned_fairly(self, before: Game, line: Phrase) -> Bool {
+  every entry in @listener.notebook.entries {
+    before.listener.notebook.entries.has(entry) or before.was_understood(entry, line)
+  }
+}
+
+// Nothing has gone into the notebook but the reading that was waiting to stand.
+spec fn Game.has_only_settled(self, before: Game) -> Bool {
+  every entry in @listener.notebook.entries {
+    before.listener.notebook.entries.has(entry) or before.listener.provisional == entry
+  }
+}
+
+// The exchanges that both understood, given the player's next line.
+spec fn Game.was_understood(self, entry: Entry, line: Phrase) -> Bool {
+  said_yes = @listener.question is some(asked) and asked.guess == entry and answer_in(line) == :yes
+  got_need =
+    @scene().task is :need(call, _) and entry.phrase == line and entry.meaning == :call(call)
+  met_need =
+    @request == entry and action_in(line.text) is some(action) and serves(action, entry.meaning)
+  let_stand =
+    @listener.provisional == entry and not (@is_speech(line) and objects_to(line, entry.phrase))
+  (@is_speech(line) and (said_yes or got_need)) or met_need or let_stand
+}
+
 pub fn Game.quit(edit self) {
+  claim @has_only_settled(old self)
+
   if @scene().task is :summit { return @keep_silent() }
   @script.tell("You point down the mountain, and Ines nods. It'll still be there next year.")
   @is_over = true
 }
 
 fn Game.run_command(edit self, command: Str) {
+  claim @has_only_settled(old self)
+
   rows = match command.lower_ascii() {
     "quit" => return @quit()
     "words" => guide.word_list(@listener.notebook)
@@ -134,6 +183,8 @@ fn Game.settle(edit self, next: Phrase?) -> Entry? {
 }
 
 fn Game.keep_silent(edit self) {
+  claim @has_only_settled(old self)
+
   _ = @settle(none)
   match @scene().task {
     :need(_, outcomes) | :request(_, outcomes) => @suffer(outcomes.missed)
@@ -143,6 +194,9 @@ fn Game.keep_silent(edit self) {
 }
 
 fn Game.hear(edit self, phrase: Phrase) {
+  proved require @is_speech(phrase)
+  claim @has_learned_fairly(old self, phrase)
+
   dropped = @settle(phrase)
   @record(:player, phrase, :unshared)
   if dropped is some(entry) {
@@ -193,6 +247,7 @@ fn Game.speak(edit self, choices: [Text], sense: Sense) {
 
 fn Game.record(edit self, speaker: Speaker, phrase: Phrase, sense: Sense) {
   proved require Turn { speaker, phrase, sense }.has_own_meaning()
+  proved require if sense is :meant(entry) { @listener.notebook.knows(entry.phrase, entry.meaning) }
 
   if @scene().task is :summit { @talk.add(Turn { speaker, phrase, sense }) }
 }
@@ -233,6 +288,12 @@ fn Game.make_request(edit self, meaning: Meaning) {
 }
 
 fn Game.take_action(edit self, action: Action, meaning: Meaning, outcomes: Outcomes) {
+  claim every entry in @listener.notebook.entries {
+    (old @listener.notebook.entries).has(entry)
+      or old @listener.provisional == entry
+      or (old @request == entry and serves(action, entry.meaning))
+  }
+
   _ = @settle(none)
   if not serves(action, meaning) { return @suffer("{action.deed} {outcomes.missed}") }
 
@@ -277,6 +338,8 @@ fn Game.lose_minute(edit self, reason: Str) {
 
 // Up here she answers with a word of their shorthand, and nothing is explained until the way down.
 fn Game.answer_on_summit(edit self, heard: Entry, footing: Footing) {
+  proved require footing is :provisional or @listener.notebook.knows(heard.phrase, heard.meaning)
+
   is_agreed = footing is not :provisional
   if is_agreed { @talk.explain(heard) }
   if @talk.fresh_word(@listener.notebook, heard.meaning) is some(word) {
@@ -296,6 +359,10 @@ fn Game.answer_on_summit(edit self, heard: Entry, footing: Footing) {
 
 fn Game.say_shorthand(edit self, entry: Entry) {
   proved require entry.phrase.size() <= @script.stage.allowance
+
+  // She only uses shorthand that's been agreed, and that can't be taken for anything else.
+  proved require @listener.notebook.knows(entry.phrase, entry.meaning)
+  proved require @listener.notebook.can_only_mean(entry.phrase, entry.meaning)
   claim @script.has_added(old @script, :partner, entry.phrase.as_statement())
 
   phrase = entry.phrase.as_statement()

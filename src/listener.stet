@@ -50,7 +50,11 @@ pub fn Listener.settle(edit self, next: Phrase?) -> Entry? {
 
   claim result == if objects { old @provisional } else { none }
   claim @provisional is none
-  claim if next is none { @question is none }
+  claim if old @provisional is some(entry) and not objects {
+    @notebook.knows(entry.phrase, entry.meaning)
+  }
+
+  claim @question == if next is none { none } else { old @question }
 
   if next is none { @question = none }
   entry = try @provisional.take()
@@ -60,6 +64,8 @@ pub fn Listener.settle(edit self, next: Phrase?) -> Entry? {
 }
 
 pub fn Listener.hear(edit self, phrase: Phrase, stage: Stage, focus: Focus) -> Response {
+  proved require @provisional is none
+
   spec is_answer = old @question is not none and answer_in(phrase) is not none
   spec is_confirmation = old @question is not none and answer_in(phrase) == :yes
   spec before = old @notebook.entries
@@ -94,8 +100,11 @@ pub fn Listener.hear(edit self, phrase: Phrase, stage: Stage, focus: Focus) -> R
   }
 
   // Only something that she has just acted on can be left for `settle`.
-  claim @provisional == old @provisional
-    or (result is :acts(entry, :provisional) and @provisional == entry)
+  claim @provisional == if result is :acts(entry, :provisional) { some(entry) } else { none }
+
+  // A question is open only if she has just asked it, and anything else that she acts on is agreed.
+  claim @question == if result is :asks(question) { some(question) } else { none }
+  claim if result is :acts(entry, :known | :agreed) { @notebook.knows(entry.phrase, entry.meaning) }
 
   // A reading is never left to stand when it's too late to object.
   claim if focus is :last_word { result is not :acts(_, :provisional) }
