@@ -10,6 +10,8 @@ import ./script { Line, Script, Speaker }
 import ./summit { Memento, Row, Sense, Talk, Turn }
 import ./voice
 
+part game_rules
+
 // After this many lines that don't get a need across, the player manages without.
 const max_misses = 3
 
@@ -35,6 +37,9 @@ pub type Game {
     @listener.notebook.entries.starts_with(old @listener.notebook.entries)
   }
 
+  // A line stays in the script until it's handed over to be printed.
+  claim every method except [take_lines] { @script.lines.starts_with(old @script.lines) }
+
   // No word on the summit, from either of us, has a meaning that we haven't agreed on.
   claim every turn in @talk.turns {
     if turn.sense is :meant(entry) { @listener.notebook.knows(entry.phrase, entry.meaning) }
@@ -59,6 +64,15 @@ pub fn Game.play(edit self, line: Str) {
   // A fragment gains a meaning only through an exchange that we both understood.
   claim @has_learned_fairly(old self, Phrase(line))
 
+  // I'm told of each reading that may stand, in time to object, and of what each question is about.
+  claim @has_shown_reading(old self) and @has_explained_question(old self)
+
+  // If what I say could stand for two established things, she asks before she acts.
+  claim if (old self).is_heard(Phrase(line)) { @has_asked_if_ambiguous(old self, Phrase(line)) }
+
+  // Agreed shorthand that fits only one thing gets me what I need.
+  claim if (old self).is_heard(Phrase(line)) { @has_met_clear_need(old self, Phrase(line)) }
+
   phrase = Phrase(line)
   if phrase.text.is_empty() {
     @keep_silent()
@@ -76,41 +90,8 @@ pub fn Game.play(edit self, line: Str) {
   }
 }
 
-// Whether the line is said aloud. A command, a chosen action or a line that's too long isn't.
-spec fn Game.is_speech(self, line: Phrase) -> Bool {
-  1 <= line.size() <= @script.stage.allowance
-    and not line.text.is_empty()
-    and not line.text.starts_with("/")
-    and not (@scene().task is :request(_, _) and action_in(line.text) is not none)
-}
-
-spec fn Game.has_learned_fairly(self, before: Game, line: Phrase) -> Bool {
-  every entry in @listener.notebook.entries {
-    before.listener.notebook.entries.has(entry) or before.was_understood(entry, line)
-  }
-}
-
-// Nothing has gone into the notebook but the reading that was waiting to stand.
-spec fn Game.has_only_settled(self, before: Game) -> Bool {
-  every entry in @listener.notebook.entries {
-    before.listener.notebook.entries.has(entry) or before.listener.provisional == entry
-  }
-}
-
-// The exchanges that both understood, given the player's next line.
-spec fn Game.was_understood(self, entry: Entry, line: Phrase) -> Bool {
-  said_yes = @listener.question is some(asked) and asked.guess == entry and answer_in(line) == :yes
-  got_need =
-    @scene().task is :need(call, _) and entry.phrase == line and entry.meaning == :call(call)
-  met_need =
-    @request == entry and action_in(line.text) is some(action) and serves(action, entry.meaning)
-  let_stand =
-    @listener.provisional == entry and not (@is_speech(line) and objects_to(line, entry.phrase))
-  (@is_speech(line) and (said_yes or got_need)) or met_need or let_stand
-}
-
 pub fn Game.quit(edit self) {
-  claim @has_only_settled(old self)
+  claim @has_only_settled(old self) and @has_no_new_reading(old self)
 
   if @scene().task is :summit { return @keep_silent() }
   @script.tell("You point down the mountain, and Ines nods. It'll still be there next year.")
@@ -118,7 +99,7 @@ pub fn Game.quit(edit self) {
 }
 
 fn Game.run_command(edit self, command: Str) {
-  claim @has_only_settled(old self)
+  claim @has_only_settled(old self) and @has_no_new_reading(old self)
 
   rows = match command.lower_ascii() {
     "quit" => return @quit()
@@ -167,6 +148,8 @@ fn Game.open_scene(edit self) {
 }
 
 fn Game.next_scene(edit self) {
+  claim @position == old @position + 1
+
   @misses = 0
   @has_checked = false
   @position += 1
@@ -183,7 +166,7 @@ fn Game.settle(edit self, next: Phrase?) -> Entry? {
 }
 
 fn Game.keep_silent(edit self) {
-  claim @has_only_settled(old self)
+  claim @has_only_settled(old self) and @has_no_new_reading(old self)
 
   _ = @settle(none)
   match @scene().task {
@@ -196,6 +179,9 @@ fn Game.keep_silent(edit self) {
 fn Game.hear(edit self, phrase: Phrase) {
   proved require @is_speech(phrase)
   claim @has_learned_fairly(old self, phrase)
+  claim @has_shown_reading(old self) and @has_explained_question(old self)
+  claim if (old self).is_heard(phrase) { @has_asked_if_ambiguous(old self, phrase) }
+  claim if (old self).is_heard(phrase) { @has_met_clear_need(old self, phrase) }
 
   dropped = @settle(phrase)
   @record(:player, phrase, :unshared)
@@ -253,6 +239,13 @@ fn Game.record(edit self, speaker: Speaker, phrase: Phrase, sense: Sense) {
 }
 
 fn Game.act_on(edit self, entry: Entry, footing: Footing) {
+  proved require @scene().task is not :summit
+  claim @is_over == old @is_over
+  claim if footing is :provisional { @has_noted(old self, guide.provisional(entry)) }
+  claim if (old self).focus().wants(entry.meaning) {
+    @position == old @position + 1 and @mementos.size == old @mementos.size + 1
+  }
+
   @speak(voice.reply(@listener.notebook, entry), :assent)
   is_wanted = @focus().wants(entry.meaning)
   if guide.understood(@listener.notebook, entry, footing, is_wanted) is some(note) {
@@ -288,6 +281,7 @@ fn Game.make_request(edit self, meaning: Meaning) {
 }
 
 fn Game.take_action(edit self, action: Action, meaning: Meaning, outcomes: Outcomes) {
+  claim @has_no_new_reading(old self)
   claim every entry in @listener.notebook.entries {
     (old @listener.notebook.entries).has(entry)
       or old @listener.provisional == entry
@@ -339,6 +333,8 @@ fn Game.lose_minute(edit self, reason: Str) {
 // Up here she answers with a word of their shorthand, and nothing is explained until the way down.
 fn Game.answer_on_summit(edit self, heard: Entry, footing: Footing) {
   proved require footing is :provisional or @listener.notebook.knows(heard.phrase, heard.meaning)
+  claim if old @summit_minutes != 1 { @is_over == old @is_over }
+  claim if footing is :provisional { @has_noted(old self, guide.provisional(heard)) }
 
   is_agreed = footing is not :provisional
   if is_agreed { @talk.explain(heard) }

@@ -110,6 +110,8 @@ fn worth_shortening(notebook: Notebook) -> Entry? {
 
 // Spells out her question if she couldn't, so that a yes is never given blind.
 pub fn asking(notebook: Notebook, guess: Entry, question: Phrase) -> Text {
+  claim result.contains(quoted(sense(guess))) or question.quotes(guess.meaning.question())
+
   count = notebook.readings(guess.phrase).size
   doubt = if count > 1 { "{quoted(guess.phrase.text)} could be {count} things. " } else { "" }
   if question.quotes(guess.meaning.question()) { return "{doubt}Yes or no?" }
@@ -131,6 +133,8 @@ pub fn understood(notebook: Notebook, entry: Entry, footing: Footing, is_wanted:
 }
 
 pub fn provisional(entry: Entry) -> Text {
+  claim result.contains(quoted(sense(entry))) or entry.meaning == :memory(entry.phrase.text)
+
   if entry.meaning == :memory(entry.phrase.text) {
     "She'll keep that as a piece of home, unless you say no."
   } else {

@@ -1,0 +1,102 @@
+// The terms in which the game's claims state the rules of NOTES.md. Only proofs use them. `before`
+// is the game as it was before the player's line.
+part of game
+
+// Whether the line is said aloud. A command, a chosen action or a line that's too long isn't.
+spec fn Game.is_speech(self, line: Phrase) -> Bool {
+  1 <= line.size() <= @script.stage.allowance and not @is_silent(line)
+}
+
+spec fn Game.is_silent(self, line: Phrase) -> Bool {
+  line.text.is_empty()
+    or line.text.starts_with("/")
+    or (@scene().task is :request(_, _) and action_in(line.text) is not none)
+}
+
+// She listens for its meaning, unless she's waiting for an action, or it answers her question.
+spec fn Game.is_heard(self, line: Phrase) -> Bool {
+  @is_speech(line)
+    and @scene().task is not :request(_, _)
+    and (@listener.question is none or answer_in(line) is none)
+}
+
+spec fn Game.has_learned_fairly(self, before: Game, line: Phrase) -> Bool {
+  every entry in @listener.notebook.entries {
+    before.listener.notebook.entries.has(entry) or before.was_understood(entry, line)
+  }
+}
+
+// The exchanges that both understood, given the player's next line.
+spec fn Game.was_understood(self, entry: Entry, line: Phrase) -> Bool {
+  said_yes = @listener.question is some(asked) and asked.guess == entry and answer_in(line) == :yes
+  got_need =
+    @scene().task is :need(call, _) and entry.phrase == line and entry.meaning == :call(call)
+  met_need =
+    @request == entry and action_in(line.text) is some(action) and serves(action, entry.meaning)
+  went_on = @is_silent(line) or (@is_speech(line) and not objects_to(line, entry.phrase))
+
+  (@is_speech(line) and (said_yes or got_need))
+    or met_need
+    or (@listener.provisional == entry and went_on)
+}
+
+// Nothing has gone into the notebook but the reading that was waiting to stand.
+spec fn Game.has_only_settled(self, before: Game) -> Bool {
+  every entry in @listener.notebook.entries {
+    before.listener.notebook.entries.has(entry) or before.listener.provisional == entry
+  }
+}
+
+spec fn Game.has_no_new_reading(self, before: Game) -> Bool {
+  (@listener.provisional is none or @listener.provisional == before.listener.provisional)
+    and (@listener.question is none or @listener.question == before.listener.question)
+}
+
+// A new reading comes with its note, and the game goes on, so that the player can object.
+spec fn Game.has_shown_reading(self, before: Game) -> Bool {
+  entry = @listener.provisional else return true
+  before.listener.provisional == entry
+    or (@is_over == before.is_over and @has_noted(before, guide.provisional(entry)))
+}
+
+spec fn Game.has_noted(self, before: Game, text: Str) -> Bool {
+  any at in before.script.lines.size..@script.lines.size {
+    @script.lines[at] is :note(note) and note == text
+  }
+}
+
+// A new question is spoken, and the last line is the note that says what it's about.
+spec fn Game.has_explained_question(self, before: Game) -> Bool {
+  asked = @listener.question else return true
+  before.listener.question == asked or any at in before.script.lines.size..@script.lines.size {
+    @script.lines[at] is :speech(speech)
+      and speech.speaker == :partner
+      and @script.lines.last() is some(:note(note))
+      and note == guide.asking(@listener.notebook, asked.guess, speech.phrase)
+  }
+}
+
+// Nothing happens yet, and she asks. A yes or a no may only get a nod, or take a reading back.
+spec fn Game.has_asked_if_ambiguous(self, before: Game, line: Phrase) -> Bool {
+  every a in before.listener.notebook.entries {
+    every b in before.listener.notebook.entries {
+      if line.is_part_of(a.phrase) and line.is_part_of(b.phrase) and a.meaning != b.meaning {
+        @position == before.position
+          and @mementos == before.mementos
+          and (@listener.question is not none or answer_in(line) is not none)
+      }
+    }
+  }
+}
+
+// The scene ends well. A reading that this line lets stand counts as one more thing that it may
+// fit.
+spec fn Game.has_met_clear_need(self, before: Game, line: Phrase) -> Bool {
+  :need(call, _) = before.scene().task else return true
+  is_clear = before.listener.notebook.knows(line, :call(call))
+    and before.listener.notebook.can_only_mean(line, :call(call))
+    and not (before.listener.provisional is some(entry)
+      and line.is_part_of(entry.phrase)
+      and entry.meaning != :call(call))
+  not is_clear or (@position == before.position + 1 and @mementos.size == before.mementos.size + 1)
+}
