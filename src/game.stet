@@ -40,6 +40,9 @@ pub type Game {
   // A line stays in the script until it's handed over to be printed.
   claim every method except [take_lines] { @script.lines.starts_with(old @script.lines) }
 
+  // A request doesn't outlive its scene.
+  claim if @request is some(said) { @is_requesting(said.meaning) }
+
   // No word on the summit, from either of us, has a meaning that we haven't agreed on.
   claim every turn in @talk.turns {
     if turn.sense is :meant(entry) { @listener.notebook.knows(entry.phrase, entry.meaning) }
@@ -73,6 +76,9 @@ pub fn Game.play(edit self, line: Str) {
   // Agreed shorthand that fits only one thing gets me what I need.
   claim if (old self).is_heard(Phrase(line)) { @has_met_clear_need(old self, Phrase(line)) }
 
+  // However the stay on the summit ends, the conversation is printed twice.
+  claim @has_printed_twice_if_over()
+
   phrase = Phrase(line)
   if phrase.text.is_empty() {
     @keep_silent()
@@ -91,6 +97,7 @@ pub fn Game.play(edit self, line: Str) {
 }
 
 pub fn Game.quit(edit self) {
+  claim @is_over and @has_printed_twice_if_over()
   claim @has_only_settled(old self) and @has_no_new_reading(old self)
 
   if @scene().task is :summit { return @keep_silent() }
@@ -99,6 +106,7 @@ pub fn Game.quit(edit self) {
 }
 
 fn Game.run_command(edit self, command: Str) {
+  claim if not old @is_over { @has_printed_twice_if_over() }
   claim @has_only_settled(old self) and @has_no_new_reading(old self)
 
   rows = match command.lower_ascii() {
@@ -152,6 +160,7 @@ fn Game.next_scene(edit self) {
 
   @misses = 0
   @has_checked = false
+  @request = none
   @position += 1
   @open_scene()
 }
@@ -166,6 +175,7 @@ fn Game.settle(edit self, next: Phrase?) -> Entry? {
 }
 
 fn Game.keep_silent(edit self) {
+  claim if not old @is_over or (old self).scene().task is :summit { @has_printed_twice_if_over() }
   claim @has_only_settled(old self) and @has_no_new_reading(old self)
 
   _ = @settle(none)
@@ -178,6 +188,7 @@ fn Game.keep_silent(edit self) {
 
 fn Game.hear(edit self, phrase: Phrase) {
   proved require @is_speech(phrase)
+  claim if not old @is_over { @has_printed_twice_if_over() }
   claim @has_learned_fairly(old self, phrase)
   claim @has_shown_reading(old self) and @has_explained_question(old self)
   claim if (old self).is_heard(phrase) { @has_asked_if_ambiguous(old self, phrase) }
@@ -264,6 +275,15 @@ fn Game.act_on(edit self, entry: Entry, footing: Footing) {
 }
 
 fn Game.make_request(edit self, meaning: Meaning) {
+  proved require @is_requesting(meaning)
+
+  // What I may learn is what she said, and any shorthand in it comes from what we've understood.
+  claim if @request is some(said) {
+    @has_spoken(old self, said.phrase)
+      and (request.is_whole(said.phrase, meaning)
+        or @listener.notebook.can_only_mean(said.phrase, meaning))
+  }
+
   @request = none
   for wording in request.wordings(@listener.notebook, meaning) {
     if @script.say(:partner, wording) {
@@ -303,6 +323,9 @@ fn Game.take_action(edit self, action: Action, meaning: Meaning, outcomes: Outco
 }
 
 fn Game.miss(edit self) {
+  claim if (old self).scene().task is not :summit { @is_over == old @is_over }
+  claim if not old @is_over { @has_printed_twice_if_over() }
+
   if @scene().task is :summit { return @spend_minute() }
   :need(call, outcomes) = @scene().task else return
   @misses += 1
@@ -333,6 +356,7 @@ fn Game.lose_minute(edit self, reason: Str) {
 // Up here she answers with a word of their shorthand, and nothing is explained until the way down.
 fn Game.answer_on_summit(edit self, heard: Entry, footing: Footing) {
   proved require footing is :provisional or @listener.notebook.knows(heard.phrase, heard.meaning)
+  claim if not old @is_over { @has_printed_twice_if_over() }
   claim if old @summit_minutes != 1 { @is_over == old @is_over }
   claim if footing is :provisional { @has_noted(old self, guide.provisional(heard)) }
 
@@ -367,12 +391,16 @@ fn Game.say_shorthand(edit self, entry: Entry) {
 }
 
 fn Game.spend_minute(edit self) {
+  claim if not old @is_over { @has_printed_twice_if_over() }
+
   @summit_minutes -= 1
   if @summit_minutes == 1 { @script.note("One minute left.") }
   if @summit_minutes == 0 { @descend() }
 }
 
 fn Game.descend(edit self) {
+  claim @is_over and @has_printed_twice()
+
   @is_over = true
   @script.tell("The wind gets up. She taps her watch, and you start down, on the same rope.")
   if @talk.turns.is_empty() {
@@ -384,6 +412,9 @@ fn Game.descend(edit self) {
 }
 
 fn Game.print_rows(edit self, title: Str, rows: [Row]) {
+  claim @script.lines.size == old @script.lines.size + 1 + rows.size
+  claim @is_printed(old @script.lines.size + 1, rows)
+
   @script.row("\n== {title} ==\n")
   for row in rows { @script.row(row.speaker.saying(row.text)) }
 }

@@ -100,3 +100,32 @@ spec fn Game.has_met_clear_need(self, before: Game, line: Phrase) -> Bool {
       and entry.meaning != :call(call))
   not is_clear or (@position == before.position + 1 and @mementos.size == before.mementos.size + 1)
 }
+
+spec fn Game.is_requesting(self, meaning: Meaning) -> Bool {
+  @position < scenes.size and scenes[@position].task is :request(wanted, _) and wanted == meaning
+}
+
+spec fn Game.has_spoken(self, before: Game, phrase: Phrase) -> Bool {
+  any at in before.script.lines.size..@script.lines.size {
+    @script.lines[at] is :speech(speech) and speech.speaker == :partner and speech.phrase == phrase
+  }
+}
+
+spec fn Game.has_printed_twice_if_over(self) -> Bool {
+  not (@is_over and @scene().task is :summit) or @has_printed_twice()
+}
+
+// The script ends with the turns as spoken, a heading, and the turns as meant.
+spec fn Game.has_printed_twice(self) -> Bool {
+  turns = @talk.turns.size
+  end = @script.lines.size
+  turns == 0
+    or (@is_printed(end - 2 * turns - 1, @talk.as_spoken())
+      and @is_printed(end - turns, @talk.as_meant(@mementos)))
+}
+
+spec fn Game.is_printed(self, start: Int, rows: [Row]) -> Bool {
+  0 <= start and start + rows.size <= @script.lines.size and every at, row in rows {
+    @script.lines[start + at] is :row(text) and text == row.speaker.saying(row.text)
+  }
+}

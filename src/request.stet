@@ -60,6 +60,7 @@ fn as_calls(phrases: [Phrase]) -> List<Phrase> {
   phrases.map(phrase => Phrase(phrase.ending_in("!")))
 }
 
-fn is_whole(choice: Phrase, meaning: Meaning) -> Bool {
+// Whether it's one of her whole sentences, which need no shorthand.
+pub fn is_whole(choice: Phrase, meaning: Meaning) -> Bool {
   choice.text == meaning.plain() or idioms(meaning).first() == choice.text
 }
