@@ -152,7 +152,8 @@ pub fn objects_to(next: Phrase, earlier: Phrase) -> Bool {
   if opens_with_no(next) { return true }
 
   // "Never calls" only shortens "My brother never calls".
-  (has_denial(next) or is_correction(next)) and not next.is_part_of(earlier)
+  is_shortening = next.is_part_of(earlier) and not earlier.is_part_of(next)
+  (has_denial(next) or is_correction(next)) and not is_shortening
 }
 
 fn opens_with_no(phrase: Phrase) -> Bool {

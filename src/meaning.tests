@@ -52,3 +52,7 @@ test "a negative or a correction objects to a reading, unless it only shortens t
     expect not objects_to(Phrase(line), earlier)
   }
 }
+
+test "an objection that she took for a memory is still one when it's said again" {
+  expect objects_to(Phrase("I meant the other one"), Phrase("I meant the other one"))
+}

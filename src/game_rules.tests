@@ -1,0 +1,273 @@
+// Generated climbs, with a referee who holds each turn to rules 2 to 6 of NOTES.md. It goes by what
+// was typed and printed, and matches words by itself, so it also covers what the proofs take as
+// given: what's a yes, an objection or a part of a phrase.
+import ./meaning { Call }
+import ./notebook { Entry }
+
+type Move =
+  | fitting  // What the scene calls for, so that there's something to shorten.
+  | own_words(u8)
+  | cut(entry: u8, kept: u8)  // Keeps the words of an agreed phrase that `kept` has a bit for.
+  | stammer(entry: u8, word: u8, times: u8)
+  | agreed(u8)
+  | yes
+  | objection(u8)
+  | act(u8)
+  | command
+
+// These share words with each other, and with her idioms.
+const own_words: List<Text> = [
+  "Take in the slack",
+  "Pay out right now",
+  "My mother hates sardines",
+  "My dog snores loudly",
+  "dog snores",
+  "My brother never calls",
+  "no slack",
+  "rope",
+  "banana",
+]
+
+const objections: List<Text> = [
+  "no",
+  "wrong",
+  "not that",
+  "That's not what I meant",
+  "You misunderstood me",
+  "I meant the other one",
+  "No, I need to stop",
+]
+
+fn pick<T: Copy>(items: [T], n: u8) -> T { items[Int(n) % items.size] }
+
+fn Game.line_for(self, move: Move) -> Text {
+  agreed = @listener.notebook.entries.map(entry => entry.phrase.text) + ["rope"]
+  match move {
+    :fitting => match @scene().task {
+      :need(call, _) => call.plain
+      :request(meaning, _) =>
+        "{1 + (Action.all.find_where(action => serves(action, meaning)) else 0)}"
+      :home(_) | :camp => "My dog snores loudly"
+      :summit => "dog"
+    }
+    :own_words(n) => pick(own_words, n)
+    :cut(entry, kept) => {
+      var words = List<Text>()
+      for at, word in pick(agreed, entry).words().list() {
+        if ((Int(kept) >> (at % 8)) & 1) == 1 { words.push(word) }
+      }
+
+      words.first_items(@script.stage.allowance).join(" ")
+    }
+    :stammer(entry, word, times) =>
+      "{pick(pick(agreed, entry).words().list(), word)} ".repeat(1 + Int(times) % 4)
+    :agreed(entry) => pick(agreed.sorted_by(text => text.size), entry)
+    :yes => "yes"
+    :objection(n) => pick(objections, n)
+    :act(n) => "{1 + n % 6}"
+    :command => "/words"
+  }
+}
+
+// Every line here is ASCII.
+fn words_of(text: Str) -> Set<Text> {
+  var spaced = ""
+  for c in text.lower_ascii().replace("'", "").chars {
+    spaced.push_char(if c is 'a'..='z' | '0'..='9' { c } else { ' ' })
+  }
+
+  Set.of(spaced.words().map(word => copy if word.size > 3 { word.trim_suffix("s") } else { word }))
+}
+
+fn meanings_fitting(entries: [Entry], text: Str) -> List<Meaning> {
+  words = words_of(text)
+  fitting = entries.filter(entry => words_of(entry.phrase.text).has_all(words))
+  Set.of(fitting.map(entry => entry.meaning)).keys()
+}
+
+// One typed line, and all that came of it.
+data Exchange {
+  line: Text,
+  task: route.Task,
+  before: List<Entry>,
+  after: List<Entry>,
+  lines: List<Line>,
+}
+
+fn Exchange.said_by(self, speaker: Speaker) -> List<Text> {
+  @lines.filter_map(line => if line is :speech(said) and said.speaker == speaker {
+    some(said.phrase.text)
+  } else {
+    none
+  })
+}
+
+fn Exchange.is_spoken(self) -> Bool { not @said_by(:player).is_empty() }
+
+fn Exchange.note_with(self, part: Str) -> Text? {
+  @lines
+    .filter_map(line => if line is :note(text) and text.contains(part) { some(text) } else { none })
+    .first()
+}
+
+// The moves are dealt out over the whole route, with a silence after each hand.
+fn climb(moves: [Move]) -> List<Exchange> {
+  var game = Game(), exchanges = List<Exchange>(), next = 0
+  _ = game.take_lines()
+  while not game.is_over {
+    is_silent = moves.is_empty() or exchanges.size % 7 == 6
+    line = if is_silent { "" } else { game.line_for(moves[next % moves.size]) }
+    if not is_silent { next += 1 }
+
+    task = game.scene().task
+    before = game.listener.notebook.entries
+    game.play(line)
+    after = game.listener.notebook.entries
+    exchanges.push(Exchange { line, task, before, after, lines: game.take_lines() })
+  }
+
+  exchanges
+}
+
+// A new sentence, or at least half of a phrase that had worked.
+fn needs_no_check(entries: [Entry], line: Str) -> Bool {
+  words = words_of(line)
+  words.size >= 4 or entries.any(entry => {
+    longer = words_of(entry.phrase.text)
+    longer.has_all(words) and 2 * words.size >= longer.size
+  })
+}
+
+test "a phrase is learned only from an exchange that the player saw and went along with" (
+  moves: List<Move>,
+) {
+  var asked_about = Set<Text>(), shown = Set<Text>(), reading = "", hers = Set<Text>()
+  for exchange in climb(moves) {
+    typed = words_of(exchange.line)
+    expect exchange.after.starts_with(exchange.before)
+    for entry in exchange.after[exchange.before.size..] {
+      words = words_of(entry.phrase.text)
+      if words == shown {
+        expect not objections.has(exchange.line)
+        expect [entry.origin.sentence, entry.meaning.plain(), "piece of home"].any(
+          sense => reading.contains(sense)
+        )
+      } else if exchange.task is :request(meaning, outcomes) {
+        expect words == hers and entry.meaning == meaning
+        expect exchange.lines.any(
+          line => line is :story(text) and text.ends_with(outcomes.understood)
+        )
+      } else if words == typed {
+        expect exchange.task is :need(call, _) and entry.meaning == :call(call)
+        expect needs_no_check(exchange.after.filter(other => other != entry), exchange.line)
+      } else {
+        expect words == asked_about and typed.has_any(Set.of(["yes", "right"]))
+      }
+    }
+
+    if exchange.said_by(:partner).last() is some(text) { hers = words_of(text) }
+    if not exchange.is_spoken() and exchange.lines.all(line => line is :row(_) | :note(_)) {
+      continue
+    }
+
+    // After a no, her next question is still about the line before it.
+    if exchange.note_with("Yes or no?") is none {
+      asked_about = Set()
+    } else if asked_about.is_empty() or answer_in(Phrase(exchange.line)) != :no {
+      asked_about = typed
+    }
+
+    reading = exchange.note_with("unless you say no") else ""
+    shown = if reading.is_empty() { Set() } else { typed }
+    if not reading.is_empty() { expect needs_no_check(exchange.after, exchange.line) }
+  }
+}
+
+test "she asks about a line that fits two things, and not about shorthand that fits one" (
+  moves: List<Move>,
+) {
+  var is_asking = false
+  for exchange in climb(moves) {
+    phrase = Phrase(exchange.line)
+    is_answer = answer_in(phrase) is not none
+    asks = exchange.note_with("Yes or no?") is not none
+    if exchange.is_spoken()
+        and exchange.task is not :request(_, _)
+        and not (is_asking and is_answer) {
+      is_agreed =
+        exchange.before.any(entry => words_of(entry.phrase.text) == words_of(exchange.line))
+      if meanings_fitting(exchange.before, exchange.line).size > 1 {
+        expect asks or is_answer
+        expect exchange.lines.all(line => line is not :story(_))
+      } else if is_agreed and meanings_fitting(exchange.after, exchange.line) is [meaning] {
+        expect not asks and exchange.note_with("nods") is none
+        expect exchange.said_by(:partner).first() is some(reply) and not voice.puzzlement.has(reply)
+        if exchange.task is :need(call, outcomes) {
+          expect exchange.lines.has(:story(outcomes.understood)) == (meaning == :call(call))
+        }
+      }
+    }
+
+    if exchange.is_spoken() or exchange.line.is_empty() { is_asking = asks }
+  }
+}
+
+test "her requests and questions use only shorthand that fits what she means" (moves: List<Move>) {
+  exchanges = climb(moves)
+  for at, exchange in exchanges {
+    said = exchange.said_by(:partner).last() else continue
+    if words_of(said).size >= 4 { continue }
+
+    fits = meanings_fitting(exchange.after, said)
+    if exchange.note_with("What do you do?") is not none {
+      if exchange.note_with("wave an arm") is not none { continue }
+      expect exchanges[at + 1].task is :request(meaning, _) and fits == [meaning]
+    } else if exchange.note_with("She's asking if you mean") is some(note) {
+      // With nothing better, she says the player's own words back.
+      if said == "This?"
+          or exchanges[..=at].any(earlier => words_of(earlier.line) == words_of(said)) {
+        continue
+      }
+
+      expect fits is [meaning] and exchange.after.any(entry => {
+        entry.meaning == meaning
+          and (note.contains(entry.origin.sentence) or note.contains(meaning.plain()))
+      })
+    }
+  }
+}
+
+test "a word on the summit is spelled out if it was agreed, and only as what was agreed" (
+  moves: List<Move>,
+) {
+  summit = climb(moves).filter(exchange => exchange.task is :summit)
+  end = summit[summit.size - 1]
+  turns = summit.sum(exchange => exchange.said_by(:player).size + exchange.said_by(:partner).size)
+  rows = end.lines.last_items(turns).map(line => line.text().words().list()[1..].join(" "))
+
+  var at = 0
+  for exchange in summit {
+    for line in exchange.lines {
+      :speech(speech) = line else continue
+      word = speech.phrase.text
+      row = rows[at]
+      at += 1
+
+      is_spelled_out = end.after.any(entry => {
+        words_of(entry.phrase.text) == words_of(word) and row.contains(entry.origin.sentence)
+      })
+
+      was_clear = exchange.before.any(entry => words_of(entry.phrase.text) == words_of(word))
+        and meanings_fitting(exchange.after, word).size == 1
+      if speech.speaker == :partner {
+        expect is_spelled_out or word == "Yes." or word.ends_with("?")
+      } else if was_clear {
+        expect is_spelled_out
+      } else {
+        expect is_spelled_out
+          or row.ends_with("[Only you know what this meant.]")
+          or row is "Yes, just that." | "No, not that."
+      }
+    }
+  }
+}
