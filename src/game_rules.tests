@@ -32,6 +32,7 @@ const objections: List<Text> = [
   "no",
   "wrong",
   "not that",
+  "not the rope",
   "That's not what I meant",
   "You misunderstood me",
   "I meant the other one",

@@ -4,7 +4,7 @@ import ./meaning {
   Call, Meaning, answer_in, calls_in, is_hedged, is_lone_answer, mentions_home, objects_to,
 }
 import ./notebook { Entry, Notebook }
-import ./phrase { Phrase }
+import ./phrase { Phrase, min_sentence_words }
 import ./request { Action, serves }
 import ./script { Stage }
 
@@ -83,6 +83,15 @@ pub fn Listener.hear(edit self, phrase: Phrase, stage: Stage, focus: Focus) -> R
   claim if result is :acts(entry, _) and not is_confirmation {
     entry.phrase == phrase and every earlier in before {
       if phrase.is_part_of(earlier.phrase) { earlier.meaning == entry.meaning }
+    }
+  }
+
+  // She takes a new fragment without a check only if its different words are half of a phrase that
+  // has worked.
+  claim if result is :acts(_, :agreed | :provisional) and not is_confirmation {
+    kept = Set.of(phrase.keys).size
+    kept >= min_sentence_words or any longer in before {
+      phrase.is_part_of(longer.phrase) and 2 * kept >= longer.phrase.size()
     }
   }
 
