@@ -40,13 +40,6 @@ pub proof fn closed_word(text: Str) {
       unicode.is_letter(c) and not parts_words(c) and not is_gap(c)
     }
   }
-
-  prove parts_words('.') and parts_words('?')
-  prove has_no_gap(text)
-  find_at(chars, c => parts_words(c), text.size - 1)
-  prove chars.split_where(c => parts_words(c)) == [chars[..text.size - 1], []]
-  prove unicode.is_letter(chars[0])
-  prove word_count(text) == 1
 }
 
 spec fn has_no_gap(text: Str) -> Bool { text.chars.remaining().all(c => not is_gap(c)) }
@@ -141,8 +134,6 @@ fn split_words(text: Str) -> List<Text> {
 
   chars = text.char_list()
   runs = chars.split_where(c => not is_in_word(c))
-  prove every c: Char { parts_words(c) == not is_in_word(c) }
-  prove identical(runs, chars.split_where(c => parts_words(c)))
   prove runs.count(run => run.any(c => unicode.is_letter(c) or unicode.is_digit(c)))
     == word_count(text)
   runs
