@@ -39,7 +39,7 @@
   be made to stand for what you need. Above the Icefall, only words that were used before can work.
 - A line objects to her reading if it's a no, begins with one, or has a negative or a correction
   ("not", "misunderstood", "I meant ...") that isn't just a shortening of the line that she read.
-  Unless it's a plain no, it's then heard for itself.
+  It's then heard for itself, unless it's a plain no that isn't shorthand.
 - She asks about one meaning at a time. Any line but a yes or a no drops the question. A denial that
   names nothing else, such as "That's not what I meant", is a no. A yes with a negative or a "but"
   in it isn't a yes.

@@ -34,29 +34,49 @@ each other, by their key words, and she remembers anything that you tell her abo
 
 ## What's proved
 
-- No line of speech, yours or hers, has more words than the allowance where it's said, and any line
-  that fits can be said. Counting a line's words, and printing it, are only tested.
-- If all of your words are part of the phrases for two established things, she asks. The exception
-  is a line that reads as a yes or a no. Without a yes, she never acts on one thing when your words
-  were part of another. (While she waits for you to do something, she only repeats her request.)
-- A phrase enters her notebook only if you said yes to it, if it got you what you needed, if you did
-  what she needed, or if she acted on it and you didn't object next. That the game reports each of
-  those to her correctly, and what counts as a yes or an objection, are only tested.
-- Hearing a line or seeing you act never removes anything from the notebook, and she acts without
-  asking on an agreed phrase that fits only one thing, unless it reads as a yes or a no.
-- When she makes a request, she chooses between its whole sentences and words from the notebook that
-  fit nothing else. The words that she brings up at camp, and her new words on the summit, are agreed
-  ones that fit nothing else. The wording of her questions and other replies is only tested.
-- Both printings of the summit have a line for each recorded turn, with its speaker, and the first
-  has its exact words. Recording the turns, and spelling out what they meant, are only tested.
+The numbers are those of the rules in NOTES.md. Each proof is about the calls that return, so that
+the game never crashes is only tested.
 
-Everything else is tested, by examples, by whole climbs of generated moves, and by a script that
-plays the built program. That covers making sense of a new sentence, when she checks a shortening,
-the route and the time on the summit.
+1. **The allowance.** The text of a line of speech, yours or hers, never has more words than the
+   allowance where it's said. A word is whatever has a letter or a digit in it, between spaces and
+   punctuation. Whenever she asks, replies or uses shorthand, she has a line that fits. For a request
+   she may have none, and waves an arm. Wrapping that text to the page and printing it are only
+   tested.
+2. **Learning.** Whatever you type, a phrase enters her notebook only if you said yes to it, if it
+   was your line for what you needed, if you did what she needed when she said it, or if she had a
+   reading of it and you went on without objecting. Each such reading is shown to you while there's
+   still a line in which to object, and each question is put in full or explained. She takes a new
+   fragment without a check only if its different words are at least half of a phrase that has
+   worked. Which English lines count as a yes or an objection is only tested.
+3. **Asking.** If all of your words are part of the phrases for two established things, the scene
+   doesn't move on, and she asks. The exceptions are a line that reads as a yes or a no, and talk
+   while she waits for you to do something. Without a yes, she never takes your words for one thing
+   when they were part of another.
+4. **Keeping.** Nothing in the game removes anything from the notebook. She acts without asking on
+   an agreed phrase that fits only one thing, and if that's what you need, the scene ends well. The
+   exceptions are a yes or a no to her open question, and talk while she waits for you to act.
+5. **Her shorthand.** A request is one of her whole sentences, or words from the notebook that fit
+   nothing else. The words that she brings up at camp, and those that are spelled out as hers on the
+   summit, are agreed ones that fit nothing else. The wording of her questions and other replies is
+   only tested.
+6. **The summit.** However your stay ends, both printings follow, with a line for each recorded turn
+   and its speaker. The first has its exact words. In the second, a word has a meaning only if the
+   notebook has that word with that meaning. Its line then opens with the sentence that the word was
+   traced back to, recalls each time that the speaker got that meaning across, and takes nothing
+   from the times of other meanings. A word with no meaning is marked as yours alone, unless it's a
+   yes or a no. That every turn is recorded, that each agreed word is given its meaning, and that the
+   game keeps the right sentence and the right times for it, are only tested.
+
+All of these take as given which words count as the same, such as "Lemons" and "lemon". That's only
+tested, and so are making sense of a new sentence, the route and the time on the summit.
+
+The tests are examples, whole climbs of generated moves that are held to all six rules, and a script
+that plays the built program.
 
 ## The code
 
 In src/, `phrase` splits a line into words, and `meaning` finds what a new sentence is about.
 `notebook` holds the shorthand, and `listener` decides when she acts, asks and learns. `voice` and
 `request` choose her words, and `script` enforces the allowance. `route` is the story, `game` plays
-it, `guide` words the hints, and `summit` keeps the last conversation.
+it, `guide` words the hints, and `summit` keeps the last conversation. `game_rules` has the terms for
+the game's claims, and its tests referee the generated climbs.
