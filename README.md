@@ -38,10 +38,10 @@ The numbers are those of the rules in NOTES.md. Each proof is about the calls th
 the game never crashes is only tested.
 
 1. **The allowance.** The text of a line of speech, yours or hers, never has more words than the
-   allowance where it's said. A word is whatever has a letter or a digit in it, between spaces and
-   punctuation. Whenever she asks, replies or uses shorthand, she has a line that fits. For a request
-   she may have none, and waves an arm. Wrapping that text to the page and printing it are only
-   tested.
+   allowance where it's said, and any line that fits can be said. A word is whatever has a letter or
+   a digit in it, between spaces and punctuation. Whenever she asks, replies or uses shorthand, she
+   has a line that fits. For a request she may have none, and waves an arm. Wrapping that text to
+   the page and printing it are only tested.
 2. **Learning.** Whatever you type, a phrase enters her notebook only if you said yes to it, if it
    was your line for what you needed, if you did what she needed when she said it, or if she had a
    reading of it and you went on without objecting. Each such reading is shown to you while there's
