@@ -36,6 +36,13 @@ test "she waits for an answer before she acts" {
     .contains("(“banana” now stands for “Give me some slack.”) The rope eases")
 }
 
+test "a sentence with a negative in it is checked before she acts" {
+  var game = Game()
+  expect game.after(["You mustn't give me slack"]).ends_with("You want more slack? (Yes or no?)")
+  expect game.after(["no", "I didn't want it tight"]).ends_with("You want it tighter? (Yes or no?)")
+  expect game.listener.notebook.entries.is_empty()
+}
+
 test "after three misses the player manages without" {
   var game = Game()
   expect game.after(["yeti", "no", "Look at that view"]).contains("try “Give me some slack.”")
@@ -58,6 +65,11 @@ test "an objection in the player's own words takes a reading back" {
   line = each("That's not what I meant", "I didn't mean that", "You've got it wrong", "not that")
   expect game.after([line]) == "You: {line} (She lets “give slack” go. It stands for nothing new.)"
   expect not game.after(["", "/words"]).contains("= Give slack")
+}
+
+test "an objection counts whichever verb has the negative" {
+  var game = after_a_reading()
+  expect game.after(["I wouldn't say that"]).contains("She lets “give slack” go.")
 }
 
 test "an objection that says something more is heard for itself" {
