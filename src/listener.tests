@@ -132,3 +132,26 @@ test "a plea not to let go is asked about as a tight rope, before it's taken for
   var ines = Listener()
   expect ines.try_line("don't let go of me", :need(:tight)) == "tight?"
 }
+
+// Made from the grammar, and not from her own lists.
+fn negatives() -> List<Text> {
+  verbs = """
+    ai are ca could dare did does do had has have is might must need sha should was were wo would
+    """
+  ["no", "not", "never", "cannot", "none", "nothing", "nobody", "nowhere", "neither", "nor"]
+    + verbs.words().list().flat_map(verb => ["{verb}n't", "{verb}n’t", "{verb}nt"])
+}
+
+test "no negative goes unnoticed, in a new sentence, an objection or a yes" {
+  negative = each(negatives())
+  var ines = Listener()
+  for call in Call.all {
+    expect ines.try_line("{call.plain} {negative}", :need(call)).ends_with("?")
+  }
+
+  expect ines.try_line("Look at that view") == "provisional clear"
+  expect ines.settle(Phrase("That {negative} fits")) is not none
+  expect ines.try_line("rope", :need(:slack)) == "slack?"
+  _ = ines.try_line("yes, I {negative} want it", :need(:slack))
+  expect ines.notebook.entries.is_empty()
+}
