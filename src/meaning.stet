@@ -70,15 +70,20 @@ const home_cues = """
   grandma, grandpa, dog, cat, miss
   """
 
+const negatives = """
+  no, not, never, cannot, none, nothing, nobody, nowhere, neither, nor, ain't, aren't, can't,
+  couldn't, daren't, didn't, doesn't, don't, hadn't, hasn't, haven't, isn't, mightn't, mustn't,
+  needn't, shan't, shouldn't, wasn't, weren't, won't, wouldn't
+  """
+
 // These can turn a sentence around, as in "The rope is too tight".
-const hedges = "no, not, don't, never, can't, cannot, won't, isn't, aren't, too, less, enough"
+const hedges: Text = "{negatives}, too, less, enough"
 
 // Anywhere in a line, these may be telling her that she has got something wrong.
-const denials = """
-  no, nope, nah, not, never, don't, didn't, doesn't, isn't, wasn't, aren't, ain't, haven't, can't,
-  cannot, won't, wrong, incorrect, mistake, mistaken, misheard, misunderstood, misunderstand,
-  misunderstanding, forget that, forget it, scratch that, take that back, take it back, cancel, undo,
-  something else
+const denials: Text = """
+  {negatives}, nope, nah, wrong, incorrect, mistake, mistaken, misheard, misunderstood,
+  misunderstand, misunderstanding, forget that, forget it, scratch that, take that back,
+  take it back, cancel, undo, something else
   """
 
 // Words that go with a denial, without saying what was meant instead.
