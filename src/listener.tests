@@ -110,6 +110,14 @@ test "a sentence that could be turned around is checked" {
   expect ines.try_line("yes", :need(:slack)) == "agreed slack"
 }
 
+test "a shortening that drops a negative is checked, even if it keeps a 'too' or an 'enough'" {
+  var ines = Listener()
+  expect ines.try_line("It's not tight enough", :need(:tight)) == "tight?"
+  expect ines.try_line("yes", :need(:tight)) == "agreed tight"
+  expect ines.try_line("tight enough", :need(:tight)) == "tight?"
+  expect ines.try_line("not tight enough", :need(:tight)) == "agreed tight"
+}
+
 test "a private word can be coined low down, but not high up" {
   var ines = Listener()
   expect ines.try_line("banana", :need(:rest), :high_camp) == "puzzled"
