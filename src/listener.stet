@@ -1,7 +1,8 @@
 // How the partner makes sense of a line, and when she lets it into the notebook. No other module
 // can change her notebook.
 import ./meaning {
-  Call, Meaning, answer_in, calls_in, is_hedged, is_lone_answer, mentions_home, objects_to,
+  Call, Meaning, answer_in, calls_in, is_hedge, is_hedged, is_lone_answer, mentions_home,
+  objects_to,
 }
 import ./notebook { Entry, Notebook }
 import ./phrase { Phrase, min_sentence_words }
@@ -92,6 +93,17 @@ pub fn Listener.hear(edit self, phrase: Phrase, stage: Stage, focus: Focus) -> R
     kept = Set.of(phrase.keys).size
     kept >= min_sentence_words or any longer in before {
       phrase.is_part_of(longer.phrase) and 2 * kept >= longer.phrase.size()
+    }
+  }
+
+  // Nor does she take a shortening without a check if it leaves out a word like "not" or "too".
+  claim if result is :acts(_, :agreed | :provisional)
+      and not is_confirmation
+      and any earlier in before { phrase.is_part_of(earlier.phrase) } {
+    any longer in before {
+      phrase.is_part_of(longer.phrase) and every key in longer.phrase.keys {
+        if is_hedge(key) { phrase.keys.has(key) }
+      }
     }
   }
 

@@ -106,10 +106,10 @@ fn has_cue(phrase: Phrase, wanted: Cues) -> Bool { wanted.any(cue => phrase.has_
 
 const cues_by_call: List<Cues> = Call.all.map(call => cues_in(cues(call)))
 const home_phrases = cues_in(home_cues)
-const hedge_phrases = cues_in(hedges)
 const denial_phrases = cues_in(denials)
 const correction_phrases = cues_in("I mean, I meant")
 const denial_keys: Set<Text> = Set.of(Phrase(denials).keys + Phrase(denial_padding).keys)
+const hedge_keys: Set<Text> = Set.of(Phrase(hedges).keys)
 const filler_keys: Set<Text> = Set.of(Phrase(fillers).keys)
 
 pub fn calls_in(phrase: Phrase) -> List<Call> {
@@ -122,7 +122,9 @@ pub fn calls_in(phrase: Phrase) -> List<Call> {
 
 pub fn mentions_home(phrase: Phrase) -> Bool { has_cue(phrase, home_phrases) }
 
-pub fn is_hedged(phrase: Phrase) -> Bool { has_cue(phrase, hedge_phrases) }
+pub fn is_hedge(key: Str) -> Bool { hedge_keys.has(key) }
+
+pub fn is_hedged(phrase: Phrase) -> Bool { phrase.keys.any(key => is_hedge(key)) }
 
 pub fn is_telling(key: Str) -> Bool { not filler_keys.has(key) }
 
