@@ -34,7 +34,7 @@
   has a negative in it, or recalls a different established thing. When she has just asked about
   home, any new sentence is a memory.
 - A fragment needs no check if it fits one thing only, keeps at least half of a phrase that has
-  worked, has more than filler words, and doesn't drop a negative.
+  worked, has more than filler words, and drops no negative, nor a "too", "less" or "enough".
 - While she has breath for a four-word question, she can guess from the situation, so any word can
   be made to stand for what you need. Above the Icefall, only words that were used before can work.
 - A line objects to her reading if it's a no, begins with one, or has a negative or a correction

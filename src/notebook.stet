@@ -1,5 +1,5 @@
 // The phrases that have worked between the two climbers, and what each one stood for.
-import ./meaning { Meaning, is_hedged, is_telling }
+import ./meaning { Meaning, is_hedge, is_telling }
 import ./phrase { Phrase }
 import ./script { Speaker, Stage }
 
@@ -75,7 +75,7 @@ pub fn Notebook.is_small_step(self, phrase: Phrase) -> Bool {
   phrase.keys.any(key => is_telling(key)) and @entries.any(entry => {
     phrase.is_part_of(entry.phrase)
       and 2 * phrase.different_words >= entry.phrase.size()
-      and is_hedged(phrase) == is_hedged(entry.phrase)
+      and entry.phrase.keys.all(key => not is_hedge(key) or phrase.keys.has(key))
   })
 }
 
