@@ -72,6 +72,16 @@ test "an objection counts whichever verb has the negative" {
   expect game.after(["I wouldn't say that"]).contains("She lets “give slack” go.")
 }
 
+test "a yes that goes on to correct her confirms nothing" {
+  var game = Game()
+  expect game.after(["rope"]).contains("You want more slack?")
+  expect game.after(["yeah, I meant tight"]).contains("Ines: Taking in.")
+  expect game.listener.notebook.entries.is_empty()
+
+  game = after_a_reading()
+  expect game.after(["yeah, I meant tight"]).contains("She lets “give slack” go.")
+}
+
 test "an objection that says something more is heard for itself" {
   var game = after_a_reading()
   expect game.after([each("I meant tight", "don't let go")])
