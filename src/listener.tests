@@ -163,3 +163,35 @@ test "no negative goes unnoticed, in a new sentence, an objection or a yes" {
   _ = ines.try_line("yes, I {negative} want it", :need(:slack))
   expect ines.notebook.entries.is_empty()
 }
+
+test "a yes that says what was meant confirms that thing, and no other" {
+  taken = each(Call.all)
+  meant = each(Call.all)
+  for opening in ["yes, I meant", "Yeah I mean", "yep, sorry, I meant"] {
+    reply = "{opening} {meant.plain}"
+    var ines = Listener()
+    expect ines.try_line("banana", :need(taken)) == "{taken.name}?"
+    _ = ines.try_line(reply, :need(taken))
+    expect ines.notebook.has(Phrase("banana")) == (meant == taken)
+
+    ines = Listener()
+    expect ines.try_line(taken.plain) == "provisional {taken.name}"
+    _ = ines.settle(Phrase(reply))
+    expect ines.notebook.has(Phrase(taken.plain)) == (meant == taken)
+  }
+}
+
+test "a yes about a memory holds unless it says that something else was meant" {
+  (reply, is_yes) = each(
+    ("yes, I meant Anna", true),
+    ("yes, I mean it", true),
+    ("yes, I meant exactly that", true),
+    ("yes, thank you", true),
+    ("yes, I meant my sister", false),
+    ("yeah, I meant the other one", false),
+  )
+  var ines = acquainted()
+  expect ines.try_line("cello") == "cello?"
+  _ = ines.try_line(reply)
+  expect ines.notebook.has(Phrase("cello")) == is_yes
+}
