@@ -42,7 +42,7 @@
   It's then heard for itself, unless it's a plain no that isn't shorthand.
 - She asks about one meaning at a time. Any line but a yes or a no drops the question. A denial that
   names nothing else, such as "That's not what I meant", is a no. A yes with a negative or a "but"
-  in it isn't a yes.
+  in it isn't a yes, and nor is "yes, I meant ..." with something that she didn't guess.
 - While she waits for an answer, a line that reads as a yes or a no is that answer, even if it's
   also shorthand. Neither of us can make shorthand of a lone yes or no, such as "right".
 - After three lines that don't get a need across, or an empty line, you manage without. There's one

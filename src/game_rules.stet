@@ -15,9 +15,7 @@ spec fn Game.is_silent(self, line: Phrase) -> Bool {
 
 // She listens for its meaning, unless she's waiting for an action, or it answers her question.
 spec fn Game.is_heard(self, line: Phrase) -> Bool {
-  @is_speech(line)
-    and @scene().task is not :request(_, _)
-    and (@listener.question is none or answer_in(line) is none)
+  @is_speech(line) and @scene().task is not :request(_, _) and @listener.answer(line) is none
 }
 
 spec fn Game.has_learned_fairly(self, before: Game, line: Phrase) -> Bool {
@@ -28,12 +26,14 @@ spec fn Game.has_learned_fairly(self, before: Game, line: Phrase) -> Bool {
 
 // The exchanges that both understood, given the player's next line.
 spec fn Game.was_understood(self, entry: Entry, line: Phrase) -> Bool {
-  said_yes = @listener.question is some(asked) and asked.guess == entry and answer_in(line) == :yes
+  said_yes =
+    @listener.question is some(asked) and asked.guess == entry and @listener.answer(line) == :yes
   got_need =
     @scene().task is :need(call, _) and entry.phrase == line and entry.meaning == :call(call)
   met_need =
     @request == entry and action_in(line.text) is some(action) and serves(action, entry.meaning)
-  went_on = @is_silent(line) or (@is_speech(line) and not objects_to(line, entry.phrase))
+  went_on =
+    @is_silent(line) or (@is_speech(line) and not objects_to(line, entry.phrase, entry.meaning))
 
   (@is_speech(line) and (said_yes or got_need))
     or met_need

@@ -1,7 +1,7 @@
 // How the partner makes sense of a line, and when she lets it into the notebook. No other module
 // can change her notebook.
 import ./meaning {
-  Call, Meaning, answer_in, calls_in, is_hedge, is_hedged, is_lone_answer, mentions_home,
+  Answer, Call, Meaning, answer_to, calls_in, is_hedge, is_hedged, is_lone_answer, mentions_home,
   objects_to,
 }
 import ./notebook { Entry, Notebook }
@@ -41,8 +41,9 @@ pub fn Listener.new() -> Listener { Listener { notebook: Notebook() } }
 // Call this with each thing that the player says, before `hear`, and with none when they act or
 // keep silent. Returns the provisional entry if it was taken back.
 pub fn Listener.settle(edit self, next: Phrase?) -> Entry? {
-  spec objects =
-    next is some(phrase) and old @provisional is some(entry) and objects_to(phrase, entry.phrase)
+  spec objects = next is some(phrase)
+    and old @provisional is some(entry)
+    and objects_to(phrase, entry.phrase, entry.meaning)
 
   claim @notebook.entries.starts_with(old @notebook.entries)
   claim every entry in @notebook.entries {
@@ -59,7 +60,7 @@ pub fn Listener.settle(edit self, next: Phrase?) -> Entry? {
 
   if next is none { @question = none }
   entry = try @provisional.take()
-  if next is some(phrase) and objects_to(phrase, entry.phrase) { return entry }
+  if next is some(phrase) and objects_to(phrase, entry.phrase, entry.meaning) { return entry }
   @notebook.add(entry)
   none
 }
@@ -67,8 +68,8 @@ pub fn Listener.settle(edit self, next: Phrase?) -> Entry? {
 pub fn Listener.hear(edit self, phrase: Phrase, stage: Stage, focus: Focus) -> Response {
   proved require @provisional is none
 
-  spec is_answer = old @question is not none and answer_in(phrase) is not none
-  spec is_confirmation = old @question is not none and answer_in(phrase) == :yes
+  spec is_answer = (old self).answer(phrase) is not none
+  spec is_confirmation = (old self).answer(phrase) == :yes
   spec before = old @notebook.entries
 
   // If it could stand for two established things, she asks.
@@ -140,7 +141,7 @@ pub fn Listener.hear(edit self, phrase: Phrase, stage: Stage, focus: Focus) -> R
     }
   }
 
-  answer = answer_in(phrase)
+  answer = @answer(phrase)
   if @question.take() is some(asked) and answer is not none {
     if answer == :no { return @ask(asked.guess.phrase, asked.others, stage) }
     footing: Footing = if @knows(asked.guess) { :known } else { :agreed }
@@ -163,6 +164,15 @@ pub fn Listener.hear(edit self, phrase: Phrase, stage: Stage, focus: Focus) -> R
   if focus is :last_word { return @ask(phrase, [meaning], stage) }
   @provisional = entry
   :acts(entry, :provisional)
+}
+
+// How the phrase answers her open question, if it does.
+pub fn Listener.answer(self, phrase: Phrase) -> Answer? {
+  claim result
+    == if @question is some(asked) { answer_to(phrase, asked.guess.meaning) } else { none }
+
+  asked = try @question
+  answer_to(phrase, asked.guess.meaning)
 }
 
 // She has said something, and sees what the player does about it. Returns whether that was right.

@@ -89,6 +89,11 @@ const denials: Text = """
 // Words that go with a denial, without saying what was meant instead.
 const denial_padding = "mean meant say said right quite sorry mind understand understood you've got"
 
+const yeses = "yes y yeah yep yup aye"
+
+// These are a yes only by themselves, since "right hand" isn't one.
+const lone_yeses = "ok okay right sure exactly correct"
+
 // Words that say nothing about which thing is meant.
 const fillers = """
   a an the and or but so of to in on at by up out off for from with as if than then that this there
@@ -109,6 +114,8 @@ const home_phrases = cues_in(home_cues)
 const denial_phrases = cues_in(denials)
 const correction_phrases = cues_in("I mean, I meant")
 const denial_keys: Set<Text> = Set.of(Phrase(denials).keys + Phrase(denial_padding).keys)
+const yes_keys: Set<Text> = Set.of(Phrase(yeses).keys)
+const lone_yes_keys: Set<Text> = Set.of(Phrase(lone_yeses).keys)
 const hedge_keys: Set<Text> = Set.of(Phrase(hedges).keys)
 const filler_keys: Set<Text> = Set.of(Phrase(fillers).keys)
 
@@ -137,11 +144,18 @@ pub fn answer_in(phrase: Phrase) -> Answer? {
   if is_only_denial(phrase) or (opens_with_no(phrase) and not phrase.is_sentence()) { return :no }
   if has_denial(phrase) or is_hedged(phrase) or phrase.keys.has("but") { return none }
 
-  match first {
-    "yes" | "y" | "yeah" | "yep" | "yup" | "aye" => :yes
-    "ok" | "okay" | "right" | "sure" | "exactly" | "correct" if phrase.different_words == 1 => :yes
-    else => none
-  }
+  is_yes = yes_keys.has(first) or (lone_yes_keys.has(first) and phrase.different_words == 1)
+  if is_yes { :yes } else { none }
+}
+
+// Reads a reply to her guess. "Yes, I meant tight" is a correction unless that's what she guessed.
+pub fn answer_to(phrase: Phrase, guess: Meaning) -> Answer? {
+  claim result == answer_in(phrase)
+    or (answer_in(phrase) == :yes and is_correction(phrase) and result is none)
+
+  answer = try answer_in(phrase)
+  if answer == :yes and is_correction(phrase) and names_other(phrase, guess) { return none }
+  answer
 }
 
 // A yes or a no, and nothing more.
@@ -149,13 +163,13 @@ pub fn is_lone_answer(phrase: Phrase) -> Bool {
   phrase.different_words == 1 and answer_in(phrase) is not none
 }
 
-// Whether `next` may be saying that she has misread `earlier`. In doubt it is, since the player can
-// say a line again, but can never take back a meaning that has stood.
-pub fn objects_to(next: Phrase, earlier: Phrase) -> Bool {
+// Whether `next` may be saying that `earlier` didn't mean `reading`. In doubt it is, since the
+// player can say a line again, but can never take back a meaning that has stood.
+pub fn objects_to(next: Phrase, earlier: Phrase, reading: Meaning) -> Bool {
   // A no always counts, and a yes never does.
-  claim if answer_in(next) is some(answer) { result == (answer == :no) }
+  claim if answer_to(next, reading) is some(answer) { result == (answer == :no) }
 
-  if answer_in(next) is some(answer) { return answer == :no }
+  if answer_to(next, reading) is some(answer) { return answer == :no }
   if opens_with_no(next) { return true }
 
   // "Never calls" only shortens "My brother never calls".
@@ -179,4 +193,16 @@ fn is_only_denial(phrase: Phrase) -> Bool {
 // "I meant the other rope" is one, and "That's what I meant" isn't.
 fn is_correction(phrase: Phrase) -> Bool {
   has_cue(phrase, correction_phrases) and phrase.keys.last() is not some("mean" | "meant")
+}
+
+// Whether a yes goes on to name something, and it isn't plainly her guess.
+fn names_other(phrase: Phrase, guess: Meaning) -> Bool {
+  named = phrase.keys.filter(key => {
+    is_telling(key) and not (denial_keys.has(key) or yes_keys.has(key) or lone_yes_keys.has(key))
+  })
+
+  not named.is_empty() and match guess {
+    :call(call) => calls_in(phrase) != [call]
+    :memory(sentence) => not Phrase(sentence).keys.any(key => named.has(key))
+  }
 }

@@ -42,17 +42,19 @@ test "a denial that names nothing else is a no" {
 
 test "a negative or a correction objects to a reading, unless it only shortens the same line" {
   earlier = Phrase("My brother never calls")
+  reading: Meaning = :memory(earlier.text)
   for line in [
     "no", "No, I need a rest", "not the rope", "I meant my sister", "you misunderstood",
   ] {
-    expect objects_to(Phrase(line), earlier)
+    expect objects_to(Phrase(line), earlier, reading)
   }
 
   for line in ["yes", "That's what I meant", "never calls", "Keep the knot tight", "banana"] {
-    expect not objects_to(Phrase(line), earlier)
+    expect not objects_to(Phrase(line), earlier, reading)
   }
 }
 
 test "an objection that she took for a memory is still one when it's said again" {
-  expect objects_to(Phrase("I meant the other one"), Phrase("I meant the other one"))
+  line = Phrase("I meant the other one")
+  expect objects_to(line, line, :memory(line.text))
 }
