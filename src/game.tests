@@ -141,6 +141,13 @@ test "she uses the player's own word when she needs the same thing" {
   expect game.after([""]).contains("Ines: Banana!")
 }
 
+test "she doesn't shout 'Slack!' when she needs the rope tight" {
+  var game = Game()
+  expect game.after(["", "", "Give me no slack", "no", "yes"]).contains("She leans back")
+  game.keep_silent_until(:ridge)
+  expect game.after([""]).contains("a foot shorter. (She has no words short enough")
+}
+
 test "with no words in common, she can only gesture" {
   var game = Game()
   game.keep_silent_until(:ridge)
