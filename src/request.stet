@@ -1,5 +1,5 @@
 // When the partner needs something herself: how she puts it, and what the player can do about it.
-import ./meaning { Call, Meaning }
+import ./meaning { Call, Meaning, calls_in, is_hedge }
 import ./notebook { Notebook }
 import ./phrase { Phrase }
 import ./voice
@@ -47,6 +47,14 @@ pub fn wordings(notebook: Notebook, meaning: Meaning) -> List<Phrase> {
   // She only shortens what has been understood, and never to words that could mean something else.
   claim every wording in result {
     is_whole(wording, meaning) or notebook.can_only_mean(wording, meaning)
+  }
+
+  // Words that haven't been agreed never name some other call, and aren't just a "don't".
+  claim every wording in result {
+    is_whole(wording, meaning)
+      or notebook.knows(wording, meaning)
+      or ((every call in calls_in(wording) { meaning == :call(call) })
+        and any key in wording.keys { not is_hedge(key) })
   }
 
   own = idioms(meaning).map(idiom => Phrase(idiom))
