@@ -45,6 +45,8 @@
   in it isn't a yes, and nor is "yes, I meant ..." with something that she didn't guess.
 - While she waits for an answer, a line that reads as a yes or a no is that answer, even if it's
   also shorthand. Neither of us can make shorthand of a lone yes or no, such as "right".
+- She never cuts a phrase down to a word that names some other call, or to a bare "don't", unless
+  you've agreed on that word. "Give me no slack" doesn't become "Slack!".
 - After three lines that don't get a need across, or an empty line, you manage without. There's one
   try at doing what she needs, and talking makes her repeat it.
 - Saying that you're ready to go on leaves a camp.

@@ -1,5 +1,5 @@
 // The phrases that have worked between the two climbers, and what each one stood for.
-import ./meaning { Meaning, is_hedge, is_telling }
+import ./meaning { Meaning, calls_in, is_hedge, is_telling }
 import ./phrase { Phrase }
 import ./script { Speaker, Stage }
 
@@ -57,6 +57,14 @@ pub fn Notebook.can_only_mean(self, phrase: Phrase, meaning: Meaning) -> Bool {
 
   @entries.any(entry => phrase.is_part_of(entry.phrase))
     and @entries.all(entry => entry.meaning == meaning or not phrase.is_part_of(entry.phrase))
+}
+
+// Whether she can use the words for this meaning. If they haven't been agreed, they mustn't say
+// something else, as the "slack" of "Give me no slack" would.
+pub fn Notebook.can_convey(self, phrase: Phrase, meaning: Meaning) -> Bool {
+  keeps_sense = calls_in(phrase).all(call => meaning == :call(call))
+    and phrase.keys.any(key => not is_hedge(key))
+  @can_only_mean(phrase, meaning) and (keeps_sense or @knows(phrase, meaning))
 }
 
 // The established things that the phrase brings to mind. One telling word in common is enough for a

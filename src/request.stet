@@ -61,7 +61,7 @@ pub fn wordings(notebook: Notebook, meaning: Meaning) -> List<Phrase> {
   borrowed = as_calls(voice.fragments(notebook, meaning))
   picked = as_calls(voice.telling_words(notebook, meaning))
   choices = own + borrowed + [Phrase(meaning.plain())] + picked
-  choices.filter(choice => notebook.can_only_mean(choice, meaning) or is_whole(choice, meaning))
+  choices.filter(choice => notebook.can_convey(choice, meaning) or is_whole(choice, meaning))
 }
 
 fn as_calls(phrases: [Phrase]) -> List<Phrase> {

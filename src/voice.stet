@@ -79,7 +79,7 @@ pub fn fragments(notebook: Notebook, meaning: Meaning) -> List<Phrase> {
 pub fn telling_words(notebook: Notebook, meaning: Meaning) -> List<Phrase> {
   notebook.entries_for(meaning)
     .flat_map(entry => entry.phrase.words().map(word => Phrase(word)))
-    .filter(word => word.keys.all(key => is_telling(key)) and notebook.can_only_mean(word, meaning))
+    .filter(word => word.keys.all(key => is_telling(key)) and notebook.can_convey(word, meaning))
     .filter(word => not is_lone_answer(word))
     .sorted_by(word => -word.text.size)
 }

@@ -25,6 +25,12 @@ test "she asks in shorthand that's been agreed, if it isn't what she just heard"
   expect said_at(:summit, question(notebook, heard(notebook, "Anna", cello))) == "Daughter?"
 }
 
+test "she doesn't ask about a tight rope with the word 'slack'" {
+  var notebook = Notebook()
+  agree(edit notebook, "No slack in the rope, ever", tight)
+  expect said_at(:ridge, question(notebook, heard(notebook, "rope", tight))) == "Ever?"
+}
+
 test "she says a fragment back, unless it's ambiguous" {
   notebook = three_sentences()
   expect said_at(:glacier, reply(notebook, heard(notebook, "some slack", slack)))
