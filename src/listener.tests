@@ -79,6 +79,16 @@ test "agreed shorthand is asked about once a later sentence makes it ambiguous" 
   expect ines.try_line("slack", :need(:slack)) == "slack?"
 }
 
+test "a name is found in its possessive, so she asks when it's part of two memories" {
+  name = each("Chris", "Jo")
+  var ines = Listener()
+  _ = ines.try_line("{name}'s dog snores loudly")
+  _ = ines.try_line("{name} bakes at home")
+  expect ines.try_line(name) == "memory?"
+  expect ines.try_line("yes") == "agreed memory"
+  expect ines.try_line(name) == "memory?"
+}
+
 test "a reading that the player objects to is never learned" {
   var ines = acquainted()
   expect ines.try_line("Anna is learning cello") == "provisional cello"

@@ -16,6 +16,10 @@ test "case, apostrophes, plurals and order don't matter to a shortening" {
   expect not Phrase(each("lem", "lemon pie")).is_part_of(whole)
 }
 
+test "an emoji leaves nothing on the word after it" {
+  expect Phrase("❤️slack").is_part_of(Phrase("Give me some slack"))
+}
+
 test "a quotation keeps whole words together and in order" {
   expect Phrase("Please take in the rope").quotes(Phrase("take in"))
   expect not Phrase(each("take a rest in here", "in take", "take inside")).quotes(Phrase("take in"))
