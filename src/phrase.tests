@@ -16,6 +16,20 @@ test "case, apostrophes, plurals and order don't matter to a shortening" {
   expect not Phrase(each("lem", "lemon pie")).is_part_of(whole)
 }
 
+// Few letters, so that words often end in one s or two.
+type Letter = a | o | j | s
+type Letters = List<Letter> where 2 <= it.size <= 6
+
+test "any word is the same in capitals, the possessive or the plural, or beside a mark" (
+  letters: Letters,
+) {
+  word = letters.map(letter => letter.name).join("")
+  var forms: List<Text> = [word.upper_ascii(), "{word}'s", "{word}’S", "{word}'", "⚠️{word}☀️"]
+  if not word.ends_with("s") { forms += ["{word}s", "{word}s'"] }
+  for form in forms { expect Phrase(form).keys == Phrase(word).keys }
+  expect Phrase("{word}t").keys != Phrase(word).keys
+}
+
 test "an emoji leaves nothing on the word after it" {
   expect Phrase("❤️slack").is_part_of(Phrase("Give me some slack"))
 }
