@@ -89,7 +89,7 @@ const denials: Text = """
 // Words that go with a denial, without saying what was meant instead.
 const denial_padding = "mean meant say said right quite sorry mind understand understood you've got"
 
-const yeses = "yes y yeah yep yup aye"
+const yeses = "yes yess y yeah yep yup aye"
 
 // These are a yes only by themselves, since "right hand" isn't one.
 const lone_yeses = "ok okay right sure exactly correct"

@@ -143,8 +143,12 @@ fn split_words(text: Str) -> List<Text> {
 
 fn without_quotes(word: Str) -> Text { unicode.trim_where(word, is_apostrophe) }
 
-// Ignores case, apostrophes and a final s, so that "Lemons" recalls "lemon".
+// An unseen mark that follows some emoji, and so begins any word that's typed right after one.
+const emoji_style = "\u{fe0f}"
+
+// Ignores case, apostrophes and a final s, so that "Lemons" recalls "lemon", and "Chris's" "Chris".
 fn key_of(word: Str) -> Text {
-  key = unicode.name_key(word).replace("'", "").replace("’", "")
-  if key.size > 3 { key.trim_suffix("s") } else { key }
+  plain = unicode.name_key(word).replace(emoji_style, "").replace("’", "'")
+  key = plain.trim_suffix("'s").replace("'", "")
+  if key.size > 2 { key.trim_suffix("s") } else { key }
 }
