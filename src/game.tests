@@ -298,3 +298,13 @@ test "at a camp she brings up the player's memory, in the player's shorthand" {
   game.jump_to(:high_camp)
   expect game.after(["", "", ""]).contains("daylight. Ines: Bees.")
 }
+
+test "she uses a word that was first agreed as 'bees, bees'" {
+  var game = Game()
+  while game.scene().task is not :camp { game.play("") }
+  _ = game.after(["my son keeps bees", "bees, bees", "yes", "my dog snores loudly", "dog", "yes"])
+  game.jump_to(:high_camp)
+  expect not game.after(["", "", ""]).contains("try fewer words")
+  game.jump_to(:summit)
+  expect game.after(["dog"]) == "You: dog Ines: Bees."
+}

@@ -39,6 +39,14 @@ test "saying a word again doesn't make it a small step" {
   expect ines.notebook.entries.size == 1
 }
 
+test "saying a phrase twice doesn't make it harder to shorten" {
+  var ines = Listener()
+  expect ines.try_line("more slack, more slack", :need(:slack)) == "slack?"
+  expect ines.try_line("yes", :need(:slack)) == "agreed slack"
+  expect ines.try_line("more slack", :need(:slack)) == "known slack"
+  expect ines.try_line("slack", :need(:slack)) == "agreed slack"
+}
+
 test "saying a word again doesn't make it a sentence" {
   var ines = Listener()
   expect ines.try_line("slack slack slack slack", :need(:slack)) == "slack?"
