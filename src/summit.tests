@@ -1,4 +1,5 @@
 import ./fixtures { agree, cello, slack, three_sentences, tight }
+import ./voice
 
 const crevasse = Memento {
   meaning: slack,
@@ -51,4 +52,26 @@ test "she answers on the same topic, and then with what's left" {
   expect talk.fresh_word(notebook, tight)?.meaning == cello
   talk.add(saying(:partner, "cello", cello))
   expect talk.fresh_word(notebook, tight) is none
+}
+
+// All that she would make of each shortening of a fragment, and do with it herself.
+fn uses_of(fragment: Str, words: [Text]) -> Text {
+  var notebook = three_sentences()
+  agree(edit notebook, fragment, cello)
+  steps = words.map(word => notebook.is_small_step(Phrase(word)))
+  recalled = words.map(word => notebook.near_misses(Phrase("{word} is on my mind")).size)
+  borrowed = voice.fragments(notebook, cello).map(phrase => phrase.keys)
+  at_camp = Stage.all.map(stage => voice.keepsake(notebook, stage.allowance)?.phrase.keys else [])
+  on_summit = Talk().fresh_word(notebook, slack)?.phrase.keys else []
+  hint = guide.at_camp(notebook, none, :high_camp)
+  "{steps} {recalled} {borrowed} {at_camp} {on_summit} {hint}"
+}
+
+type Word = anna | cello | daughter
+type Fragment = List<Word> where 1 <= it.size <= 5
+
+test "repeats in an agreed fragment change nothing that she does with it" (fragment: Fragment) {
+  said = fragment.map(word => word.name)
+  once = Set.of(said.map(word => copy word)).keys()
+  expect uses_of(said.join(" "), once) == uses_of(once.join(" "), once)
 }
