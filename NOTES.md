@@ -29,7 +29,7 @@
 - Any punctuation but an apostrophe parts words. Case, apostrophes, a final s and the order of the
   words don't matter when a fragment is matched.
 - A word that's repeated takes breath each time, but counts once toward a sentence, or toward half
-  of a phrase.
+  of a phrase. When she borrows a fragment, she leaves out its repeats.
 - A sentence has four different words or more. A new one is checked if it names two things or none,
   has a negative in it, or recalls a different established thing. When she has just asked about
   home, any new sentence is a memory.

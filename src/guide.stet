@@ -73,7 +73,7 @@ fn meaning_rows(notebook: Notebook, entries: [Entry]) -> List<Text> {
 }
 
 pub fn reminder(notebook: Notebook, call: Call, stage: Stage) -> Text {
-  known = notebook.entries_for(:call(call))
+  known = notebook.entries_for(:call(call)).map(entry => entry.briefly())
   if known.min_by(entry => (entry.origin.speaker != :player, entry.phrase.size())) is some(best) {
     advice = if best.phrase.size() > 1 { " Try fewer of the same words." } else { "" }
     "{quoted(best.phrase.text)} has worked before.{advice}"

@@ -88,12 +88,12 @@ pub fn Listener.hear(edit self, phrase: Phrase, stage: Stage, focus: Focus) -> R
     }
   }
 
-  // She takes a new fragment without a check only if its different words are half of a phrase that
-  // has worked.
+  // She takes a new fragment without a check only if its different words are half of those in a
+  // phrase that has worked.
   claim if result is :acts(_, :agreed | :provisional) and not is_confirmation {
     kept = Set.of(phrase.keys).size
     kept >= min_sentence_words or any longer in before {
-      phrase.is_part_of(longer.phrase) and 2 * kept >= longer.phrase.size()
+      phrase.is_part_of(longer.phrase) and 2 * kept >= longer.phrase.different_words
     }
   }
 

@@ -8,6 +8,14 @@ pub data Origin { sentence: Text, speaker: Speaker, stage: Stage }
 
 pub data Entry { phrase: Phrase, meaning: Meaning, origin: Origin }
 
+// A fragment that was agreed with repeats in it works just as well without them.
+pub fn Entry.briefly(self) -> Entry {
+  claim result.phrase.has_same_words(@phrase)
+  claim result.meaning == @meaning and result.origin == @origin
+
+  if @phrase.is_sentence() { self } else { Entry { ..self, phrase: @phrase.without_repeats() } }
+}
+
 pub type Notebook { pub readonly entries: List<Entry> = [] }
 
 pub fn Notebook.new() -> Notebook { Notebook {} }
@@ -72,7 +80,7 @@ pub fn Notebook.can_convey(self, phrase: Phrase, meaning: Meaning) -> Bool {
 pub fn Notebook.near_misses(self, phrase: Phrase) -> List<Meaning> {
   heard = Set.of(phrase.keys)
   meanings_of(@entries.filter(entry => {
-    telling = entry.phrase.keys.filter(key => is_telling(key))
+    telling = Set.of(entry.phrase.keys).filter(key => is_telling(key))
     needed = if phrase.is_sentence() and telling.size > 1 { 2 } else { 1 }
     telling.count(key => heard.has(key)) >= needed
   }))
@@ -82,7 +90,7 @@ pub fn Notebook.near_misses(self, phrase: Phrase) -> List<Meaning> {
 pub fn Notebook.is_small_step(self, phrase: Phrase) -> Bool {
   phrase.keys.any(key => is_telling(key)) and @entries.any(entry => {
     phrase.is_part_of(entry.phrase)
-      and 2 * phrase.different_words >= entry.phrase.size()
+      and 2 * phrase.different_words >= entry.phrase.different_words
       and entry.phrase.keys.all(key => not is_hedge(key) or phrase.keys.has(key))
   })
 }
@@ -91,6 +99,7 @@ pub fn Notebook.is_small_step(self, phrase: Phrase) -> Bool {
 pub fn Notebook.shorthand(self, meaning: Meaning) -> List<Entry> {
   @entries_for(meaning)
     .filter(entry => @can_only_mean(entry.phrase, meaning))
+    .map(entry => entry.briefly())
     .sorted_by(entry => entry.phrase.size())
 }
 

@@ -99,6 +99,21 @@ pub fn Phrase.as_statement(self) -> Phrase {
   if written.keys == @keys { written } else { self }
 }
 
+// Each word just once, as in "More slack" for "More slack, more slack!".
+pub fn Phrase.without_repeats(self) -> Phrase {
+  claim result.has_same_words(self)
+
+  if @different_words == @size() { return self }
+  var seen = Set<Text>(), kept = List<Text>()
+  for word in @words() {
+    if seen.add(key_of(word)) { kept.push(word) }
+  }
+
+  shorter = Phrase(kept.join(" "))
+  if not shorter.has_same_words(self) { panic("a word reads back as itself") }
+  shorter
+}
+
 // The text as it would be written in a paragraph, since players seldom type capitals or periods.
 pub fn Phrase.punctuated(self) -> Text {
   is_closed = @text.char_list().last() is some('.' | '!' | '?' | '…')

@@ -61,12 +61,13 @@ pub spec fn Turn.is_use_of(self, entry: Entry) -> Bool {
 // One agreed word that neither has said up here yet, on the same topic as `heard` if she has one.
 pub fn Talk.fresh_word(self, notebook: Notebook, heard: Meaning) -> Entry? {
   claim if result is some(word) {
-    notebook.entries.has(word)
+    (any agreed in notebook.entries { agreed.briefly() == word })
       and word.phrase.size() == 1
       and notebook.can_only_mean(word.phrase, word.meaning)
   }
 
   notebook.entries
+    .map(entry => entry.briefly())
     .filter(entry => entry.phrase.size() == 1)
     .filter(entry => entry.meaning != heard and not @has_covered(entry.meaning))
     .filter(entry => notebook.can_only_mean(entry.phrase, entry.meaning))

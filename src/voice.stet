@@ -119,12 +119,12 @@ fn memory_replies(notebook: Notebook, heard: Phrase, sentence: Str) -> (Text, Te
 // A fragment for one of the player's memories, which she can bring up unasked.
 pub fn keepsake(notebook: Notebook, allowance: Int) -> Entry? {
   claim if result is some(entry) {
-    notebook.entries.has(entry)
+    (any agreed in notebook.entries { agreed.briefly() == entry })
       and notebook.can_only_mean(entry.phrase, entry.meaning)
       and entry.phrase.size() <= allowance
   }
 
-  notebook.entries.last_where(entry => {
+  notebook.entries.map(entry => entry.briefly()).last_where(entry => {
     entry.meaning is :memory(_)
       and entry.origin.speaker is :player
       and not entry.phrase.is_sentence()
