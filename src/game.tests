@@ -110,6 +110,13 @@ test "a camp lasts until the player is ready" {
   expect game.after(["I'm ready to go on"]).contains("THE GLACIER")
 }
 
+test "she remembers a memory that's told again in the same words" {
+  var game = Game()
+  while game.scene().task is not :camp { game.play("") }
+  expect game.after(["My son keeps bees", "My son keeps bees"])
+    == "You: My son keeps bees Ines: I remember. I was thinking of it too."
+}
+
 test "words that were never agreed on are no use high up" {
   var game = Game()
   game.keep_silent_until(:ridge)
