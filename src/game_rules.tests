@@ -213,6 +213,23 @@ test "she asks about a line that fits two things, and not about shorthand that f
   }
 }
 
+test "she says that she remembers a memory just if it was already in her notebook" (
+  moves: List<Move>,
+) {
+  for exchange in climb(moves) {
+    reply = exchange.said_by(:partner).first() else continue
+    if words_of(exchange.line).size < 4 or exchange.task is :request(_, _) { continue }
+    if exchange.note_with("Yes or no?") is not none
+        or answer_in(Phrase(exchange.line)) is not none {
+      continue
+    }
+
+    // A reading that this line lets stand is in the notebook by the time that she replies.
+    is_old_memory = meanings_fitting(exchange.after, exchange.line) is [:memory(_)]
+    expect reply.starts_with("I remember.") == is_old_memory
+  }
+}
+
 test "her requests and questions use only shorthand that fits what she means" (moves: List<Move>) {
   exchanges = climb(moves)
   for at, exchange in exchanges {
