@@ -257,7 +257,7 @@ fn Game.act_on(edit self, entry: Entry, footing: Footing) {
     @position == old @position + 1 and @mementos.size == old @mementos.size + 1
   }
 
-  @speak(voice.reply(@listener.notebook, entry), :assent)
+  @speak(voice.reply(@listener.notebook, entry, footing), :assent)
   is_wanted = @focus().wants(entry.meaning)
   if guide.understood(@listener.notebook, entry, footing, is_wanted) is some(note) {
     @script.note(note)

@@ -1,5 +1,6 @@
 // What the partner would like to say. Each function lists her choices, best first, and she says the
 // first that she has breath for.
+import ./listener { Footing }
 import ./meaning { Call, Meaning, is_lone_answer, is_telling }
 import ./notebook { Entry, Notebook }
 import ./phrase { Phrase, closed_word, is_one_word }
@@ -53,13 +54,15 @@ pub fn question(notebook: Notebook, guess: Entry) -> List<Text> {
 }
 
 // Her answer to something that she's understood. She says a fragment back, as climbers do.
-pub fn reply(notebook: Notebook, heard: Entry) -> List<Text> {
+pub fn reply(notebook: Notebook, heard: Entry, footing: Footing) -> List<Text> {
   claim ends_with_one_word(result)
 
   proof closed_word("Yes.")
   (long, short) = match heard.meaning {
     :call(call) => call_replies(call)
-    :memory(sentence) => memory_replies(notebook, heard.phrase, sentence)
+    :memory(sentence) if footing is :known or heard.phrase.text != sentence =>
+      ("I remember. I was thinking of it too.", "I remember.")
+    :memory(_) => replies_to_news(notebook)
   }
 
   if heard.phrase.is_sentence() { return [long, short, "Yes."] }
@@ -107,11 +110,7 @@ const new_memory_replies: List<Text> = [
   "Tell me the rest when we're down.",
 ]
 
-fn memory_replies(notebook: Notebook, heard: Phrase, sentence: Str) -> (Text, Text) {
-  if heard.text != sentence {
-    return ("I remember. I was thinking of it too.", "I remember.")
-  }
-
+fn replies_to_news(notebook: Notebook) -> (Text, Text) {
   told = notebook.meanings().count(meaning => meaning is :memory(_))
   (new_memory_replies[told % new_memory_replies.size], "I'll remember.")
 }

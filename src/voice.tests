@@ -33,17 +33,18 @@ test "she doesn't ask about a tight rope with the word 'slack'" {
 
 test "she says a fragment back, unless it's ambiguous" {
   notebook = three_sentences()
-  expect said_at(:glacier, reply(notebook, heard(notebook, "some slack", slack)))
+  expect said_at(:glacier, reply(notebook, heard(notebook, "some slack", slack), :agreed))
     == "Some slack. All yours."
-  expect said_at(:ridge, reply(notebook, heard(notebook, "some slack", slack))) == "Some slack."
-  expect said_at(:summit, reply(notebook, heard(notebook, "rope", slack))) == "Yes."
+  expect said_at(:ridge, reply(notebook, heard(notebook, "some slack", slack), :agreed))
+    == "Some slack."
+  expect said_at(:summit, reply(notebook, heard(notebook, "rope", slack), :agreed)) == "Yes."
 }
 
 test "she has something to say at any height" {
   notebook = each(Notebook(), three_sentences())
   meaning = each(Call.all.map(call => Meaning.call(call)) + [cello])
   entry = heard(notebook, each("the", "two words", "a line of five words"), meaning)
-  for choices in [question(notebook, entry), reply(notebook, entry), puzzlement] {
+  for choices in [question(notebook, entry), reply(notebook, entry, :agreed), puzzlement] {
     expect Phrase(said_at(:summit, choices)).size() == 1
   }
 }
