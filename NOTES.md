@@ -7,11 +7,26 @@
   them. Otherwise she could pay out rope to someone who is falling.
 - **What counts as an exchange that both understood?** Here, one of three things: she asked and you
   said yes; what one of you did was what the other needed; or she answered your line, you were shown
-  how she took it, and you went on without objecting.
+  how she took it, and you went on without objecting. The third is the weakest. If you need slack,
+  and she takes "Stop pulling on the rope" for a rest, then just trying again lets that stand for
+  good. She could instead keep a reading that missed your need only after a yes.
 - **What counts as objecting?** She goes by English key words, and takes a doubtful line as an
   objection, since a meaning that has stood is kept for good. So "I don't miss the rain" takes back
   the memory that was told just before it, and she says so. An objection with none of her key words,
-  such as "you have it backwards", still passes for going on.
+  such as "you have it backwards" or "nooo", still passes for going on. And shortening "No one waters
+  my plants" to "no one waters" is a no. Asking about every reading would settle these, but slow the
+  game down.
+- **What counts as a yes?** Nearly any line that begins with one. So "yeah, I need to rest" confirms
+  "You want more slack?", while "that's right" drops the question. She could take only a bare yes.
+- **Should the order of the words matter around a negative?** Here it doesn't. Once "slack, not
+  tight" is agreed, she takes "tight, not slack" and "not slack" for the same thing without asking,
+  and pays out rope. She could check every reordering or shortening of a phrase with a negative, but
+  then some agreed shorthand wouldn't work at once, against rule 4.
+- **Should she check before leaving a camp?** Here she doesn't. "Are you ready for tomorrow?" ends
+  the evening, and a no takes back her reading, but doesn't return you to the camp.
+- **What should the summit quote for a word that never had a sentence?** Here it's the stock one, so
+  a "banana" that was coined for slack gives "As you said at Base Camp: Give me some slack", which
+  you never said.
 
 ## Rules that must always hold
 
@@ -39,7 +54,8 @@
   be made to stand for what you need. Above the Icefall, only words that were used before can work.
 - A line objects to her reading if it's a no, begins with one, or has a negative or a correction
   ("not", "misunderstood", "I meant ...") that isn't just a shortening of the line that she read.
-  It's then heard for itself, unless it's a plain no that isn't shorthand.
+  It's then heard for itself, unless it's a no that isn't shorthand. A fragment that begins with a
+  no, such as "no, slack", is just a no.
 - She asks about one meaning at a time. Any line but a yes or a no drops the question. A denial that
   names nothing else, such as "That's not what I meant", is a no. A yes with a negative or a "but"
   in it isn't a yes, and nor is "yes, I meant ..." with something that she didn't guess.
@@ -47,8 +63,9 @@
   also shorthand. Neither of us can make shorthand of a lone yes or no, such as "right".
 - She never cuts a phrase down to a word that names some other call, or to a bare "don't", unless
   you've agreed on that word. "Give me no slack" doesn't become "Slack!".
-- After three lines that don't get a need across, or an empty line, you manage without. There's one
-  try at doing what she needs, and talking makes her repeat it.
+- After three lines that she takes wrongly or can't follow, or an empty line, you manage without what
+  you need. A line that she asks about doesn't count until she runs out of guesses. There's one try
+  at doing what she needs, and talking makes her repeat it.
 - Saying that you're ready to go on leaves a camp.
 - The summit allows 8 exchanges, and a check there is free. Each mishap above base camp costs one,
   and so does each scene on the Ridge or the Last Step in which she has to check, down to 3. The

@@ -46,8 +46,10 @@ the game never crashes is only tested.
    was your line for what you needed, if you did what she needed when she said it, or if she had a
    reading of it and you went on without objecting. Each such reading is shown to you while there's
    still a line in which to object, and each question is put in full or explained. She takes a new
-   fragment without a check only if its different words are at least half of a phrase that has
-   worked. Which English lines count as a yes or an objection is only tested.
+   fragment without a check only if it has at least half of the different words in a phrase that has
+   worked. A shortening that she doesn't check also has every negative of a phrase that it's part
+   of, though perhaps in another place. Which English lines count as a yes or an objection, and
+   which words as a negative, is only tested.
 3. **Asking.** If all of your words are part of the phrases for two established things, the scene
    doesn't move on, and she asks. The exceptions are a line that reads as a yes or a no, and talk
    while she waits for you to do something. Without a yes, she never takes your words for one thing
@@ -56,16 +58,18 @@ the game never crashes is only tested.
    an agreed phrase that fits only one thing, and if that's what you need, the scene ends well. The
    exceptions are a yes or a no to her open question, and talk while she waits for you to act.
 5. **Her shorthand.** A request is one of her whole sentences, or words from the notebook that fit
-   nothing else. The words that she brings up at camp, and those that are spelled out as hers on the
-   summit, are agreed ones that fit nothing else. The wording of her questions and other replies is
-   only tested.
+   nothing else. The shortenings that she picks a request from never have the key words of some
+   other call, unless you've agreed on them. The words that she brings up at camp, and those that
+   are spelled out as hers on the summit, are agreed ones that fit nothing else. She leaves out
+   their repeats, and that this loses no word is checked on every call. The wording of her questions
+   and other replies is only tested.
 6. **The summit.** However your stay ends, both printings follow, with a line for each recorded turn
    and its speaker. The first has its exact words. In the second, a word has a meaning only if the
    notebook has that word with that meaning. Its line then opens with the sentence that the word was
-   traced back to, recalls each time that the speaker got that meaning across, and takes nothing
-   from the times of other meanings. A word with no meaning is marked as yours alone, unless it's a
-   yes or a no. That every turn is recorded, that each agreed word is given its meaning, and that the
-   game keeps the right sentence and the right times for it, are only tested.
+   traced back to, recalls each scene in which the speaker needed that thing and got it, and takes
+   nothing from the scenes of other meanings. A word with no meaning is marked as yours alone, unless
+   it's a yes or a no. That every turn is recorded, that each agreed word is given its meaning, and
+   that the game keeps the right sentence and the right scenes for it, are only tested.
 
 All of these take as given which words count as the same, such as "Lemons" and "lemon". That's only
 tested, and so are making sense of a new sentence, the route and the time on the summit.
