@@ -315,3 +315,21 @@ test "she uses a word that was first agreed as 'bees, bees'" {
   game.jump_to(:summit)
   expect game.after(["dog"]) == "You: dog Ines: Bees."
 }
+
+test "she asks before she acts on a line that moves a negative" {
+  (agreed, shouted) = each(
+    ("I want slack, not tight", "tight, not slack"),
+    ("I want slack, not tight", "not slack"),
+    ("Too tight, slack please", "too slack"),
+  )
+  var game = Game()
+  expect game.after([agreed, "yes", "2", shouted]).ends_with("Yes or no?)")
+  expect game.position == 2 and game.misses == 0
+}
+
+test "the other words can come in any order" {
+  var game = Game()
+  _ = game.after(["I want slack, not tight", "yes", "2", "Hold me, I'm slipping", "6"])
+  expect game.after(["My dog sleeps in the bath", "not tight, slack"])
+    .contains("Ines: Not tight slack. All yours.")
+}
