@@ -1,8 +1,8 @@
 // How the partner makes sense of a line, and when she lets it into the notebook. No other module
 // can change her notebook.
 import ./meaning {
-  Answer, Call, Meaning, answer_to, calls_in, is_hedge, is_hedged, is_lone_answer, mentions_home,
-  objects_to,
+  Answer, Call, Meaning, answer_to, calls_in, has_hedges_in, is_hedge, is_hedged, is_lone_answer,
+  mentions_home, objects_to,
 }
 import ./notebook { Entry, Notebook }
 import ./phrase { Phrase, min_sentence_words }
@@ -105,6 +105,18 @@ pub fn Listener.hear(edit self, phrase: Phrase, stage: Stage, focus: Focus) -> R
       phrase.is_part_of(longer.phrase) and every key in longer.phrase.keys {
         if is_hedge(key) { phrase.keys.has(key) }
       }
+    }
+  }
+
+  // Nor if any such word has moved, so that it belongs with another word.
+  claim if result is :acts(entry, _)
+      and not is_confirmation
+      and any earlier in before { phrase.is_part_of(earlier.phrase) } {
+    any longer in before {
+      longer.meaning == entry.meaning
+        and phrase.is_part_of(longer.phrase)
+        and has_hedges_in(phrase, longer.phrase)
+        and has_hedges_in(longer.phrase, phrase)
     }
   }
 

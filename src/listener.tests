@@ -1,4 +1,4 @@
-import ./fixtures { cello, slack, three_sentences, tight }
+import ./fixtures { agree, cello, slack, three_sentences, tight }
 
 fn acquainted() -> Listener { Listener { notebook: three_sentences() } }
 
@@ -212,4 +212,41 @@ test "a yes about a memory holds unless it says that something else was meant" {
   expect ines.try_line("cello") == "cello?"
   _ = ines.try_line(reply)
   expect ines.notebook.has(Phrase("cello")) == is_yes
+}
+
+type Word = never | too | less | enough | slack | tight | rope
+type Wording = List<Word> where 1 <= it.size <= 5
+type Picks = List<u8> where 1 <= it.size <= 5
+
+// Each word that can turn a line around, with the word after it or a period.
+fn turns_in(words: [Text]) -> Set<Text> {
+  var turns = Set<Text>(), next = "."
+  for word in reverse words {
+    if word is "never" | "too" | "less" | "enough" { turns.add("{word} {next}") }
+    next = word
+  }
+
+  turns
+}
+
+test "a rewording needs no check just if it keeps half, and each negative with its word" (
+  wording: Wording,
+  picks: Picks,
+) {
+  agreed = wording.map(word => copy word.name)
+  shouted = picks.map(pick => agreed[Int(pick) % agreed.size])
+  var notebook = Notebook()
+  agree(edit notebook, agreed.join(" "), slack)
+  var ines = Listener { notebook }
+
+  is_safe =
+    turns_in(shouted) == turns_in(agreed) and 2 * Set.of(shouted).size >= Set.of(agreed).size
+  expect (ines.try_line(shouted.join(" "), :need(:slack)) == "slack?") == not is_safe
+  if not is_safe { expect ines.try_line("yes", :need(:slack)) == "agreed slack" }
+
+  // Both wordings work from now on, and she uses no third one.
+  for words in [agreed, shouted] { expect ines.try_line(words.join(" ")) == "known slack" }
+  for entry in ines.notebook.shorthand(slack) {
+    expect [turns_in(agreed), turns_in(shouted)].has(turns_in(entry.phrase.words()))
+  }
 }

@@ -133,6 +133,15 @@ pub fn is_hedge(key: Str) -> Bool { hedge_keys.has(key) }
 
 pub fn is_hedged(phrase: Phrase) -> Bool { phrase.keys.any(key => is_hedge(key)) }
 
+// Each word like "not" or "too" in `a` is followed by the same word in `b`, or ends both.
+pub spec fn has_hedges_in(a: Phrase, b: Phrase) -> Bool {
+  every at, key in a.keys {
+    if is_hedge(key) {
+      any other, same in b.keys { same == key and b.keys.get(other + 1) == a.keys.get(at + 1) }
+    }
+  }
+}
+
 pub fn is_telling(key: Str) -> Bool { not filler_keys.has(key) }
 
 pub type Answer = yes | no
