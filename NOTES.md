@@ -18,10 +18,6 @@
   game down.
 - **What counts as a yes?** Nearly any line that begins with one. So "yeah, I need to rest" confirms
   "You want more slack?", while "that's right" drops the question. She could take only a bare yes.
-- **Should the order of the words matter around a negative?** Here it doesn't. Once "slack, not
-  tight" is agreed, she takes "tight, not slack" and "not slack" for the same thing without asking,
-  and pays out rope. She could check every reordering or shortening of a phrase with a negative, but
-  then some agreed shorthand wouldn't work at once, against rule 4.
 - **Should she check before leaving a camp?** Here she doesn't. "Are you ready for tomorrow?" ends
   the evening, and a no takes back her reading, but doesn't return you to the camp.
 - **What should the summit quote for a word that never had a sentence?** Here it's the stock one, so
@@ -33,7 +29,8 @@
 1. Neither of us ever says more words than the altitude allows.
 2. A fragment gains a meaning only through an exchange that we both understood.
 3. If what I say could stand for two established things, she asks before she acts.
-4. Shorthand that we've agreed on is never lost, and if it fits only one thing, it works.
+4. Shorthand that we've agreed on is never lost, and if it fits only one thing, it works when said as
+   agreed.
 5. She only uses shorthand that comes from things we've both understood.
 6. The summit conversation is printed twice, line for line: as spoken, and with all that it meant.
 
@@ -43,8 +40,13 @@
   too long isn't spoken, and changes nothing.
 - Any punctuation but an apostrophe parts words. Case, apostrophes, a final s and the order of the
   words don't matter when a fragment is matched.
+- A negative, "too", "less" or "enough" belongs with the word after it. A line counts as an agreed
+  phrase, or as a shortening that needs no check, only if each of these, in the line and in the
+  phrase, is followed by the same word in both, or ends both. Otherwise she asks, and a yes agrees
+  the new wording as well. This doesn't change what a line could stand for.
 - A word that's repeated takes breath each time, but counts once toward a sentence, or toward half
-  of a phrase. When she borrows a fragment, she leaves out its repeats.
+  of a phrase. When she borrows a fragment, she leaves out its repeats, unless that would put one of
+  those words before another, as in "Tight, not tight, slack".
 - A sentence has four different words or more. A new one is checked if it names two things or none,
   has a negative in it, or recalls a different established thing. When she has just asked about
   home, any new sentence is a memory.

@@ -1,8 +1,8 @@
 // How the partner makes sense of a line, and when she lets it into the notebook. No other module
 // can change her notebook.
 import ./meaning {
-  Answer, Call, Meaning, answer_to, calls_in, has_hedges_in, is_hedge, is_hedged, is_lone_answer,
-  mentions_home, objects_to,
+  Answer, Call, Meaning, answer_to, calls_in, has_hedges_in, has_same_wording, is_hedge, is_hedged,
+  is_lone_answer, mentions_home, objects_to,
 }
 import ./notebook { Entry, Notebook }
 import ./phrase { Phrase, min_sentence_words }
@@ -143,10 +143,10 @@ pub fn Listener.hear(edit self, phrase: Phrase, stage: Stage, focus: Focus) -> R
   // A reading is never left to stand when it's too late to object.
   claim if focus is :last_word { result is not :acts(_, :provisional) }
 
-  // Nothing is forgotten, and agreed shorthand that fits only one thing works.
+  // Nothing is forgotten, and agreed shorthand that fits only one thing works as agreed.
   claim @notebook.entries.starts_with(before)
   claim every agreed in before {
-    if agreed.phrase.has_same_words(phrase)
+    if has_same_wording(agreed.phrase, phrase)
         and not is_answer
         and (old @notebook).can_only_mean(phrase, agreed.meaning) {
       result is :acts(entry, :known) and entry.meaning == agreed.meaning

@@ -142,6 +142,28 @@ pub spec fn has_hedges_in(a: Phrase, b: Phrase) -> Bool {
   }
 }
 
+// "Slack, not tight" has the same hedges as "not tight, slack", and "tight, not slack" doesn't.
+pub fn has_same_hedges(a: Phrase, b: Phrase) -> Bool {
+  claim result == (has_hedges_in(a, b) and has_hedges_in(b, a))
+
+  hedged_words(a.keys) == hedged_words(b.keys)
+}
+
+// Whether saying one counts as saying the other.
+pub fn has_same_wording(a: Phrase, b: Phrase) -> Bool {
+  a.has_same_words(b) and has_same_hedges(a, b)
+}
+
+// Each hedge, and the word that it belongs with, which is the one after it.
+fn hedged_words(keys: [Text]) -> Set<(Text, Text?)> {
+  var pairs = Set<(Text, Text?)>()
+  for at, key in keys {
+    if is_hedge(key) { pairs.add((key, keys.get(at + 1))) }
+  }
+
+  pairs
+}
+
 pub fn is_telling(key: Str) -> Bool { not filler_keys.has(key) }
 
 pub type Answer = yes | no

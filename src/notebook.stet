@@ -1,5 +1,5 @@
 // The phrases that have worked between the two climbers, and what each one stood for.
-import ./meaning { Meaning, calls_in, is_hedge, is_telling }
+import ./meaning { Meaning, calls_in, has_same_hedges, has_same_wording, is_hedge, is_telling }
 import ./phrase { Phrase }
 import ./script { Speaker, Stage }
 
@@ -8,12 +8,15 @@ pub data Origin { sentence: Text, speaker: Speaker, stage: Stage }
 
 pub data Entry { phrase: Phrase, meaning: Meaning, origin: Origin }
 
-// A fragment that was agreed with repeats in it works just as well without them.
+// A fragment that was agreed with repeats in it works just as well without them, unless leaving
+// them out would put a negative before another word.
 pub fn Entry.briefly(self) -> Entry {
-  claim result.phrase.has_same_words(@phrase)
+  claim has_same_wording(result.phrase, @phrase)
   claim result.meaning == @meaning and result.origin == @origin
 
-  if @phrase.is_sentence() { self } else { Entry { ..self, phrase: @phrase.without_repeats() } }
+  if @phrase.is_sentence() { return self }
+  shorter = @phrase.without_repeats()
+  if has_same_hedges(shorter, @phrase) { Entry { ..self, phrase: shorter } } else { self }
 }
 
 pub type Notebook { pub readonly entries: List<Entry> = [] }
@@ -33,15 +36,15 @@ pub fn Notebook.add(edit self, entry: Entry) {
 
 pub fn Notebook.knows(self, phrase: Phrase, meaning: Meaning) -> Bool {
   claim result == any entry in @entries {
-    entry.meaning == meaning and entry.phrase.has_same_words(phrase)
+    entry.meaning == meaning and has_same_wording(entry.phrase, phrase)
   }
 
-  @entries.any(entry => entry.meaning == meaning and entry.phrase.has_same_words(phrase))
+  @entries.any(entry => entry.meaning == meaning and has_same_wording(entry.phrase, phrase))
 }
 
 // Whether the phrase has been agreed on, whatever it stands for.
 pub fn Notebook.has(self, phrase: Phrase) -> Bool {
-  @entries.any(entry => entry.phrase.has_same_words(phrase))
+  @entries.any(entry => has_same_wording(entry.phrase, phrase))
 }
 
 pub fn Notebook.entries_for(self, meaning: Meaning) -> List<Entry> {
@@ -91,7 +94,7 @@ pub fn Notebook.is_small_step(self, phrase: Phrase) -> Bool {
   phrase.keys.any(key => is_telling(key)) and @entries.any(entry => {
     phrase.is_part_of(entry.phrase)
       and 2 * phrase.different_words >= entry.phrase.different_words
-      and entry.phrase.keys.all(key => not is_hedge(key) or phrase.keys.has(key))
+      and has_same_hedges(phrase, entry.phrase)
   })
 }
 
