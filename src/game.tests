@@ -333,3 +333,18 @@ test "the other words can come in any order" {
   expect game.after(["My dog sleeps in the bath", "not tight, slack"])
     .contains("Ines: Not tight slack. All yours.")
 }
+
+test "a reading that misses the need is acted on and shown, but never kept" {
+  var game = Game()
+  printed = game.after(["Stop pulling on the rope"])
+  expect printed.contains("Ines: Then we stop.") and game.misses == 1
+  expect printed.contains("She takes that to mean “I need to rest.”")
+
+  if each(none, some("no"), some("That's not what I meant")) is some(line) {
+    expect not game.after([line]).contains("Ines:") and game.misses == 1
+  }
+
+  expect game.after(["Give me some slack"]).contains("The rope eases")
+  expect game.after(["/words"]) == "ROPES Give me some slack."
+  expect printed.contains("isn't kept")
+}
