@@ -67,6 +67,10 @@ pub fn Game.play(edit self, line: Str) {
   // A fragment gains a meaning only through an exchange that we both understood.
   claim @has_learned_fairly(old self, Phrase(line))
 
+  // While I need something, no reading is left to stand. It gets me that, or she asks, or it's
+  // lost.
+  claim if (old self).scene().task is :need(_, _) { @has_no_new_provisional(old self) }
+
   // I'm told of each reading that may stand, in time to object, and of what each question is about.
   claim @has_shown_reading(old self) and @has_explained_question(old self)
 

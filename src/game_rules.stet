@@ -48,8 +48,12 @@ spec fn Game.has_only_settled(self, before: Game) -> Bool {
 }
 
 spec fn Game.has_no_new_reading(self, before: Game) -> Bool {
-  (@listener.provisional is none or @listener.provisional == before.listener.provisional)
+  @has_no_new_provisional(before)
     and (@listener.question is none or @listener.question == before.listener.question)
+}
+
+spec fn Game.has_no_new_provisional(self, before: Game) -> Bool {
+  @listener.provisional is none or @listener.provisional == before.listener.provisional
 }
 
 // A new reading comes with its note, and the game goes on, so that the player can object.

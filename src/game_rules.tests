@@ -184,6 +184,20 @@ test "a phrase is learned only from an exchange that the player saw and went alo
   }
 }
 
+test "a line that missed the need isn't learned when the player goes on" (moves: List<Move>) {
+  exchanges = climb(moves)
+  for at, exchange in exchanges {
+    :need(_, outcomes) = exchange.task else continue
+    is_miss = exchange.note_with("You still need") is not none
+      or exchange.lines.has(:story(outcomes.missed))
+    next = exchanges[at + 1..].first_where(later => later.line != "/words") else continue
+
+    // The next line may be the same one, in a scene where it's right.
+    if not is_miss or words_of(next.line) == words_of(exchange.line) { continue }
+    for entry in next.after[next.before.size..] { expect entry.phrase.text != exchange.line.trim() }
+  }
+}
+
 test "she asks about a line that fits two things, and not about shorthand that fits one" (
   moves: List<Move>,
 ) {
