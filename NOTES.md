@@ -5,11 +5,6 @@
 - **Does asking once settle an ambiguous fragment for good?** Here it doesn't. While "rope" is part
   of two established things, the partner asks every time, even after it was confirmed as one of
   them. Otherwise she could pay out rope to someone who is falling.
-- **What counts as an exchange that both understood?** Here, one of three things: she asked and you
-  said yes; what one of you did was what the other needed; or she answered your line, you were shown
-  how she took it, and you went on without objecting. The third is the weakest. If you need slack,
-  and she takes "Stop pulling on the rope" for a rest, then just trying again lets that stand for
-  good. She could instead keep a reading that missed your need only after a yes.
 - **What counts as objecting?** She goes by English key words, and takes a doubtful line as an
   objection, since a meaning that has stood is kept for good. So "I don't miss the rain" takes back
   the memory that was told just before it, and she says so. An objection with none of her key words,
@@ -54,6 +49,11 @@
   worked, has more than filler words, and drops no negative, nor a "too", "less" or "enough".
 - While she has breath for a four-word question, she can guess from the situation, so any word can
   be made to stand for what you need. Above the Icefall, only words that were used before can work.
+- We've both understood an exchange if she asked and you said yes, if what one of you did was what
+  the other needed, or if you were shown how she took your line and went on without objecting.
+- But a new reading that she didn't ask about, and that misses what you need, is never kept. She
+  acts on it, it counts as a miss, and you're shown how she took it and that it isn't kept. A no
+  straight afterwards is just a no, and costs nothing.
 - A line objects to her reading if it's a no, begins with one, or has a negative or a correction
   ("not", "misunderstood", "I meant ...") that isn't just a shortening of the line that she read.
   It's then heard for itself, unless it's a no that isn't shorthand. A fragment that begins with a

@@ -74,6 +74,9 @@ pub fn Game.play(edit self, line: Str) {
   // I'm told of each reading that may stand, in time to object, and of what each question is about.
   claim @has_shown_reading(old self) and @has_explained_question(old self)
 
+  // I'm shown a reading that missed, too, and that it isn't kept.
+  claim @has_shown_miss(old self)
+
   // If what I say could stand for two established things, she asks before she acts.
   claim if (old self).is_heard(Phrase(line)) { @has_asked_if_ambiguous(old self, Phrase(line)) }
 
@@ -169,8 +172,8 @@ fn Game.next_scene(edit self) {
   @open_scene()
 }
 
-// A word on the summit gets its meaning only once her reading has stood. Returns the reading if it
-// was taken back.
+// A word on the summit gets its meaning only once her reading has stood. Returns the reading if
+// the player objects to it.
 fn Game.settle(edit self, next: Phrase?) -> Entry? {
   pending = @listener.provisional
   dropped = @listener.settle(next)
@@ -195,6 +198,8 @@ fn Game.hear(edit self, phrase: Phrase) {
   claim if not old @is_over { @has_printed_twice_if_over() }
   claim @has_learned_fairly(old self, phrase)
   claim @has_shown_reading(old self) and @has_explained_question(old self)
+  claim @has_shown_miss(old self)
+  claim if (old self).scene().task is :need(_, _) { @listener.provisional is none }
   claim if (old self).is_heard(phrase) { @has_asked_if_ambiguous(old self, phrase) }
   claim if (old self).is_heard(phrase) { @has_met_clear_need(old self, phrase) }
 
@@ -257,6 +262,7 @@ fn Game.act_on(edit self, entry: Entry, footing: Footing) {
   proved require @scene().task is not :summit
   claim @is_over == old @is_over
   claim if footing is :provisional { @has_noted(old self, guide.provisional(entry)) }
+  claim if footing is :unkept { @has_noted(old self, guide.unkept(entry)) }
   claim if (old self).focus().wants(entry.meaning) {
     @position == old @position + 1 and @mementos.size == old @mementos.size + 1
   }

@@ -348,3 +348,16 @@ test "a reading that misses the need is acted on and shown, but never kept" {
   expect game.after(["/words"]) == "ROPES Give me some slack."
   expect printed.contains("isn't kept")
 }
+
+test "a no to the third miss isn't taken for talk in the next scene" {
+  var game = Game()
+  line = "Stop pulling on the rope"
+  expect game.after([line, line, line]).contains("You climb down.")
+  expect game.after(["no"]) == "You: no (She lets “{line}” go. It stands for nothing new.)"
+}
+
+test "a yes can't keep a reading that missed, unless she asked" {
+  var game = Game()
+  expect game.after(["Stop pulling on the rope", "yes", "/words"]).contains("no words in common")
+  expect game.after(["stop", "yes", "/words"]) == "RESTS I need to rest. = Stop"
+}

@@ -49,6 +49,7 @@ spec fn Game.has_only_settled(self, before: Game) -> Bool {
 
 spec fn Game.has_no_new_reading(self, before: Game) -> Bool {
   @has_no_new_provisional(before)
+    and (@listener.unkept is none or @listener.unkept == before.listener.unkept)
     and (@listener.question is none or @listener.question == before.listener.question)
 }
 
@@ -61,6 +62,11 @@ spec fn Game.has_shown_reading(self, before: Game) -> Bool {
   entry = @listener.provisional else return true
   before.listener.provisional == entry
     or (@is_over == before.is_over and @has_noted(before, guide.provisional(entry)))
+}
+
+spec fn Game.has_shown_miss(self, before: Game) -> Bool {
+  entry = @listener.unkept else return true
+  before.listener.unkept == entry or @has_noted(before, guide.unkept(entry))
 }
 
 spec fn Game.has_noted(self, before: Game, text: Str) -> Bool {

@@ -123,6 +123,7 @@ pub fn understood(notebook: Notebook, entry: Entry, footing: Footing, is_wanted:
   words = quoted(entry.phrase.text)
   meant = quoted(sense(entry))
   if footing is :provisional { return provisional(entry) }
+  if footing is :unkept { return unkept(entry) }
   if entry.phrase.is_sentence() { return none }
   if not notebook.can_only_mean(entry.phrase, entry.meaning) {
     return "{words} fits something else too, so she'll ask every time."
@@ -140,6 +141,12 @@ pub fn provisional(entry: Entry) -> Text {
   } else {
     "She takes that to mean {quoted(sense(entry))} It'll stand unless you say no."
   }
+}
+
+pub fn unkept(entry: Entry) -> Text {
+  claim result.contains(quoted(sense(entry)))
+
+  "She takes that to mean {quoted(sense(entry))} That's not what you need, so it isn't kept."
 }
 
 pub fn learned(entry: Entry) -> Text {

@@ -23,6 +23,7 @@ pub type Footing =
   | known        // It was already in the notebook.
   | agreed       // It has just gone in.
   | provisional  // It goes in unless the player's next line objects.
+  | unkept       // It missed what the player needs, so it never goes in.
 
 pub type Response =
   | acts(Entry, Footing)
@@ -34,15 +35,17 @@ pub type Listener {
   pub readonly notebook: Notebook,
   pub readonly question: Question? = none,
   pub readonly provisional: Entry? = none,
+  pub readonly unkept: Entry? = none,  // It's remembered for a line, so that a no can be about it.
 }
 
 pub fn Listener.new() -> Listener { Listener { notebook: Notebook() } }
 
 // Call this with each thing that the player says, before `hear`, and with none when they act or
-// keep silent. Returns the provisional entry if it was taken back.
+// keep silent. Returns her latest reading if the player objects to it.
 pub fn Listener.settle(edit self, next: Phrase?) -> Entry? {
+  spec latest = (old @provisional) else old @unkept
   spec objects = next is some(phrase)
-    and old @provisional is some(entry)
+    and latest is some(entry)
     and objects_to(phrase, entry.phrase, entry.meaning)
 
   claim @notebook.entries.starts_with(old @notebook.entries)
@@ -50,8 +53,8 @@ pub fn Listener.settle(edit self, next: Phrase?) -> Entry? {
     (old @notebook.entries).has(entry) or (old @provisional == entry and not objects)
   }
 
-  claim result == if objects { old @provisional } else { none }
-  claim @provisional is none
+  claim result == if objects { latest } else { none }
+  claim @provisional is none and @unkept is none
   claim if old @provisional is some(entry) and not objects {
     @notebook.knows(entry.phrase, entry.meaning)
   }
@@ -59,14 +62,16 @@ pub fn Listener.settle(edit self, next: Phrase?) -> Entry? {
   claim @question == if next is none { none } else { old @question }
 
   if next is none { @question = none }
-  entry = try @provisional.take()
+  pending = @provisional.take()
+  missed = @unkept.take()
+  entry = try (pending else missed)
   if next is some(phrase) and objects_to(phrase, entry.phrase, entry.meaning) { return entry }
-  @notebook.add(entry)
+  if pending is not none { @notebook.add(entry) }
   none
 }
 
 pub fn Listener.hear(edit self, phrase: Phrase, stage: Stage, focus: Focus) -> Response {
-  proved require @provisional is none
+  proved require @provisional is none and @unkept is none
 
   spec is_answer = (old self).answer(phrase) is not none
   spec is_confirmation = (old self).answer(phrase) == :yes
@@ -90,7 +95,7 @@ pub fn Listener.hear(edit self, phrase: Phrase, stage: Stage, focus: Focus) -> R
 
   // She takes a new fragment without a check only if its different words are half of those in a
   // phrase that has worked.
-  claim if result is :acts(_, :agreed | :provisional) and not is_confirmation {
+  claim if result is :acts(_, :agreed | :provisional | :unkept) and not is_confirmation {
     kept = Set.of(phrase.keys).size
     kept >= min_sentence_words or any longer in before {
       phrase.is_part_of(longer.phrase) and 2 * kept >= longer.phrase.different_words
@@ -98,7 +103,7 @@ pub fn Listener.hear(edit self, phrase: Phrase, stage: Stage, focus: Focus) -> R
   }
 
   // Nor does she take a shortening without a check if it leaves out a word like "not" or "too".
-  claim if result is :acts(_, :agreed | :provisional)
+  claim if result is :acts(_, :agreed | :provisional | :unkept)
       and not is_confirmation
       and any earlier in before { phrase.is_part_of(earlier.phrase) } {
     any longer in before {
@@ -135,6 +140,14 @@ pub fn Listener.hear(edit self, phrase: Phrase, stage: Stage, focus: Focus) -> R
 
   // Only something that she has just acted on can be left for `settle`.
   claim @provisional == if result is :acts(entry, :provisional) { some(entry) } else { none }
+  claim @unkept == if result is :acts(entry, :unkept) { some(entry) } else { none }
+
+  // A new reading that she didn't ask about is lost just if it misses what the player needs.
+  claim if result is :acts(entry, footing) {
+    is_miss = focus is :need(call) and entry.meaning != :call(call)
+    is_new = not (old @notebook).knows(entry.phrase, entry.meaning)
+    (footing is :unkept) == (is_miss and is_new and not is_confirmation)
+  }
 
   // A question is open only if she has just asked it, and anything else that she acts on is agreed.
   claim @question == if result is :asks(question) { some(question) } else { none }
@@ -171,6 +184,11 @@ pub fn Listener.hear(edit self, phrase: Phrase, stage: Stage, focus: Focus) -> R
   if focus.wants(meaning) {
     @notebook.add(entry)
     return :acts(entry, :agreed)
+  }
+
+  if focus is :need(_) {
+    @unkept = entry
+    return :acts(entry, :unkept)
   }
 
   if focus is :last_word { return @ask(phrase, [meaning], stage) }
