@@ -361,3 +361,30 @@ test "a yes can't keep a reading that missed, unless she asked" {
   expect game.after(["Stop pulling on the rope", "yes", "/words"]).contains("no words in common")
   expect game.after(["stop", "yes", "/words"]) == "RESTS I need to rest. = Stop"
 }
+
+// Says what's needed in each scene as far as the first camp. Her reading of the memory is waiting
+// to stand.
+fn at_camp_with_dog() -> Game {
+  var game = Game()
+  _ = game.after([
+    "Give me some slack",
+    "2",
+    "Keep the rope tight",
+    "6",
+    "My dog sleeps in the bath",
+  ])
+  game
+}
+
+test "ordinary talk with a negative in it doesn't take a memory back" {
+  var game = at_camp_with_dog()
+  line = each("I can't wait to see him again", "He doesn't like the postman")
+  expect game.after([line, "/words"]).contains("My dog sleeps in the bath.")
+}
+
+test "an objection does take a memory back" {
+  var game = at_camp_with_dog()
+  line =
+    each("no", "Not that dog", "I didn't mean that dog", "I wouldn't say that", "You misunderstood")
+  expect not game.after([line, "/words"]).contains("My dog sleeps in the bath.")
+}
