@@ -250,3 +250,49 @@ test "a rewording needs no check just if it keeps half, and each negative with i
     expect [turns_in(agreed), turns_in(shouted)].has(turns_in(entry.phrase.words()))
   }
 }
+
+fn takes_memory_back(line: Str) -> Bool {
+  var ines = Listener()
+  expect ines.try_line("My dog sleeps in the bath") == "provisional memory"
+  ines.settle(Phrase(line)) is not none
+}
+
+test "a negative objects only as a no, as an opening no or 'not', or along with 'mean' or 'meant'" {
+  negative = each(negatives())
+  talk: List<Text> = ["the", "postman", "likes", "him"]
+  for at in 0..=talk.size {
+    line = (talk[..at] + [negative] + talk[at..]).join(" ")
+    expect takes_memory_back(line) == (at == 0 and negative is "no" | "not")
+    for ending in ["is what you mean", "is what was meant", "so you misheard", "scratch that"] {
+      expect takes_memory_back("{line}, {ending}")
+    }
+  }
+
+  expect takes_memory_back("I {negative} say that")
+}
+
+test "her other words of correction object wherever they come" {
+  correction = each(
+    "nope",
+    "nah",
+    "wrong",
+    "incorrect",
+    "mistake",
+    "mistaken",
+    "misheard",
+    "misunderstood",
+    "misunderstand",
+    "misunderstanding",
+    "forget that",
+    "forget it",
+    "scratch that",
+    "take that back",
+    "take it back",
+    "cancel",
+    "undo",
+    "something else",
+    "I mean",
+    "I meant",
+  )
+  expect takes_memory_back("{correction} postman") and takes_memory_back("oh {correction} postman")
+}
