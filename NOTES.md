@@ -5,12 +5,6 @@
 - **Does asking once settle an ambiguous fragment for good?** Here it doesn't. While "rope" is part
   of two established things, the partner asks every time, even after it was confirmed as one of
   them. Otherwise she could pay out rope to someone who is falling.
-- **What counts as objecting?** She goes by English key words, and takes a doubtful line as an
-  objection, since a meaning that has stood is kept for good. So "I don't miss the rain" takes back
-  the memory that was told just before it, and she says so. An objection with none of her key words,
-  such as "you have it backwards" or "nooo", still passes for going on. And shortening "No one waters
-  my plants" to "no one waters" is a no. Asking about every reading would settle these, but slow the
-  game down.
 - **What counts as a yes?** Nearly any line that begins with one. So "yeah, I need to rest" confirms
   "You want more slack?", while "that's right" drops the question. She could take only a bare yes.
 - **Should she check before leaving a camp?** Here she doesn't. "Are you ready for tomorrow?" ends
@@ -54,10 +48,11 @@
 - But a new reading that she didn't ask about, and that misses what you need, is never kept. She
   acts on it, it counts as a miss, and you're shown how she took it and that it isn't kept. A no
   straight afterwards is just a no, and costs nothing.
-- A line objects to her reading if it's a no, begins with one, or has a negative or a correction
-  ("not", "misunderstood", "I meant ...") that isn't just a shortening of the line that she read.
-  It's then heard for itself, unless it's a no that isn't shorthand. A fragment that begins with a
-  no, such as "no, slack", is just a no.
+- A line objects to her reading if it's a no or begins with one. Unless it's just a shortening of
+  the line that she read, it also objects if it begins with "not", has a negative along with "mean"
+  or "meant", or has a correction ("wrong", "misunderstood", "I meant ..."). It's then heard for
+  itself, unless it's a no that isn't shorthand. A fragment that begins with a no, such as "no,
+  slack", is just a no.
 - She asks about one meaning at a time. Any line but a yes or a no drops the question. A denial that
   names nothing else, such as "That's not what I meant", is a no. A yes with a negative or a "but"
   in it isn't a yes, and nor is "yes, I meant ..." with something that she didn't guess.

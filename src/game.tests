@@ -84,9 +84,14 @@ test "a yes that goes on to correct her confirms nothing" {
 
 test "an objection that says something more is heard for itself" {
   var game = after_a_reading()
-  expect game.after([each("I meant tight", "don't let go")])
+  expect game.after([each("I meant tight", "not the rope")])
     .contains("She lets “give slack” go. It stands for nothing new.) Ines:")
   expect not game.after(["", "/words"]).contains("= Give slack")
+}
+
+test "a call with a negative in it lets a reading stand" {
+  var game = after_a_reading()
+  expect game.after(["don't let go", "/words"]).contains("= Give slack")
 }
 
 test "shorthand that begins with a no still works while a reading is waiting to stand" {

@@ -176,7 +176,7 @@ test "no negative goes unnoticed, in a new sentence, an objection or a yes" {
   }
 
   expect ines.try_line("Look at that view") == "provisional clear"
-  expect ines.settle(Phrase("That {negative} fits")) is not none
+  expect ines.settle(Phrase("That {negative} fits what I meant")) is not none
   expect ines.try_line("rope", :need(:slack)) == "slack?"
   _ = ines.try_line("yes, I {negative} want it", :need(:slack))
   expect ines.notebook.entries.is_empty()

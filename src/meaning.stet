@@ -79,12 +79,14 @@ const negatives = """
 // These can turn a sentence around, as in "The rope is too tight".
 const hedges: Text = "{negatives}, too, less, enough"
 
-// Anywhere in a line, these may be telling her that she has got something wrong.
-const denials: Text = """
-  {negatives}, nope, nah, wrong, incorrect, mistake, mistaken, misheard, misunderstood,
-  misunderstand, misunderstanding, forget that, forget it, scratch that, take that back,
-  take it back, cancel, undo, something else
+// Anywhere in a line, these tell her that she has got something wrong.
+const complaints = """
+  nope, nah, wrong, incorrect, mistake, mistaken, misheard, misunderstood, misunderstand,
+  misunderstanding, forget that, forget it, scratch that, take that back, take it back, cancel,
+  undo, something else
   """
+
+const denials: Text = "{negatives}, {complaints}"
 
 // Words that go with a denial, without saying what was meant instead.
 const denial_padding = "mean meant say said right quite sorry mind understand understood you've got"
@@ -111,6 +113,8 @@ fn has_cue(phrase: Phrase, wanted: Cues) -> Bool { wanted.any(cue => phrase.has_
 
 const cues_by_call: List<Cues> = Call.all.map(call => cues_in(cues(call)))
 const home_phrases = cues_in(home_cues)
+const negative_phrases = cues_in(negatives)
+const complaint_phrases = cues_in(complaints)
 const denial_phrases = cues_in(denials)
 const correction_phrases = cues_in("I mean, I meant")
 const denial_keys: Set<Text> = Set.of(Phrase(denials).keys + Phrase(denial_padding).keys)
@@ -194,8 +198,7 @@ pub fn is_lone_answer(phrase: Phrase) -> Bool {
   phrase.different_words == 1 and answer_in(phrase) is not none
 }
 
-// Whether `next` may be saying that `earlier` didn't mean `reading`. In doubt it is, since the
-// player can say a line again, but can never take back a meaning that has stood.
+// Whether `next` says that `earlier` didn't mean `reading`.
 pub fn objects_to(next: Phrase, earlier: Phrase, reading: Meaning) -> Bool {
   // A no always counts, and a yes never does.
   claim if answer_to(next, reading) is some(answer) { result == (answer == :no) }
@@ -205,7 +208,15 @@ pub fn objects_to(next: Phrase, earlier: Phrase, reading: Meaning) -> Bool {
 
   // "Never calls" only shortens "My brother never calls".
   is_shortening = next.is_part_of(earlier) and not earlier.is_part_of(next)
-  (has_denial(next) or is_correction(next)) and not is_shortening
+  (has_cue(next, complaint_phrases) or denies_reading(next) or is_correction(next))
+    and not is_shortening
+}
+
+// "Not that dog" and "I didn't mean that dog" do. Most negatives are just talk, as in "I can't
+// wait".
+fn denies_reading(phrase: Phrase) -> Bool {
+  phrase.keys.first() is some("not")
+    or (has_cue(phrase, negative_phrases) and phrase.keys.any(key => key is "mean" | "meant"))
 }
 
 fn opens_with_no(phrase: Phrase) -> Bool {

@@ -40,7 +40,7 @@ test "a denial that names nothing else is a no" {
   expect answer_in(Phrase(each("don't let go", "not the rope", "never"))) is none
 }
 
-test "a negative or a correction objects to a reading, unless it only shortens the same line" {
+test "a denial or a correction objects to a reading, unless it only shortens the same line" {
   earlier = Phrase("My brother never calls")
   reading: Meaning = :memory(earlier.text)
   for line in [
@@ -52,6 +52,12 @@ test "a negative or a correction objects to a reading, unless it only shortens t
   for line in ["yes", "That's what I meant", "never calls", "Keep the knot tight", "banana"] {
     expect not objects_to(Phrase(line), earlier, reading)
   }
+}
+
+test "a shortening doesn't object, even if it begins with 'not' or has a word of correction" {
+  earlier = Phrase("My dog is not mean, just wrong")
+  line = Phrase(each("not my dog", "dog not mean", "dog wrong"))
+  expect not objects_to(line, earlier, :memory(earlier.text))
 }
 
 test "an objection that she took for a memory is still one when it's said again" {
