@@ -393,3 +393,16 @@ test "an objection does take a memory back" {
     each("no", "Not that dog", "I didn't mean that dog", "I wouldn't say that", "You misunderstood")
   expect not game.after([line, "/words"]).contains("My dog sleeps in the bath.")
 }
+
+test "a yes that goes on to name another call is heard for itself" {
+  var game = Game()
+  expect game.after(["banana", "yeah, I need to rest"]).contains("Ines: Then we stop.")
+  expect game.after(["/words"]) == "You have no words in common yet."
+}
+
+test "a yes can come with thanks or with her guess, or be 'that's right' or 'that's it'" {
+  var game = Game()
+  reply = each("yes, thank you", "yes, give me slack", "that's right", "that's it")
+  expect game.after(["banana", reply]).contains("The rope eases")
+  expect game.after(["/words"]) == "ROPES Give me some slack. = Banana"
+}
