@@ -296,3 +296,57 @@ test "her other words of correction object wherever they come" {
   )
   expect takes_memory_back("{correction} postman") and takes_memory_back("oh {correction} postman")
 }
+
+// Whether the reply gives a line the meaning that she has asked about.
+fn confirms(line: Str, guess: Meaning, reply: Str) -> Bool {
+  var ines = Listener()
+  _ = ines.ask(Phrase(line), [guess], :base_camp)
+  _ = ines.try_line(reply)
+  ines.notebook.knows(Phrase(line), guess)
+}
+
+test "a yes that names a call confirms only that call, unless she was asking about those words" {
+  named = each(Call.all)
+  for reply in ["yes, {named.plain}", "Yeah thanks. {named.plain}"] {
+    for guess in Call.all {
+      expect confirms("banana", :call(guess), reply) == (guess == named)
+      expect confirms("{named.plain} banana", :call(guess), reply)
+    }
+
+    expect not confirms("cello", cello, reply)
+    expect confirms("cello", :memory("{named.plain} A cello."), reply)
+  }
+}
+
+test "a yes that names her guess and another call confirms nothing" {
+  guess = each(Call.all)
+  other = each(Call.all.filter(call => call.topic != guess.topic))
+  expect not confirms("banana", :call(guess), "yes, {guess.plain} {other.plain}")
+}
+
+test "thanks never spoil a yes" {
+  guess = each(Call.all)
+  thanks = each("thanks", "thank you", "I'm grateful")
+  expect confirms("banana", :call(guess), "yes, {thanks}")
+  expect confirms("banana", :call(guess), "yes, I meant {guess.plain} {thanks}")
+}
+
+test "a call is still named if only some of its key words were in the line" {
+  expect not confirms("rope", tight, "yes, more rope")
+  expect confirms("clouds", :call(:storm), "yes, clouds and snow")
+}
+
+// How she responds to a line with a question open, and with none.
+fn responses_to(line: Str) -> List<Text> {
+  ["banana", ""].map(earlier => {
+    var ines = acquainted()
+    if not earlier.is_empty() { _ = ines.try_line(earlier, :need(:rest)) }
+    "{ines.try_line(line, :need(:rest))} {ines.notebook.entries.size}"
+  })
+}
+
+test "'that's right' and 'that's it' are just like 'right'" {
+  line = each("that's right", "That’s it!", "thats it", "that's right, that's right")
+  expect responses_to(line) == responses_to("right")
+  expect not confirms("banana", slack, "{line} hand")
+}
