@@ -5,8 +5,6 @@
 - **Does asking once settle an ambiguous fragment for good?** Here it doesn't. While "rope" is part
   of two established things, the partner asks every time, even after it was confirmed as one of
   them. Otherwise she could pay out rope to someone who is falling.
-- **What counts as a yes?** Nearly any line that begins with one. So "yeah, I need to rest" confirms
-  "You want more slack?", while "that's right" drops the question. She could take only a bare yes.
 - **Should she check before leaving a camp?** Here she doesn't. "Are you ready for tomorrow?" ends
   the evening, and a no takes back her reading, but doesn't return you to the camp.
 - **What should the summit quote for a word that never had a sentence?** Here it's the stock one, so
@@ -55,9 +53,14 @@
   slack", is just a no.
 - She asks about one meaning at a time. Any line but a yes or a no drops the question. A denial that
   names nothing else, such as "That's not what I meant", is a no. A yes with a negative or a "but"
-  in it isn't a yes, and nor is "yes, I meant ..." with something that she didn't guess.
+  in it isn't a yes, and nor is "yes, I meant ..." that names something and leaves out her guess.
+- A yes that goes on to name a call that she didn't guess isn't a yes: it drops her question, and is
+  heard for itself. Thanks ("thanks", "thank you", "grateful") don't count as naming a call, though
+  "I'm glad you're here" does. Nor do key words that are all in the phrase or the memory that she's
+  asking about.
 - While she waits for an answer, a line that reads as a yes or a no is that answer, even if it's
-  also shorthand. Neither of us can make shorthand of a lone yes or no, such as "right".
+  also shorthand. Neither of us can make shorthand of a lone yes or no, such as "right",
+  "that's right" or "that's it". Those three are a yes only by themselves.
 - She never cuts a phrase down to a word that names some other call, or to a bare "don't", unless
   you've agreed on that word. "Give me no slack" doesn't become "Slack!".
 - After three lines that she takes wrongly or can't follow, or an empty line, you manage without what

@@ -199,10 +199,14 @@ pub fn Listener.hear(edit self, phrase: Phrase, stage: Stage, focus: Focus) -> R
 // How the phrase answers her open question, if it does.
 pub fn Listener.answer(self, phrase: Phrase) -> Answer? {
   claim result
-    == if @question is some(asked) { answer_to(phrase, asked.guess.meaning) } else { none }
+    == if @question is some(asked) {
+      answer_to(phrase, asked.guess.phrase, asked.guess.meaning)
+    } else {
+      none
+    }
 
   asked = try @question
-  answer_to(phrase, asked.guess.meaning)
+  answer_to(phrase, asked.guess.phrase, asked.guess.meaning)
 }
 
 // She has said something, and sees what the player does about it. Returns whether that was right.

@@ -94,7 +94,10 @@ const denial_padding = "mean meant say said right quite sorry mind understand un
 const yeses = "yes yess y yeah yep yup aye"
 
 // These are a yes only by themselves, since "right hand" isn't one.
-const lone_yeses = "ok okay right sure exactly correct"
+const lone_yeses = "ok, okay, right, sure, exactly, correct, that's right, that's it"
+
+// These often go with a yes, and then they aren't a call.
+const thanks = "thanks grateful"
 
 // Words that say nothing about which thing is meant.
 const fillers = """
@@ -117,6 +120,8 @@ const negative_phrases = cues_in(negatives)
 const complaint_phrases = cues_in(complaints)
 const denial_phrases = cues_in(denials)
 const correction_phrases = cues_in("I mean, I meant")
+const lone_yes_phrases = cues_in(lone_yeses)
+const thanks_keys: List<Text> = Phrase(thanks).keys
 const denial_keys: Set<Text> = Set.of(Phrase(denials).keys + Phrase(denial_padding).keys)
 const yes_keys: Set<Text> = Set.of(Phrase(yeses).keys)
 const lone_yes_keys: Set<Text> = Set.of(Phrase(lone_yeses).keys)
@@ -179,31 +184,35 @@ pub fn answer_in(phrase: Phrase) -> Answer? {
   if is_only_denial(phrase) or (opens_with_no(phrase) and not phrase.is_sentence()) { return :no }
   if has_denial(phrase) or is_hedged(phrase) or phrase.keys.has("but") { return none }
 
-  is_yes = yes_keys.has(first) or (lone_yes_keys.has(first) and phrase.different_words == 1)
-  if is_yes { :yes } else { none }
+  if yes_keys.has(first) or is_lone_yes(phrase) { :yes } else { none }
 }
 
-// Reads a reply to her guess. "Yes, I meant tight" is a correction unless that's what she guessed.
-pub fn answer_to(phrase: Phrase, guess: Meaning) -> Answer? {
-  claim result == answer_in(phrase)
-    or (answer_in(phrase) == :yes and is_correction(phrase) and result is none)
+// Reads a reply to her guess at what `earlier` meant. "Yeah, I need to rest" and "Yes, I meant
+// tight" aren't a yes unless that's what she guessed.
+pub fn answer_to(phrase: Phrase, earlier: Phrase, guess: Meaning) -> Answer? {
+  claim result == answer_in(phrase) or (answer_in(phrase) == :yes and result is none)
+  claim if result == :yes { not names_other_call(phrase, earlier, guess) }
+  claim if not names_other_call(phrase, earlier, guess) and not is_correction(phrase) {
+    result == answer_in(phrase)
+  }
 
   answer = try answer_in(phrase)
-  if answer == :yes and is_correction(phrase) and names_other(phrase, guess) { return none }
-  answer
+  if answer == :no { return :no }
+  if names_other_call(phrase, earlier, guess) { return none }
+  if is_correction(phrase) and leaves_out(phrase, guess) { none } else { :yes }
 }
 
 // A yes or a no, and nothing more.
 pub fn is_lone_answer(phrase: Phrase) -> Bool {
-  phrase.different_words == 1 and answer_in(phrase) is not none
+  (phrase.different_words == 1 or is_lone_yes(phrase)) and answer_in(phrase) is not none
 }
 
 // Whether `next` says that `earlier` didn't mean `reading`.
 pub fn objects_to(next: Phrase, earlier: Phrase, reading: Meaning) -> Bool {
   // A no always counts, and a yes never does.
-  claim if answer_to(next, reading) is some(answer) { result == (answer == :no) }
+  claim if answer_to(next, earlier, reading) is some(answer) { result == (answer == :no) }
 
-  if answer_to(next, reading) is some(answer) { return answer == :no }
+  if answer_to(next, earlier, reading) is some(answer) { return answer == :no }
   if opens_with_no(next) { return true }
 
   // "Never calls" only shortens "My brother never calls".
@@ -218,6 +227,8 @@ fn denies_reading(phrase: Phrase) -> Bool {
   phrase.keys.first() is some("not")
     or (has_cue(phrase, negative_phrases) and phrase.keys.any(key => key is "mean" | "meant"))
 }
+
+fn is_lone_yes(phrase: Phrase) -> Bool { lone_yes_phrases.has(Set.of(phrase.keys).keys()) }
 
 fn opens_with_no(phrase: Phrase) -> Bool {
   phrase.keys.first() is some("no" | "n" | "nope" | "nah" | "wrong")
@@ -237,14 +248,24 @@ fn is_correction(phrase: Phrase) -> Bool {
   has_cue(phrase, correction_phrases) and phrase.keys.last() is not some("mean" | "meant")
 }
 
-// Whether a yes goes on to name something, and it isn't plainly her guess.
-fn names_other(phrase: Phrase, guess: Meaning) -> Bool {
+// Thanks don't name a call, and nor do the words that she's asking about.
+fn names_other_call(phrase: Phrase, earlier: Phrase, guess: Meaning) -> Bool {
+  var excused = Set.of(thanks_keys + earlier.keys)
+  if guess is :memory(sentence) { excused.extend(Phrase(sentence).keys) }
+  calls_in(phrase).any(call => {
+    telling = cues_by_call[Int(call)].filter(cue => not cue.all(key => excused.has(key)))
+    guess != :call(call) and has_cue(phrase, telling)
+  })
+}
+
+// Whether a yes goes on to name something, but not her guess.
+fn leaves_out(phrase: Phrase, guess: Meaning) -> Bool {
   named = phrase.keys.filter(key => {
     is_telling(key) and not (denial_keys.has(key) or yes_keys.has(key) or lone_yes_keys.has(key))
   })
 
   not named.is_empty() and match guess {
-    :call(call) => calls_in(phrase) != [call]
+    :call(call) => not calls_in(phrase).has(call)
     :memory(sentence) => not Phrase(sentence).keys.any(key => named.has(key))
   }
 }
