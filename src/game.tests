@@ -406,3 +406,16 @@ test "a yes can come with thanks or with her guess, or be 'that's right' or 'tha
   expect game.after(["banana", reply]).contains("The rope eases")
   expect game.after(["/words"]) == "ROPES Give me some slack. = Banana"
 }
+
+test "she asks before leaving a camp on new words, and only a yes leaves" {
+  var game = at_camp_with_dog()
+  line = "Are you ready for tomorrow?"
+  expect game.after([line]) == "You: {line} Ines: Ready to go on? (Yes or no?)"
+  _ = game.after(["no"])
+  expect game.script.stage == :base_camp and not game.listener.notebook.has(Phrase(line))
+
+  expect game.after([line, "yes"]).contains("THE GLACIER")
+  while game.scene().task is not :camp { game.play("") }
+  printed = game.after([line])
+  expect printed.contains("THE ICEFALL") and not printed.contains("Yes or no?")
+}
