@@ -83,6 +83,9 @@ pub fn Game.play(edit self, line: Str) {
   // Agreed shorthand that fits only one thing gets me what I need.
   claim if (old self).is_heard(Phrase(line)) { @has_met_clear_need(old self, Phrase(line)) }
 
+  // We never leave a camp on a guess.
+  claim @has_left_camp_only_if_told(old self, Phrase(line))
+
   // However the stay on the summit ends, the conversation is printed twice.
   claim @has_printed_twice_if_over()
 

@@ -419,3 +419,17 @@ test "she asks before leaving a camp on new words, and only a yes leaves" {
   printed = game.after([line])
   expect printed.contains("THE ICEFALL") and not printed.contains("Yes or no?")
 }
+
+test "at every camp, a shortening of the words for going on is checked once" {
+  var game = at_camp_with_dog()
+  _ = game.after(["Shall we set off now?", "yes"])
+  game.jump_to(each(Stage.base_camp, Stage.camp_one, Stage.high_camp))
+  while game.scene().task is not :camp { game.play("") }
+  camp = game.position
+  expect game.after(["we set off"]).ends_with("Yes or no?)") and game.position == camp
+
+  reply = each("yes", "no", "")
+  _ = game.after([reply])
+  expect (game.position == camp) == (reply == "no")
+  expect game.listener.notebook.has(Phrase("we set off")) == (reply == "yes")
+}

@@ -111,6 +111,15 @@ spec fn Game.has_met_clear_need(self, before: Game, line: Phrase) -> Bool {
   not is_clear or (@position == before.position + 1 and @mementos.size == before.mementos.size + 1)
 }
 
+// It takes an empty line, a yes to her asking about it, or words that are agreed for going on.
+spec fn Game.has_left_camp_only_if_told(self, before: Game, line: Phrase) -> Bool {
+  if before.scene().task is not :camp or @position == before.position { return true }
+  said_yes = before.listener.question is some(asked)
+    and asked.guess.meaning == :call(:onward)
+    and before.listener.answer(line) == :yes
+  line.text.is_empty() or said_yes or @listener.notebook.knows(line, :call(:onward))
+}
+
 spec fn Game.is_requesting(self, meaning: Meaning) -> Bool {
   @position < scenes.size and scenes[@position].task is :request(wanted, _) and wanted == meaning
 }
