@@ -5,8 +5,6 @@
 - **Does asking once settle an ambiguous fragment for good?** Here it doesn't. While "rope" is part
   of two established things, the partner asks every time, even after it was confirmed as one of
   them. Otherwise she could pay out rope to someone who is falling.
-- **Should she check before leaving a camp?** Here she doesn't. "Are you ready for tomorrow?" ends
-  the evening, and a no takes back her reading, but doesn't return you to the camp.
 - **What should the summit quote for a word that never had a sentence?** Here it's the stock one, so
   a "banana" that was coined for slack gives "As you said at Base Camp: Give me some slack", which
   you never said.
@@ -66,7 +64,8 @@
 - After three lines that she takes wrongly or can't follow, or an empty line, you manage without what
   you need. A line that she asks about doesn't count until she runs out of guesses. There's one try
   at doing what she needs, and talking makes her repeat it.
-- Saying that you're ready to go on leaves a camp.
+- An empty line leaves a camp, and so do words that are already agreed as "ready to go on". She asks
+  before leaving on any others, even the stock sentence. A yes leaves, and after a no you stay.
 - The summit allows 8 exchanges, and a check there is free. Each mishap above base camp costs one,
   and so does each scene on the Ridge or the Last Step in which she has to check, down to 3. The
   summit is always reached, unless you turn back.

@@ -136,7 +136,8 @@ fn Game.focus(self) -> Focus {
     :need(call, _) => :need(call)
     :home(_) => :home
     :summit if @summit_minutes == 1 => :last_word
-    :request(_, _) | :camp | :summit => :anything
+    :camp => :camp
+    :request(_, _) | :summit => :anything
   }
 }
 
@@ -201,7 +202,7 @@ fn Game.hear(edit self, phrase: Phrase) {
   claim if not old @is_over { @has_printed_twice_if_over() }
   claim @has_learned_fairly(old self, phrase)
   claim @has_shown_reading(old self) and @has_explained_question(old self)
-  claim @has_shown_miss(old self)
+  claim @has_shown_miss(old self) and @has_left_camp_only_if_told(old self, phrase)
   claim if (old self).scene().task is :need(_, _) { @listener.provisional is none }
   claim if (old self).is_heard(phrase) { @has_asked_if_ambiguous(old self, phrase) }
   claim if (old self).is_heard(phrase) { @has_met_clear_need(old self, phrase) }

@@ -112,7 +112,7 @@ test "a camp lasts until the player is ready" {
   while game.scene().task is not :camp { game.play("") }
   expect game.after(["My son keeps bees", "bees", "yes", "bees"])
     == "You: bees Ines: Bees. I remember. (Between you, that's “My son keeps bees.”)"
-  expect game.after(["I'm ready to go on"]).contains("THE GLACIER")
+  expect game.after(["I'm ready to go on", "yes"]).contains("THE GLACIER")
 }
 
 test "she remembers a memory that's told again in the same words" {

@@ -13,6 +13,7 @@ import ./script { Stage }
 pub type Focus =
   | need(Call)
   | home
+  | camp  // Anything can be said, but being ready to go on ends the evening.
   | anything
   | last_word  // The player won't get another line in which to object.
 
@@ -156,6 +157,11 @@ pub fn Listener.hear(edit self, phrase: Phrase, stage: Stage, focus: Focus) -> R
   // A reading is never left to stand when it's too late to object.
   claim if focus is :last_word { result is not :acts(_, :provisional) }
 
+  // Without a yes, only words that were already agreed can end a camp.
+  claim if focus is :camp and result is :acts(entry, _) and entry.meaning == :call(:onward) {
+    is_confirmation or (old @notebook).knows(phrase, entry.meaning)
+  }
+
   // Nothing is forgotten, and agreed shorthand that fits only one thing works as agreed.
   claim @notebook.entries.starts_with(before)
   claim every agreed in before {
@@ -191,7 +197,9 @@ pub fn Listener.hear(edit self, phrase: Phrase, stage: Stage, focus: Focus) -> R
     return :acts(entry, :unkept)
   }
 
-  if focus is :last_word { return @ask(phrase, [meaning], stage) }
+  // A no would come too late once the game is over, or the camp is left.
+  is_final = focus is :last_word or (focus is :camp and meaning == :call(:onward))
+  if is_final { return @ask(phrase, [meaning], stage) }
   @provisional = entry
   :acts(entry, :provisional)
 }
@@ -255,7 +263,7 @@ fn new_sentence_meaning(notebook: Notebook, phrase: Phrase, focus: Focus) -> Mea
 
   meaning: Meaning = match (calls_in(phrase), mentions_home(phrase)) {
     ([call], false) if not is_hedged(phrase) => :call(call)
-    ([], true) if focus is :anything => :memory(phrase.text)
+    ([], true) if focus is :camp | :anything => :memory(phrase.text)
     else => return none
   }
 
