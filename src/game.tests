@@ -433,3 +433,20 @@ test "at every camp, a shortening of the words for going on is checked once" {
   expect (game.position == camp) == (reply == "no")
   expect game.listener.notebook.has(Phrase("we set off")) == (reply == "yes")
 }
+
+test "the summit doesn't say that anyone spoke the stock sentence behind a coined word" {
+  var game = Game()
+  _ = game.after(["banana", "yes"])
+  game.keep_silent_until(:summit)
+  meant = game.after(["banana", ""]).cut_text("AS MEANT == ").1 else panic("it's printed twice")
+  expect meant.starts_with("You: Give me some slack.")
+  expect meant.contains("Ines: Give me some slack.") and not meant.contains("As you said")
+}
+
+test "a stock sentence that the player did say is still quoted" {
+  var game = Game()
+  _ = game.after(["Give me some slack"])
+  game.keep_silent_until(:summit)
+  expect game.after(["slack", "yes", ""])
+    .contains("Ines: As you said at Base Camp: “Give me some slack.”")
+}
