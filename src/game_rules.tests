@@ -303,3 +303,30 @@ test "a word on the summit is spelled out if it was agreed, and only as what was
     }
   }
 }
+
+test "the summit credits a sentence only to someone who said it, at the place that it names" (
+  moves: List<Move>,
+) {
+  exchanges = climb(moves)
+  speeches = exchanges
+    .flat_map(exchange => exchange.lines)
+    .filter_map(line => if line is :speech(speech) { some(speech) } else { none })
+  turns = speeches.filter(speech => speech.stage == script.Stage.summit)
+  for at, line in exchanges[exchanges.size - 1].lines.last_items(turns.size) {
+    row = line.text().words().list()[1..].join(" ")
+    is_quoted = row.contains("As you said")
+    if not is_quoted and not row.contains("I told you") and not row.contains("I was listening") {
+      continue
+    }
+
+    expect speeches.any(speech => {
+      sentence = speech.phrase.punctuated()
+      place = speech.stage.title
+      if speech.speaker == turns[at].speaker {
+        row.starts_with("{sentence} I told you that at {place}")
+      } else {
+        row.starts_with("As you said at {place}: “{sentence}”")
+      }
+    })
+  }
+}

@@ -1,4 +1,5 @@
 import ./fixtures { agree, cello, slack, three_sentences, tight }
+import ./meaning { Call }
 import ./voice
 
 const crevasse = Memento {
@@ -74,4 +75,19 @@ test "repeats in an agreed fragment change nothing that she does with it" (fragm
   said = fragment.map(word => word.name)
   once = Set.of(said.map(word => copy word)).keys()
   expect uses_of(said.join(" "), once) == uses_of(once.join(" "), once)
+}
+
+test "a word for a sentence that nobody said opens with its meaning, and credits nobody" {
+  call = each(Call.all)
+  coiner = each(Speaker.all)
+  var notebook = Notebook()
+  notebook.add(notebook.draft(Phrase("ripe banana"), :call(call), coiner, :glacier))
+  for word in ["banana", "mango"] {
+    entry = notebook.draft(Phrase(word), :call(call), :player, :summit)
+    for speaker in Speaker.all {
+      text = gloss(Turn { speaker, phrase: entry.phrase, sense: :meant(entry) }, [crevasse])
+      expect text.starts_with(call.plain)
+      expect not ["said", "told", "listening"].any(verb => text.contains(verb))
+    }
+  }
 }
