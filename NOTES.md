@@ -2,12 +2,7 @@
 
 ## Open questions about the spec
 
-- **Does asking once settle an ambiguous fragment for good?** Here it doesn't. While "rope" is part
-  of two established things, the partner asks every time, even after it was confirmed as one of
-  them. Otherwise she could pay out rope to someone who is falling.
-- **What should the summit quote for a word that never had a sentence?** Here it's the stock one, so
-  a "banana" that was coined for slack gives "As you said at Base Camp: Give me some slack", which
-  you never said.
+None.
 
 ## Rules that must always hold
 
@@ -49,6 +44,8 @@
   or "meant", or has a correction ("wrong", "misunderstood", "I meant ..."). It's then heard for
   itself, unless it's a no that isn't shorthand. A fragment that begins with a no, such as "no,
   slack", is just a no.
+- While a fragment is part of two established things, she asks about it every time, even after it
+  was confirmed as one of them.
 - She asks about one meaning at a time. Any line but a yes or a no drops the question. A denial that
   names nothing else, such as "That's not what I meant", is a no. A yes with a negative or a "but"
   in it isn't a yes, and nor is "yes, I meant ..." that names something and leaves out her guess.
@@ -73,6 +70,9 @@
   line in which to object.
 - On the summit she answers with an agreed word that hasn't come up yet. If she has none, she says
   yours back if it's agreed and fits one thing, or else just "Yes."
+- When a word goes back to a stock sentence that wasn't spoken, its line on the summit opens with
+  that sentence as its meaning, and doesn't say that either of us said it or told it. Saying that
+  sentence later doesn't change this for the words that were already coined.
 - The end of input is the same as `/quit`. On the summit, both are like an empty line: her last
   reading stands, and the conversation is printed.
 - When input or output isn't a terminal, there's no prompt, and your lines are printed as speech.

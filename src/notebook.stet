@@ -3,8 +3,9 @@ import ./meaning { Meaning, calls_in, has_same_hedges, has_same_wording, is_hedg
 import ./phrase { Phrase }
 import ./script { Speaker, Stage }
 
-// The whole sentence that a phrase goes back to.
-pub data Origin { sentence: Text, speaker: Speaker, stage: Stage }
+// The whole sentence that a phrase goes back to. If it's a stock one that wasn't spoken, the
+// speaker and the stage are those of the first words that were coined for it.
+pub data Origin { sentence: Text, was_spoken: Bool, speaker: Speaker, stage: Stage }
 
 pub data Entry { phrase: Phrase, meaning: Meaning, origin: Origin }
 
@@ -118,23 +119,38 @@ pub fn Notebook.draft(
 
   // It never goes back to a sentence that was about something else.
   claim (any entry in @entries { entry.meaning == meaning and entry.origin == result.origin })
-    or (phrase.is_sentence() and result.origin.sentence == phrase.punctuated())
+    or (is_own_sentence(phrase, meaning) and result.origin.sentence == phrase.punctuated())
     or result.origin.sentence == Phrase(meaning.plain()).punctuated()
+
+  // A new origin counts as spoken just if it's this very line.
+  claim (any entry in @entries { entry.meaning == meaning and entry.origin == result.origin })
+    or (result.origin.speaker == speaker
+      and result.origin.stage == stage
+      and result.origin.was_spoken == is_own_sentence(phrase, meaning)
+      and (not result.origin.was_spoken or result.origin.sentence == phrase.punctuated()))
 
   known = @entries_for(meaning)
   origin = if known.first_where(entry => entry.phrase.has_same_words(phrase)) is some(same) {
     same.origin
   } else if known.first_where(entry => phrase.is_part_of(entry.phrase)) is some(longer) {
     longer.origin
-  } else if phrase.is_sentence() and meaning is :call(_) {
-    Origin { sentence: phrase.punctuated(), speaker, stage }
+  } else if is_own_sentence(phrase, meaning) {
+    Origin { sentence: phrase.punctuated(), was_spoken: true, speaker, stage }
   } else if known.min_by(entry => entry.origin.speaker != speaker) is some(earlier) {
     earlier.origin
   } else {
-    Origin { sentence: Phrase(meaning.plain()).punctuated(), speaker, stage }
+    Origin { sentence: Phrase(meaning.plain()).punctuated(), was_spoken: false, speaker, stage }
   }
 
   Entry { phrase, meaning, origin }
+}
+
+// A call can be put in any sentence, but a memory has only the one that it was told in.
+fn is_own_sentence(phrase: Phrase, meaning: Meaning) -> Bool {
+  match meaning {
+    :call(_) => phrase.is_sentence()
+    :memory(sentence) => phrase.text == sentence
+  }
 }
 
 fn meanings_of(entries: [Entry]) -> List<Meaning> {

@@ -119,11 +119,11 @@ pub spec fn spells_out(text: Str, turn: Turn, mementos: [Memento]) -> Bool {
   }
 }
 
-// It opens with the word's whole sentence, credited to whoever said it first, and recalls each time
-// that the speaker got that meaning across.
+// It opens with the word's whole sentence, credited to whoever said it first, if anyone did, and
+// recalls each time that the speaker got that meaning across.
 spec fn tells_all(text: Str, entry: Entry, speaker: Speaker, mementos: [Memento]) -> Bool {
   origin = entry.origin
-  opens_with_sentence = if origin.speaker == speaker {
+  opens_with_sentence = if origin.speaker == speaker or not origin.was_spoken {
     text.starts_with(origin.sentence)
   } else {
     text.starts_with("As you said at " + origin.stage.title + ": " + quoted(origin.sentence))
@@ -171,7 +171,7 @@ fn in_full(entry: Entry, speaker: Speaker, mementos: [Memento]) -> Text {
   origin = entry.origin
   sentence = origin.sentence
   is_own = origin.speaker == speaker
-  opening = if is_own {
+  opening = if is_own or not origin.was_spoken {
     sentence
   } else {
     "As you said at {origin.stage.title}: {quoted(sentence)}"
@@ -185,6 +185,8 @@ fn in_full(entry: Entry, speaker: Speaker, mementos: [Memento]) -> Text {
     "I've carried that all the way up."
   } else if shared.last() is some(latest) {
     "I haven't forgotten {latest.stage.title}."
+  } else if not origin.was_spoken {
+    "We've had our own way to put that since {origin.stage.title}."
   } else if is_own {
     "I told you that at {origin.stage.title}, and it's still true."
   } else {
