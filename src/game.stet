@@ -107,7 +107,7 @@ pub fn Game.play(edit self, line: Str) {
 }
 
 pub fn Game.quit(edit self) {
-  claim @is_over and @has_printed_twice_if_over()
+  claim @is_over and @has_printed_twice_if_over() and @position == old @position
   claim @has_only_settled(old self) and @has_no_new_reading(old self)
 
   if @scene().task is :summit { return @keep_silent() }
@@ -116,6 +116,7 @@ pub fn Game.quit(edit self) {
 }
 
 fn Game.run_command(edit self, command: Str) {
+  claim @position == old @position
   claim if not old @is_over { @has_printed_twice_if_over() }
   claim @has_only_settled(old self) and @has_no_new_reading(old self)
 
@@ -267,6 +268,10 @@ fn Game.act_on(edit self, entry: Entry, footing: Footing) {
   claim @is_over == old @is_over
   claim if footing is :provisional { @has_noted(old self, guide.provisional(entry)) }
   claim if footing is :unkept { @has_noted(old self, guide.unkept(entry)) }
+  claim if (old self).scene().task is :camp {
+    @position == old @position + if entry.meaning == :call(:onward) { 1 } else { 0 }
+  }
+
   claim if (old self).focus().wants(entry.meaning) {
     @position == old @position + 1 and @mementos.size == old @mementos.size + 1
   }
@@ -337,6 +342,7 @@ fn Game.take_action(edit self, action: Action, meaning: Meaning, outcomes: Outco
 }
 
 fn Game.miss(edit self) {
+  claim if (old self).scene().task is not :need(_, _) { @position == old @position }
   claim if (old self).scene().task is not :summit { @is_over == old @is_over }
   claim if not old @is_over { @has_printed_twice_if_over() }
 

@@ -154,8 +154,8 @@ pub fn Listener.hear(edit self, phrase: Phrase, stage: Stage, focus: Focus) -> R
   claim @question == if result is :asks(question) { some(question) } else { none }
   claim if result is :acts(entry, :known | :agreed) { @notebook.knows(entry.phrase, entry.meaning) }
 
-  // A reading is never left to stand when it's too late to object.
-  claim if focus is :last_word { result is not :acts(_, :provisional) }
+  // A reading is never left to stand when it has missed, or when it's too late to object.
+  claim if focus is :need(_) | :last_word { result is not :acts(_, :provisional) }
 
   // Without a yes, only words that were already agreed can end a camp.
   claim if focus is :camp and result is :acts(entry, _) and entry.meaning == :call(:onward) {

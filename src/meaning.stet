@@ -143,34 +143,27 @@ pub fn is_hedge(key: Str) -> Bool { hedge_keys.has(key) }
 pub fn is_hedged(phrase: Phrase) -> Bool { phrase.keys.any(key => is_hedge(key)) }
 
 // Each word like "not" or "too" in `a` is followed by the same word in `b`, or ends both.
-pub spec fn has_hedges_in(a: Phrase, b: Phrase) -> Bool {
+pub fn has_hedges_in(a: Phrase, b: Phrase) -> Bool {
   every at, key in a.keys {
-    if is_hedge(key) {
-      any other, same in b.keys { same == key and b.keys.get(other + 1) == a.keys.get(at + 1) }
-    }
+    not is_hedge(key)
+      or any other, same in b.keys { same == key and b.keys.get(other + 1) == a.keys.get(at + 1) }
   }
 }
 
 // "Slack, not tight" has the same hedges as "not tight, slack", and "tight, not slack" doesn't.
 pub fn has_same_hedges(a: Phrase, b: Phrase) -> Bool {
-  claim result == (has_hedges_in(a, b) and has_hedges_in(b, a))
+  claim if result {
+    every key in b.keys {
+      if is_hedge(key) { a.keys.has(key) }
+    }
+  }
 
-  hedged_words(a.keys) == hedged_words(b.keys)
+  has_hedges_in(a, b) and has_hedges_in(b, a)
 }
 
 // Whether saying one counts as saying the other.
 pub fn has_same_wording(a: Phrase, b: Phrase) -> Bool {
   a.has_same_words(b) and has_same_hedges(a, b)
-}
-
-// Each hedge, and the word that it belongs with, which is the one after it.
-fn hedged_words(keys: [Text]) -> Set<(Text, Text?)> {
-  var pairs = Set<(Text, Text?)>()
-  for at, key in keys {
-    if is_hedge(key) { pairs.add((key, keys.get(at + 1))) }
-  }
-
-  pairs
 }
 
 pub fn is_telling(key: Str) -> Bool { not filler_keys.has(key) }
