@@ -9,6 +9,7 @@ type Move =
   | own_words(u8)
   | cut(entry: u8, kept: u8)  // Keeps the words of an agreed phrase that `kept` has a bit for.
   | stammer(entry: u8, word: u8, times: u8)
+  | rotate(entry: u8, word: u8)  // Begins an agreed phrase at another of its words.
   | agreed(u8)
   | yes
   | objection(u8)
@@ -24,6 +25,9 @@ const own_words: List<Text> = [
   "dog snores",
   "My brother never calls",
   "no slack",
+  "slack, not tight",
+  "Stop pulling on the rope",
+  "Are you ready for tomorrow?",
   "rope",
   "banana",
 ]
@@ -62,6 +66,11 @@ fn Game.line_for(self, move: Move) -> Text {
     }
     :stammer(entry, word, times) =>
       "{pick(pick(agreed, entry).words().list(), word)} ".repeat(1 + Int(times) % 4)
+    :rotate(entry, word) => {
+      words = pick(agreed, entry).words().list()
+      start = Int(word) % words.size
+      (words[start..] + words[..start]).join(" ")
+    }
     :agreed(entry) => pick(agreed.sorted_by(text => text.size), entry)
     :yes => "yes"
     :objection(n) => pick(objections, n)
@@ -71,13 +80,33 @@ fn Game.line_for(self, move: Move) -> Text {
 }
 
 // Every line here is ASCII.
-fn words_of(text: Str) -> Set<Text> {
+fn words_in_order(text: Str) -> List<Text> {
   var spaced = ""
   for c in text.lower_ascii().replace("'", "").chars {
     spaced.push_char(if c is 'a'..='z' | '0'..='9' { c } else { ' ' })
   }
 
-  Set.of(spaced.words().map(word => copy if word.size > 3 { word.trim_suffix("s") } else { word }))
+  spaced.words().map(word => copy if word.size > 3 { word.trim_suffix("s") } else { word })
+}
+
+fn words_of(text: Str) -> Set<Text> { Set.of(words_in_order(text)) }
+
+// Each of the negatives that these climbs use, with the word after it or a period.
+fn negated_in(text: Str) -> Set<Text> {
+  words = words_in_order(text) + ["."]
+  var negated = Set<Text>()
+  for at, word in words {
+    if word is "no" | "not" | "never" { negated.add("{word} {words[at + 1]}") }
+  }
+
+  negated
+}
+
+fn is_as_agreed(entries: [Entry], line: Str) -> Bool {
+  entries.any(entry => {
+    words_of(entry.phrase.text) == words_of(line)
+      and negated_in(entry.phrase.text) == negated_in(line)
+  })
 }
 
 fn meanings_fitting(entries: [Entry], text: Str) -> List<Meaning> {
@@ -130,12 +159,14 @@ fn climb(moves: [Move]) -> List<Exchange> {
   exchanges
 }
 
-// A new sentence, or at least half of a phrase that had worked.
+// A new sentence, or at least half of a phrase that had worked, with the same things negated.
 fn needs_no_check(entries: [Entry], line: Str) -> Bool {
   words = words_of(line)
   words.size >= 4 or entries.any(entry => {
     longer = words_of(entry.phrase.text)
-    longer.has_all(words) and 2 * words.size >= longer.size
+    longer.has_all(words)
+      and 2 * words.size >= longer.size
+      and negated_in(entry.phrase.text) == negated_in(line)
   })
 }
 
@@ -209,8 +240,7 @@ test "she asks about a line that fits two things, and not about shorthand that f
     if exchange.is_spoken()
         and exchange.task is not :request(_, _)
         and not (is_asking and is_answer) {
-      is_agreed =
-        exchange.before.any(entry => words_of(entry.phrase.text) == words_of(exchange.line))
+      is_agreed = is_as_agreed(exchange.before, exchange.line)
       if meanings_fitting(exchange.before, exchange.line).size > 1 {
         expect asks or is_answer
         expect exchange.lines.all(line => line is not :story(_))
@@ -289,8 +319,8 @@ test "a word on the summit is spelled out if it was agreed, and only as what was
         words_of(entry.phrase.text) == words_of(word) and row.contains(entry.origin.sentence)
       })
 
-      was_clear = exchange.before.any(entry => words_of(entry.phrase.text) == words_of(word))
-        and meanings_fitting(exchange.after, word).size == 1
+      was_clear =
+        is_as_agreed(exchange.before, word) and meanings_fitting(exchange.after, word).size == 1
       if speech.speaker == :partner {
         expect is_spelled_out or word == "Yes." or word.ends_with("?")
       } else if was_clear {
