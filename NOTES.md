@@ -9,8 +9,8 @@ None.
 1. Neither of us ever says more words than the altitude allows.
 2. A fragment gains a meaning only through an exchange that we both understood.
 3. If what I say could stand for two established things, she asks before she acts.
-4. Shorthand that we've agreed on is never lost, and if it fits only one thing, it works when said as
-   agreed.
+4. Shorthand that we've agreed on is never lost, and if it fits only one thing, it works when said
+   as agreed.
 5. She only uses shorthand that comes from things we've both understood.
 6. The summit conversation is printed twice, line for line: as spoken, and with all that it meant.
 
@@ -18,8 +18,8 @@ None.
 
 - The allowances are 14, 10, 7, 5, 3, 2, 1 and 1 words, from base camp to the summit. A line that's
   too long isn't spoken, and changes nothing.
-- Any punctuation but an apostrophe parts words. Case, apostrophes, a final s and the order of the
-  words don't matter when a fragment is matched.
+- Any punctuation but an apostrophe parts words. Case, apostrophes and a final s don't matter when a
+  fragment is matched, and nor does the order of the words, apart from the next rule.
 - A negative, "too", "less" or "enough" belongs with the word after it. A line counts as an agreed
   phrase, or as a shortening that needs no check, only if each of these, in the line and in the
   phrase, is followed by the same word in both, or ends both. Otherwise she asks, and a yes agrees

@@ -30,7 +30,9 @@ summit conversation is printed twice:
 - Misunderstandings cost minutes on the summit.
 
 She isn't a language model. She knows 13 things that climbers say about ropes, rests, weather and
-each other, by their key words, and she remembers anything that you tell her about home.
+each other, by their key words, and she remembers anything that you tell her about home. She
+knows a yes or an objection only by key words too, so "you have it backwards" may pass for going on,
+and let her reading stand. A plain yes or no always works.
 
 ## What's proved
 
@@ -47,16 +49,20 @@ the game never crashes is only tested.
    reading of it and you went on without objecting. Each such reading is shown to you while there's
    still a line in which to object, and each question is put in full or explained. She takes a new
    fragment without a check only if it has at least half of the different words in a phrase that has
-   worked. A shortening that she doesn't check also has every negative of a phrase that it's part
-   of, though perhaps in another place. Which English lines count as a yes or an objection, and
-   which words as a negative, is only tested.
+   worked. If a line is part of an agreed phrase, she acts on it without a check only if it has the
+   negatives of such a phrase, each followed by the same word or ending both. The same goes for
+   "too", "less" and "enough". While you need something, no reading is left to stand, and a new one
+   that misses, and that she didn't ask about, is shown as not kept. Which English lines count as a
+   yes or an objection, which words are negatives, and comparing what follows them are only tested.
 3. **Asking.** If all of your words are part of the phrases for two established things, the scene
    doesn't move on, and she asks. The exceptions are a line that reads as a yes or a no, and talk
    while she waits for you to do something. Without a yes, she never takes your words for one thing
-   when they were part of another.
+   when they were part of another. You leave a camp only on an empty line, a yes to her asking
+   whether to go on, or words that are agreed for that.
 4. **Keeping.** Nothing in the game removes anything from the notebook. She acts without asking on
-   an agreed phrase that fits only one thing, and if that's what you need, the scene ends well. The
-   exceptions are a yes or a no to her open question, and talk while she waits for you to act.
+   a phrase that's said as agreed and fits only one thing, and if that's what you need, the scene
+   ends well. The exceptions are a yes or a no to her open question, and talk while she waits for
+   you to act.
 5. **Her shorthand.** A request is one of her whole sentences, or words from the notebook that fit
    nothing else. The shortenings that she picks a request from never have the key words of some
    other call, unless you've agreed on them. The words that she brings up at camp, and those that
@@ -69,7 +75,8 @@ the game never crashes is only tested.
    traced back to, recalls each scene in which the speaker needed that thing and got it, and takes
    nothing from the scenes of other meanings. A word with no meaning is marked as yours alone, unless
    it's a yes or a no. That every turn is recorded, that each agreed word is given its meaning, and
-   that the game keeps the right sentence and the right scenes for it, are only tested.
+   that the game keeps the right sentence and the right scenes for it, are only tested. So is that
+   neither of you is credited with a sentence that you didn't say.
 
 All of these take as given which words count as the same, such as "Lemons" and "lemon". That's only
 tested, and so are making sense of a new sentence, the route and the time on the summit.
