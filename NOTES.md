@@ -2,7 +2,10 @@
 
 ## Open questions about the spec
 
-None.
+- What if I say one of her tellings word for word before we share it? Keeping it as my memory would
+  credit her story to me, so for now she doesn't keep it. See the other rules.
+- Should "you've", "you're" or "yourself" make a line a question? For now they don't, since the
+  ticket names only "you" and "your". So "What's the highest you've been?" can still become a memory.
 
 ## Rules that must always hold
 
@@ -13,6 +16,9 @@ None.
    as agreed.
 5. She only uses shorthand that comes from things we've both understood.
 6. The summit conversation is printed twice, line for line: as spoken, and with all that it meant.
+7. A question that I ask at a camp never becomes a new memory, and her stories are never credited to
+   me.
+8. A story or its word is shared only after she has said it and I've had the chance to object.
 
 ## Other rules
 
@@ -29,13 +35,14 @@ None.
   those words before another, as in "Tight, not tight, slack".
 - A sentence has four different words or more. A new one is checked if it names two things or none,
   has a negative in it, or recalls a different established thing. When she has just asked about
-  home, any new sentence is a memory.
+  home, any new sentence is a memory, unless it's a question or one of her tellings.
 - A fragment needs no check if it fits one thing only, keeps at least half of a phrase that has
   worked, has more than filler words, and drops no negative, nor a "too", "less" or "enough".
 - While she has breath for a four-word question, she can guess from the situation, so any word can
   be made to stand for what you need. Above the Icefall, only words that were used before can work.
 - We've both understood an exchange if she asked and you said yes, if what one of you did was what
-  the other needed, or if you were shown how she took your line and went on without objecting.
+  the other needed, or if you were shown how she took your line and went on without objecting. Her
+  story, or its word, stands or falls just as such a reading does.
 - But a new reading that she didn't ask about, and that misses what you need, is never kept. She
   acts on it, it counts as a miss, and you're shown how she took it and that it isn't kept. A no
   straight afterwards is just a no, and costs nothing.
@@ -63,6 +70,20 @@ None.
   at doing what she needs, and talking makes her repeat it.
 - An empty line leaves a camp, and so do words that are already agreed as "ready to go on". She asks
   before leaving on any others, even the stock sentence. A yes leaves, and after a no you stay.
+- A question that reads as a yes or a no, is part of an agreed phrase, or names a call gets no story.
+  It's heard like any other line, but never as a new memory. No other question enters the shorthand.
+- A question's subject is the first of these that it names: father (dad, boat), mother (mum, mom),
+  sister (brother, family), climbing (climb, climbed, mountain), food (eat, eating, cook, cooking),
+  plans (planning, afterwards, next), home (house, miss, yourself, "and you", "about you"). If it
+  names none, she has no story, and a note lists the subjects that you don't share yet.
+- She gives the longest telling that fits of a story that you don't share. If none fits, she says so,
+  and nothing is kept. The lemon tree is the memory from her scenes, and has no short telling. A story
+  that you object to counts as untold. Its note names each agreed phrase that fits one thing now, and
+  would then fit two.
+- Asked for a story that you share, she says its word. If that fits something else too, she says the
+  shortest agreed words that fit only the story and her breath, which may be the whole telling.
+  Failing that, she says that she's told you. An objection to the word leaves the story shared.
+- A line with just the words of one of her tellings never becomes a memory of yours, in any scene.
 - The summit allows 8 exchanges, and a check there is free. Each mishap above base camp costs one,
   and so does each scene on the Ridge or the Last Step in which she has to check, down to 3. The
   summit is always reached, unless you turn back.
@@ -73,6 +94,8 @@ None.
 - When a word goes back to a stock sentence that wasn't spoken, its line on the summit opens with
   that sentence as its meaning, and doesn't say that either of us said it or told it. Saying that
   sentence later doesn't change this for the words that were already coined.
+- On the summit, her story is spelled out as hers, in the telling that stood, from the camp where she
+  gave it. `/words` marks her memories with "(hers)".
 - The end of input is the same as `/quit`. On the summit, both are like an empty line: her last
   reading stands, and the conversation is printed.
 - When input or output isn't a terminal, there's no prompt, and your lines are printed as speech.
