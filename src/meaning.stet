@@ -108,11 +108,11 @@ const fillers = """
   """
 
 // The keys of each phrase in a list. A constant Phrase would need a proof of its word count.
-type Cues = List<List<Text>>
+pub type Cues = List<List<Text>>
 
-fn cues_in(list: Str) -> Cues { list.split(',').map(item => Phrase(item).keys) }
+pub fn cues_in(list: Str) -> Cues { list.split(',').map(item => Phrase(item).keys) }
 
-fn has_cue(phrase: Phrase, wanted: Cues) -> Bool { wanted.any(cue => phrase.has_run(cue)) }
+pub fn has_cue(phrase: Phrase, wanted: Cues) -> Bool { wanted.any(cue => phrase.has_run(cue)) }
 
 const cues_by_call: List<Cues> = Call.all.map(call => cues_in(cues(call)))
 const home_phrases = cues_in(home_cues)

@@ -2,6 +2,7 @@
 import ./meaning { Call, Meaning, calls_in, is_hedge }
 import ./notebook { Notebook }
 import ./phrase { Phrase }
+import ./stories { lemon_sentence }
 import ./voice
 
 pub table Action | label: Str          | deed: Str {
@@ -29,8 +30,6 @@ pub fn action_in(line: Str) -> Action? {
   if number >= 1 { Action.all.get(number - 1) } else { none }
 }
 
-const lemon_sentence = "My mother keeps a lemon tree in the bath all winter."
-
 pub const lemon_tree: Meaning = :memory(lemon_sentence)
 
 // Her own ways of putting things: a whole sentence, and then what she cuts it down to.
@@ -38,7 +37,7 @@ table idioms(meaning: Meaning) -> List<Text> {
   :call(:tight)                   => ["Take in the rope! Reel me in like one of my father's sardines.", "Father's sardines!", "Sardines!"]
   :call(:rest)                    => ["I need to stop and count my toes.", "Count my toes.", "Toes."]
   :call(:storm)                   => ["Bad weather: the mountain has her hat on.", "Her hat on.", "Hat on!", "Hat!"]
-  :memory(request.lemon_sentence) => [lemon_sentence, "The lemon tree in the bath.", "Lemons."]
+  :memory(stories.lemon_sentence) => [lemon_sentence, "The lemon tree in the bath.", "Lemons."]
   else                            => []
 }
 

@@ -1,0 +1,48 @@
+// What the partner can tell of her own life, and how the player asks for it.
+import ./meaning { Cues, cues_in, has_cue }
+import ./phrase { Phrase }
+
+// If a question names several subjects, she takes the first of these.
+pub table Story | subject: Str | word: Str {
+  father        | "her father" | "Opera."
+  mother        | "her mother" | "Lemons."
+  sister        | "her sister" | "Bishops."
+  climbing      | "climbing"   | "Goat."
+  food          | "food"       | "Octopus."
+  plans         | "her plans"  | "Tango."
+  home          | "home"       | "Lighthouse."
+}
+
+pub const lemon_sentence = "My mother keeps a lemon tree in the bath all winter."
+
+// Longest first.
+table tellings(story: Story) -> List<Text> {
+  :father   => ["My father sings opera to the gulls while he mends his nets.", "My father sings opera to gulls."]
+  :mother   => [lemon_sentence]
+  :sister   => ["My sister drives the island ferry and names the seals after bishops.", "My sister names seals after bishops."]
+  :climbing => ["I first climbed at nine to fetch a goat off the chapel roof.", "I first climbed to fetch a goat."]
+  :food     => ["I fry octopus at midnight in my grandmother's dented pan.", "I fry octopus at midnight."]
+  :plans    => ["Afterwards I'll buy a red accordion and learn one tango badly.", "Afterwards I'll learn one tango badly."]
+  :home     => ["At home we read in flashes by the lighthouse across the bay.", "At home we read by the lighthouse."]
+}
+
+table cues(story: Story) -> Str {
+  :father   => "father, dad, boat"
+  :mother   => "mother, mum, mom"
+  :sister   => "sister, brother, family"
+  :climbing => "climb, climbing, climbed, mountain"
+  :food     => "food, eat, eating, cook, cooking"
+  :plans    => "plan, planning, afterwards, next"
+  :home     => "home, house, miss, yourself, and you, about you"
+}
+
+const cues_by_story: List<Cues> = Story.all.map(story => cues_in(cues(story)))
+
+pub fn is_question(phrase: Phrase) -> Bool {
+  phrase.keys is ["tell", "me", ..]
+    or (phrase.text.ends_with("?") and phrase.keys.any(key => key is "you" | "your"))
+}
+
+fn story_named(phrase: Phrase) -> Story? {
+  Story.all.first_where(story => has_cue(phrase, cues_by_story[Int(story)]))
+}
