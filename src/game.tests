@@ -450,3 +450,18 @@ test "a stock sentence that the player did say is still quoted" {
   expect game.after(["slack", "yes", ""])
     .contains("Ines: As you said at Base Camp: “Give me some slack.”")
 }
+
+// She has just asked about home. `at_supper` is 6 to catch her lemon tree, or 1 to miss it.
+fn asked_about_home(at_supper: Str = "6") -> Game {
+  var game = Game()
+  _ = game.after(["Give me some slack", "2", "Keep the rope tight", at_supper])
+  game
+}
+
+test "a question that names a call is that call, and she still waits to hear about home" {
+  var game = asked_about_home()
+  expect game.after(["How are you doing?"]).contains("Ines: Everything hurts")
+  expect game.after(["My dog sleeps in the bath"]).contains("It's the last night")
+  (calls, some(home)) = game.after(["ok", "/words"]).cut_text("HOME") else panic("it has memories")
+  expect calls.contains("How are you doing?") and not home.contains("How are you doing?")
+}

@@ -8,6 +8,7 @@ import ./notebook { Entry, Notebook }
 import ./phrase { Phrase, min_sentence_words }
 import ./request { Action, serves }
 import ./script { Stage }
+import ./stories { is_hers, is_question }
 
 // What the moment is about.
 pub type Focus =
@@ -247,6 +248,9 @@ pub fn Focus.wants(self, meaning: Meaning) -> Bool {
   self is :need(call) and meaning == :call(call)
 }
 
+// Whether the line is a question, at a time when the player can ask one.
+fn Focus.invites(self, phrase: Phrase) -> Bool { self is :home | :camp and is_question(phrase) }
+
 // What the phrase means, if there's no need to check.
 fn sure_meaning(notebook: Notebook, phrase: Phrase, focus: Focus) -> Meaning? {
   if notebook.entries.first_where(entry => phrase.is_part_of(entry.phrase)) is some(longer) {
@@ -259,15 +263,22 @@ fn sure_meaning(notebook: Notebook, phrase: Phrase, focus: Focus) -> Meaning? {
 }
 
 fn new_sentence_meaning(notebook: Notebook, phrase: Phrase, focus: Focus) -> Meaning? {
-  if focus is :home { return :memory(phrase.text) }
+  memory = new_memory(phrase, focus)
+  if focus is :home and memory is not none { return memory }
 
   meaning: Meaning = match (calls_in(phrase), mentions_home(phrase)) {
     ([call], false) if not is_hedged(phrase) => :call(call)
-    ([], true) if focus is :camp | :anything => :memory(phrase.text)
+    ([], true) if focus is :camp | :anything => try memory
     else => return none
   }
 
   if notebook.near_misses(phrase).all(near => near == meaning) { meaning } else { none }
+}
+
+// The memory that a line would be, if it can be one of the player's.
+fn new_memory(phrase: Phrase, focus: Focus) -> Meaning? {
+  memory: Meaning = :memory(phrase.text)
+  if not phrase.is_sentence() or focus.invites(phrase) or is_hers(memory) { none } else { memory }
 }
 
 // What she would ask about, likeliest first. She can always point back to something established,
@@ -280,7 +291,7 @@ fn guesses(notebook: Notebook, phrase: Phrase, stage: Stage, focus: Focus) -> Li
 
   var hunches = List<Meaning>()
   if focus is :need(call) { hunches.push(:call(call)) }
-  if phrase.is_sentence() { hunches.push(:memory(phrase.text)) }
+  if new_memory(phrase, focus) is some(memory) { hunches.push(memory) }
 
   Set.of(likely + askable(hunches, stage)).keys()
 }

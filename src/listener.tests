@@ -350,3 +350,35 @@ test "'that's right' and 'that's it' are just like 'right'" {
   expect responses_to(line) == responses_to("right")
   expect not confirms("banana", slack, "{line} hand")
 }
+
+// Whether she takes the line for a new memory, or would after some no and a yes.
+fn offers_memory(line: Str, focus: Focus) -> Bool {
+  var ines = Listener()
+  var response = ines.try_line(line, focus)
+  while response.ends_with("?") and response != "memory?" { response = ines.try_line("no", focus) }
+  response.contains("memory")
+}
+
+test "a question is never a new memory at a camp, though it still can be elsewhere" {
+  line = each(
+    "Tell me about your father",
+    "Do you like jazz?",
+    "How are you doing?",
+    "Does your mother drink tea?",
+    "Yes, and is your dog well?",
+  )
+  expect not offers_memory(line, each(Focus.home, Focus.camp))
+  expect offers_memory(line, :need(:knots)) or line == "How are you doing?"
+}
+
+test "a line that only looks like a question can still be a memory" {
+  line = each("Did I lock the house?", "My dog would like you", "My kids tell me jokes")
+  expect offers_memory(line, each(Focus.home, Focus.camp))
+}
+
+test "her own sentence never becomes the player's memory" {
+  focus = each(Focus.home, Focus.camp, Focus.need(:slack))
+  expect not offers_memory(stories.lemon_sentence, focus)
+  expect not offers_memory("to gulls, my father sings OPERA", focus)
+  expect offers_memory("My father sings opera too", focus)
+}

@@ -1,5 +1,5 @@
 // What the partner can tell of her own life, and how the player asks for it.
-import ./meaning { Cues, cues_in, has_cue }
+import ./meaning { Cues, Meaning, cues_in, has_cue }
 import ./phrase { Phrase }
 
 // If a question names several subjects, she takes the first of these.
@@ -37,6 +37,14 @@ table cues(story: Story) -> Str {
 }
 
 const cues_by_story: List<Cues> = Story.all.map(story => cues_in(cues(story)))
+
+const telling_keys: List<Set<Text>> =
+  Story.all.flat_map(story => tellings(story)).map(telling => Set.of(Phrase(telling).keys))
+
+// Whether it's a memory with just the words of one of her tellings.
+pub fn is_hers(meaning: Meaning) -> Bool {
+  meaning is :memory(sentence) and telling_keys.has(Set.of(Phrase(sentence).keys))
+}
 
 pub fn is_question(phrase: Phrase) -> Bool {
   phrase.keys is ["tell", "me", ..]
