@@ -7,6 +7,7 @@ import ./phrase { Phrase, closed_word }
 import ./request { Action, action_in, serves }
 import ./route { Outcomes, Scene, scenes }
 import ./script { Line, Script, Speaker }
+import ./stories { Reply }
 import ./summit { Memento, Row, Sense, Talk, Turn }
 import ./voice
 
@@ -222,6 +223,8 @@ fn Game.hear(edit self, phrase: Phrase) {
     return @make_request(meaning)
   }
 
+  if @listener.reply(phrase, @script.stage, @focus()) is some(reply) { return @give_reply(reply) }
+
   match @listener.hear(phrase, @script.stage, @focus()) {
     :acts(entry, footing) => {
       if @scene().task is :summit {
@@ -245,6 +248,29 @@ fn Game.hear(edit self, phrase: Phrase) {
       proof closed_word("What?")
       @speak(voice.puzzlement, :puzzled)
       @miss()
+    }
+  }
+}
+
+// Her reply to a question about her life. The scene stays as it is.
+fn Game.give_reply(edit self, reply: Reply) {
+  match reply {
+    :offers(entry) => {
+      _ = @script.say(:partner, entry.phrase)
+      @script.note(guide.offered(@listener.notebook, entry))
+    }
+    :has_no_story => {
+      proof closed_word("None.")
+      _ = voice.speak(edit @script, voice.no_story)
+      @script.note(guide.subjects_left(@listener.notebook))
+    }
+    :has_no_breath => {
+      proof closed_word("Breathless.")
+      _ = voice.speak(edit @script, voice.no_breath)
+    }
+    :has_told => {
+      proof closed_word("Told.")
+      _ = voice.speak(edit @script, voice.already_told)
     }
   }
 }

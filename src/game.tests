@@ -465,3 +465,122 @@ test "a question that names a call is that call, and she still waits to hear abo
   (calls, some(home)) = game.after(["ok", "/words"]).cut_text("HOME") else panic("it has memories")
   expect calls.contains("How are you doing?") and not home.contains("How are you doing?")
 }
+
+const ask_father = "Tell me about your father"
+const opera = "My father sings opera to the gulls while he mends his nets."
+const short_opera = "My father sings opera to gulls."
+const lemons = "My mother keeps a lemon tree in the bath all winter."
+
+fn Game.skip(edit self, empty_lines: Int) {
+  for _ in 0..empty_lines { @play("") }
+}
+
+test "she tells a story when asked, and it stands, but my question doesn't" {
+  var game = at_camp_with_dog()
+  expect game.after([ask_father])
+    == "You: {ask_father} Ines: {opera} (Her story will stand unless you say no.)"
+  expect not game.after(["/words"]).contains("opera")
+
+  list = game.after([each("ok", "", "I need to rest", "Do you like jazz?"), "/words"])
+  expect list.contains(opera) and list.contains("My dog sleeps in the bath.")
+  expect not list.contains(ask_father) and not list.contains("jazz")
+}
+
+test "a story that I object to counts as untold" {
+  var game = at_camp_with_dog()
+  list = game.after([
+    ask_father,
+    each("no", "You misunderstood", "No, what about your plans?"),
+    "/words",
+  ])
+  expect list.contains("My dog sleeps in the bath.") and not list.contains("opera")
+  expect game.after([ask_father]).contains("Ines: {opera} (Her story will stand")
+}
+
+test "she gives the longest telling that fits, and keeps nothing if none does" {
+  var game = at_camp_with_dog()
+  game.skip(11)
+  expect game.after([ask_father]).contains("Ines: {short_opera}")
+
+  game = at_camp_with_dog()
+  game.skip(20)
+  expect game.after(["Your father?"]) == "You: Your father? Ines: Not enough breath."
+  expect game.script.stage == :high_camp and not game.after(["ok", "/words"]).contains("opera")
+}
+
+test "I can ask while she waits to hear about home, and she goes on waiting" {
+  var game = asked_about_home()
+  expect game.after(["What about you?"]).contains("Ines: At home we read in flashes")
+  expect game.scene().task is :home(_)
+  expect game.after(["My dog sleeps in the bath"]).contains("It's the last night")
+  list = game.after(["ok", "/words"])
+  expect list.contains("lighthouse") and list.contains("My dog sleeps in the bath.")
+}
+
+// "Opera" is agreed for a memory of the player's.
+fn with_aunt() -> Game {
+  var game = asked_about_home()
+  _ = game.after(["My aunt hates the opera", "opera", "yes"])
+  game
+}
+
+test "I'm warned of a fragment that a story would make ambiguous, and can refuse" {
+  var game = with_aunt()
+  expect game.after([ask_father]).contains("Then “opera” would fit two things")
+  expect game.after(["no", "opera"]).ends_with("that's “My aunt hates the opera.”)")
+}
+
+test "the warning names every such fragment, and none that was ambiguous already" {
+  var game = with_aunt()
+  _ = game.after(["My son feeds the cat and gulls", "no", "yes", "gulls", "yes", "my", "yes"])
+  expect game.listener.notebook.has(Phrase("my"))
+  expect game.after([ask_father]).contains("Then “opera” and “gulls” would fit")
+}
+
+test "asking is a second chance at the lemon tree, but only at Base Camp" {
+  var game = asked_about_home(at_supper: "1")
+  expect game.after(["My dog sleeps in the bath", "Tell me about your mother"])
+    .contains("Ines: {lemons}")
+  game.skip(8)
+  expect game.after([""]).contains("toward the roof. Ines: The lemon tree in the bath. (What do")
+
+  game = asked_about_home(at_supper: "1")
+  game.skip(11)
+  expect game.after(["Tell me about your mother"]).ends_with("more breath than this.")
+}
+
+test "with no subject, she has no story, and I'm shown the ones that are left" {
+  var game = at_camp_with_dog()
+  expect game.after(["Do you like jazz?"])
+    == """
+      You: Do you like jazz? Ines: I have no story for that. (Stories that you don't share yet:
+      her father, her sister, climbing, food, her plans, home.)
+      """.replace("\n", " ")
+
+  for story in stories.Story.all { _ = game.after(["Tell me about {story.subject}"]) }
+  expect game.after(["Do you like jazz?"]).ends_with("(You share all of her stories already.)")
+}
+
+test "a question that's a call, a yes or a no, or shorthand gets no story" {
+  var game = at_camp_with_dog()
+  expect game.after(["Could you pass the tea?"]).contains("Ines: Here. It was tea")
+  expect game.after(["dog", "Yes, and your father?"]).contains("“dog” now stands for")
+  expect game.after(["bath", "No, your father?"]).ends_with("Yes or no?)")
+  expect game.after(["Your father wants the tea", "yes", "Your father?"]).ends_with("Yes or no?)")
+}
+
+test "a question drops her open question, unless it's too long to be spoken" {
+  var game = at_camp_with_dog()
+  expect game.after(["dog", "{ask_father} ".repeat(3)]).ends_with("Nothing comes out.)")
+  expect game.listener.question is not none
+  _ = game.after([each(ask_father, "Do you like jazz?"), "yes"])
+  expect not game.listener.notebook.has(Phrase("dog"))
+}
+
+test "away from the camps, a question is heard as any other line is" {
+  var game = Game()
+  expect game.after([ask_father]).contains("Ines: You want more slack?")
+  expect game.after(["", ask_father]).contains("Talk won't help")
+  game.keep_silent_until(:summit)
+  expect game.after(["You?"]) == "You: You? Ines: What?"
+}

@@ -5,6 +5,7 @@ import ./notebook { Entry, Notebook }
 import ./phrase { Phrase, min_sentence_words }
 import ./request { Action }
 import ./script { Stage, hanging }
+import ./stories
 
 // Above this, the player is only reminded of a phrase after a miss.
 pub const last_coached_stage: Stage = :camp_one
@@ -141,6 +142,24 @@ pub fn provisional(entry: Entry) -> Text {
   } else {
     "She takes that to mean {quoted(sense(entry))} It'll stand unless you say no."
   }
+}
+
+// For a story that she has just told.
+pub fn offered(notebook: Notebook, entry: Entry) -> Text {
+  clashes = notebook.made_ambiguous_by(entry).map(phrase => quoted(phrase.text))
+  warning = if clashes.is_empty() {
+    ""
+  } else {
+    " Then {clashes.join(" and ")} would fit two things, and she'd ask every time."
+  }
+
+  "Her story will stand unless you say no.{warning}"
+}
+
+pub fn subjects_left(notebook: Notebook) -> Text {
+  subjects = stories.unshared(notebook).map(story => story.subject)
+  if subjects.is_empty() { return "You share all of her stories already." }
+  "Stories that you don't share yet: {subjects.join(", ")}."
 }
 
 pub fn unkept(entry: Entry) -> Text {

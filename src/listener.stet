@@ -1,14 +1,14 @@
 // How the partner makes sense of a line, and when she lets it into the notebook. No other module
 // can change her notebook.
 import ./meaning {
-  Answer, Call, Meaning, answer_to, calls_in, has_hedges_in, has_same_wording, is_hedge, is_hedged,
-  is_lone_answer, mentions_home, objects_to,
+  Answer, Call, Meaning, answer_in, answer_to, calls_in, has_hedges_in, has_same_wording, is_hedge,
+  is_hedged, is_lone_answer, mentions_home, objects_to,
 }
 import ./notebook { Entry, Notebook }
 import ./phrase { Phrase, min_sentence_words }
 import ./request { Action, serves }
 import ./script { Stage }
-import ./stories { is_hers, is_question }
+import ./stories { Reply, is_hers, is_question }
 
 // What the moment is about.
 pub type Focus =
@@ -216,6 +216,22 @@ pub fn Listener.answer(self, phrase: Phrase) -> Answer? {
 
   asked = try @question
   answer_to(phrase, asked.guess.phrase, asked.guess.meaning)
+}
+
+// Call this before `hear`. If the line asks about her life, this is her reply, and there's nothing
+// more to hear. A question that's an answer, shorthand or a call is left for `hear`.
+pub fn Listener.reply(edit self, phrase: Phrase, stage: Stage, focus: Focus) -> Reply? {
+  if not focus.invites(phrase)
+      or answer_in(phrase) is not none
+      or @notebook.entries.any(entry => phrase.is_part_of(entry.phrase))
+      or not calls_in(phrase).is_empty() {
+    return none
+  }
+
+  reply = stories.reply_to(@notebook, phrase, stage)
+  @question = none
+  if reply is :offers(entry) { @provisional = entry }
+  reply
 }
 
 // She has said something, and sees what the player does about it. Returns whether that was right.

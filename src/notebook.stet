@@ -71,6 +71,14 @@ pub fn Notebook.can_only_mean(self, phrase: Phrase, meaning: Meaning) -> Bool {
     and @entries.all(entry => entry.meaning == meaning or not phrase.is_part_of(entry.phrase))
 }
 
+// The agreed phrases that fit one thing now, and would fit two if this entry were added.
+pub fn Notebook.made_ambiguous_by(self, added: Entry) -> List<Phrase> {
+  @entries
+    .filter(entry => entry.meaning != added.meaning and entry.phrase.is_part_of(added.phrase))
+    .filter(entry => @can_only_mean(entry.phrase, entry.meaning))
+    .map(entry => entry.phrase)
+}
+
 // Whether she can use the words for this meaning. If they haven't been agreed, they mustn't say
 // something else, as the "slack" of "Give me no slack" would.
 pub fn Notebook.can_convey(self, phrase: Phrase, meaning: Meaning) -> Bool {

@@ -1,6 +1,8 @@
 // What the partner can tell of her own life, and how the player asks for it.
 import ./meaning { Cues, Meaning, cues_in, has_cue }
+import ./notebook { Entry, Notebook }
 import ./phrase { Phrase }
+import ./script { Stage }
 
 // If a question names several subjects, she takes the first of these.
 pub table Story | subject: Str | word: Str {
@@ -53,4 +55,30 @@ pub fn is_question(phrase: Phrase) -> Bool {
 
 fn story_named(phrase: Phrase) -> Story? {
   Story.all.first_where(story => has_cue(phrase, cues_by_story[Int(story)]))
+}
+
+pub type Reply =
+  | offers(Entry)  // She says this, and it stands unless the player's next line objects.
+  | has_no_story
+  | has_no_breath
+  | has_told
+
+pub fn reply_to(notebook: Notebook, question: Phrase, stage: Stage) -> Reply {
+  story = story_named(question) else return :has_no_story
+  if shared_as(notebook, story) is not none { return :has_told }
+
+  telling = tellings(story).first_where(text => Phrase(text).size() <= stage.allowance)
+    else return :has_no_breath
+  :offers(notebook.draft(Phrase(telling), :memory(telling), :partner, stage))
+}
+
+pub fn unshared(notebook: Notebook) -> List<Story> {
+  Story.all.filter(story => shared_as(notebook, story) is none)
+}
+
+// Like any memory, a story is kept in the sentence that it was told in.
+fn shared_as(notebook: Notebook, story: Story) -> Meaning? {
+  tellings(story)
+    .map(telling => Meaning.memory(telling))
+    .first_where(memory => notebook.entries.any(entry => entry.meaning == memory))
 }

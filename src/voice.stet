@@ -31,6 +31,16 @@ pub const puzzlement: List<Text> = [
   "What?",
 ]
 
+pub const no_story: List<Text> = ["I have no story for that.", "No story there.", "None."]
+
+pub const no_breath: List<Text> = [
+  "That one takes more breath than this.",
+  "Not enough breath.",
+  "Breathless.",
+]
+
+pub const already_told: List<Text> = ["I've told you that one.", "Told you already.", "Told."]
+
 // Asks whether the player meant `guess`. She tries for other words than the ones that she heard,
 // since saying them back would check nothing.
 pub fn question(notebook: Notebook, guess: Entry) -> List<Text> {
