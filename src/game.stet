@@ -259,6 +259,7 @@ fn Game.give_reply(edit self, reply: Reply) {
       _ = @script.say(:partner, entry.phrase)
       @script.note(guide.offered(@listener.notebook, entry))
     }
+    :recalls(entry) => @say_shorthand(entry)
     :has_no_story => {
       proof closed_word("None.")
       _ = voice.speak(edit @script, voice.no_story)

@@ -584,3 +584,82 @@ test "away from the camps, a question is heard as any other line is" {
   game.keep_silent_until(:summit)
   expect game.after(["You?"]) == "You: You? Ines: What?"
 }
+
+// The second printing of the summit conversation, after I say just this word there.
+fn Game.meant_by(edit self, word: Str) -> Text {
+  expect @script.stage == :summit and not @after([word]).contains("Yes or no?")
+  @after([""]).cut_text("AS MEANT == ").1 else panic("it's printed twice")
+}
+
+test "asked again, she answers with the story's word, which works on the summit" {
+  var game = at_camp_with_dog()
+  expect game.after(["What's your father like?", "Do you miss your father?"])
+    .ends_with("Ines: Opera. (That's her word for “{opera}” It'll stand unless you say no.)")
+  game.skip(26)
+  expect game.meant_by("opera")
+    == """
+      You: As you said at Base Camp: “{opera}” I've carried that all the way up.
+      Ines: {opera} I told you that at Base Camp, and it's still true.
+      """.replace("\n", " ")
+}
+
+test "the summit spells out the telling that stood, from the camp where she gave it" {
+  var game = at_camp_with_dog()
+  if each(false, true) { _ = game.after([ask_father, "no"]) }
+  game.skip(11)
+  expect game.after([ask_father]).contains("Ines: {short_opera}")
+  expect game.after(["Your father?"]).contains("Ines: Opera.")
+  game.skip(15)
+  expect game.meant_by("opera").starts_with("You: As you said at Camp One: “{short_opera}”")
+}
+
+test "at High Camp she has the breath for the word of a story that we share" {
+  var game = at_camp_with_dog()
+  _ = game.after([ask_father])
+  game.skip(20)
+  expect game.after(["Your father?"]).contains("Ines: Opera. (That's her word")
+  expect game.after(["Your father?"]) == "You: Your father? Ines: Opera."
+}
+
+test "an objection to the word leaves the story shared" {
+  var game = at_camp_with_dog()
+  list = game.after([ask_father, ask_father, "no", "/words"])
+  expect list.contains(opera) and not list.contains("= Opera")
+  expect game.after([ask_father]).contains("Ines: Opera. (That's her word")
+}
+
+test "the lemon tree from supper is a story that we share" {
+  var game = at_camp_with_dog()
+  expect game.after(["Tell me about your mother"]).contains("Ines: Lemons. (That's her word")
+}
+
+test "if the word fits something else too, she uses other agreed words, or says she's told me" {
+  var game = with_aunt()
+  expect game.after([ask_father, "Your father?"]) == "You: Your father? Ines: {opera}"
+  expect game.after(["opera"]).contains("“opera” could be 2 things")
+
+  is_shortened = each(false, true)
+  if is_shortened { _ = game.after(["opera to gulls", "yes", "his nets", "yes"]) }
+  game.skip(20)
+  answer = if is_shortened { "His nets." } else { "Told you already." }
+  expect game.after(["Your father?"]) == "You: Your father? Ines: {answer}"
+}
+
+test "I can shorten her story myself, and it's still hers" {
+  var game = at_camp_with_dog()
+  expect game.after([ask_father, "gulls"]).ends_with("you mean “{opera}” Yes or no?)")
+  _ = game.after(["yes"])
+  game.skip(26)
+  expect game.meant_by("gulls").starts_with("You: As you said at Base Camp: “{opera}”")
+}
+
+test "each story can be drawn out at either low camp, and comes back on the summit" {
+  story = each(stories.Story.all)
+  (empty_lines, place) = each((0, "Base Camp"), (10, "Camp One"), (11, "Camp One"))
+  var game = asked_about_home(at_supper: "1")
+  game.skip(1 + empty_lines)
+  _ = game.after(["Tell me about {story.subject}", "Tell me about {story.subject}"])
+  game.keep_silent_until(:summit)
+  is_told = story != :mother or place == "Base Camp"
+  expect game.meant_by(story.word).starts_with("You: As you said at {place}: “") == is_told
+}

@@ -144,8 +144,12 @@ pub fn provisional(entry: Entry) -> Text {
   }
 }
 
-// For a story that she has just told.
+// For a story that she has just told, or its word.
 pub fn offered(notebook: Notebook, entry: Entry) -> Text {
+  if entry.meaning != :memory(entry.phrase.text) {
+    return "That's her word for {quoted(sense(entry))} It'll stand unless you say no."
+  }
+
   clashes = notebook.made_ambiguous_by(entry).map(phrase => quoted(phrase.text))
   warning = if clashes.is_empty() {
     ""

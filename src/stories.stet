@@ -58,18 +58,31 @@ fn story_named(phrase: Phrase) -> Story? {
 }
 
 pub type Reply =
-  | offers(Entry)  // She says this, and it stands unless the player's next line objects.
+  | offers(Entry)   // She says this, and it stands unless the player's next line objects.
+  | recalls(Entry)  // She says these words, which are already agreed.
   | has_no_story
   | has_no_breath
   | has_told
 
 pub fn reply_to(notebook: Notebook, question: Phrase, stage: Stage) -> Reply {
   story = story_named(question) else return :has_no_story
-  if shared_as(notebook, story) is not none { return :has_told }
+  if shared_as(notebook, story) is some(memory) {
+    return reply_again(notebook, story, memory, stage)
+  }
 
   telling = tellings(story).first_where(text => Phrase(text).size() <= stage.allowance)
     else return :has_no_breath
   :offers(notebook.draft(Phrase(telling), :memory(telling), :partner, stage))
+}
+
+// The story's word, or else the shortest agreed words that can't be taken for anything else.
+fn reply_again(notebook: Notebook, story: Story, memory: Meaning, stage: Stage) -> Reply {
+  word = notebook.draft(Phrase(story.word), memory, :partner, stage)
+  entry = ([word] + notebook.shorthand(memory)).first_where(choice => {
+    choice.phrase.size() <= stage.allowance and notebook.can_only_mean(choice.phrase, memory)
+  }) else return :has_told
+
+  if notebook.knows(entry.phrase, entry.meaning) { :recalls(entry) } else { :offers(entry) }
 }
 
 pub fn unshared(notebook: Notebook) -> List<Story> {
