@@ -663,3 +663,24 @@ test "each story can be drawn out at either low camp, and comes back on the summ
   is_told = story != :mother or place == "Base Camp"
   expect game.meant_by(story.word).starts_with("You: As you said at {place}: “") == is_told
 }
+
+test "the word list marks her memories as hers, and nothing else" {
+  var game = at_camp_with_dog()
+  list = game.after([ask_father, ask_father, "ok", "/words"])
+  expect list.cut_text("HOME ").1
+    == "{lemons} (hers) My dog sleeps in the bath. {opera} (hers) = Opera"
+  expect list.count("(hers)") == 2
+}
+
+test "the help, and the note at the first two camps, say that I can ask" {
+  var game = Game()
+  expect game.after(["/help"]).contains("you can ask her about her life")
+
+  stage = each(Stage.base_camp, Stage.camp_one, Stage.high_camp)
+  var printed = ""
+  while not (game.script.stage == stage and game.scene().task is :camp) {
+    printed = game.after([""])
+  }
+
+  expect printed.contains("You can ask her about her life.") == (stage != :high_camp)
+}

@@ -18,6 +18,8 @@ pub const help: List<Text> = [
   "to be misunderstood. Keep half of the words and she'll follow. Cut deeper,",
   "and she'll check. On the summit you'll have one word each.",
   "",
+  "At a camp you can ask her about her life, as in “Tell me about your father”.",
+  "",
   "  (empty line)  say nothing, and move on",
   "  /words        list the shorthand that you share",
   "  /help         show this again",
@@ -57,7 +59,8 @@ pub fn word_list(notebook: Notebook) -> List<Text> {
 fn meaning_rows(notebook: Notebook, entries: [Entry]) -> List<Text> {
   var rows = List<Text>()
   for sentence, same in entries.group_by(entry => entry.origin.sentence) {
-    rows.push(hanging("  ", sentence))
+    is_hers = same[0].meaning is :memory(_) and same[0].origin.speaker is :partner
+    rows.push(hanging("  ", if is_hers { "{sentence} (hers)" } else { sentence }))
     for entry in same {
       if entry.phrase.punctuated() == sentence { continue }
       warning = if notebook.can_only_mean(entry.phrase, entry.meaning) {
@@ -94,7 +97,8 @@ pub fn at_camp(notebook: Notebook, take latest: Entry?, stage: Stage) -> Text {
     ""
   }
 
-  "An empty line climbs on, to where you'll have {above.allowance} words.{advice}"
+  invitation = if stage is :base_camp | :camp_one { "You can ask her about her life. " } else { "" }
+  "{invitation}An empty line climbs on, to where you'll have {above.allowance} words.{advice}"
 }
 
 pub fn at_summit(minutes: Int) -> Text {
