@@ -71,7 +71,8 @@
 - An empty line leaves a camp, and so do words that are already agreed as "ready to go on". She asks
   before leaving on any others, even the stock sentence. A yes leaves, and after a no you stay.
 - A question that reads as a yes or a no, is part of an agreed phrase, or names a call gets no story.
-  It's heard like any other line, but never as a new memory. No other question enters the shorthand.
+  It's heard like any other line, but never as a new memory, so it can be taken for a call even when
+  she has just asked about home. No other question enters the shorthand.
 - A question's subject is the first of these that it names: father (dad, boat), mother (mum, mom),
   sister (brother, family), climbing (climb, climbed, mountain), food (eat, eating, cook, cooking),
   plans (planning, afterwards, next), home (house, miss, yourself, "and you", "about you"). If it

@@ -20,6 +20,10 @@ const own_words: List<Text> = [
   "My mother hates sardines",
   "I left my hat at home",
   "No, I need to stop",
+  "Tell me about your father",
+  "Your mother?",
+  "And you?",
+  "Your jazz?",
   "banana",
   "rope",
   "one two three four five six seven eight nine ten eleven twelve thirteen fourteen fifteen",

@@ -1,4 +1,4 @@
-// Generated climbs, with a referee who holds each turn to rules 2 to 6 of NOTES.md. It goes by what
+// Generated climbs, with a referee who holds each turn to rules 2 to 8 of NOTES.md. It goes by what
 // was typed and printed, and matches words by itself, so it also covers what the proofs take as
 // given: what's a yes, an objection or a part of a phrase.
 import ./meaning { Call }
@@ -11,6 +11,8 @@ type Move =
   | stammer(entry: u8, word: u8, times: u8)
   | rotate(entry: u8, word: u8)  // Begins an agreed phrase at another of its words.
   | agreed(u8)
+  | ask(u8)
+  | parrot  // Says her latest line back to her.
   | yes
   | objection(u8)
   | act(u8)
@@ -28,8 +30,21 @@ const own_words: List<Text> = [
   "slack, not tight",
   "Stop pulling on the rope",
   "Are you ready for tomorrow?",
+  "Does your dog like tea?",
   "rope",
   "banana",
+  "My aunt hates the opera",
+  "opera",
+]
+
+// Each has the word of the story that it asks for, or none if it names no subject.
+const questions: List<(Text, Text?)> = [
+  ("Tell me about your father", "opera"),
+  ("Your dad?", "opera"),
+  ("Your mother?", "lemon"),
+  ("Do you miss your family?", "bishops"),
+  ("And you?", "lighthouse"),
+  ("Do you like jazz?", none),
 ]
 
 const objections: List<Text> = [
@@ -45,7 +60,7 @@ const objections: List<Text> = [
 
 fn pick<T: Copy>(items: [T], n: u8) -> T { items[Int(n) % items.size] }
 
-fn Game.line_for(self, move: Move) -> Text {
+fn Game.line_for(self, move: Move, her_latest: Str) -> Text {
   agreed = @listener.notebook.entries.map(entry => entry.phrase.text) + ["rope"]
   match move {
     :fitting => match @scene().task {
@@ -72,6 +87,8 @@ fn Game.line_for(self, move: Move) -> Text {
       (words[start..] + words[..start]).join(" ")
     }
     :agreed(entry) => pick(agreed.sorted_by(text => text.size), entry)
+    :ask(n) => pick(questions, n).0
+    :parrot => her_latest
     :yes => "yes"
     :objection(n) => pick(objections, n)
     :act(n) => "{1 + n % 6}"
@@ -140,20 +157,38 @@ fn Exchange.note_with(self, part: Str) -> Text? {
     .first()
 }
 
+// It's a question at a camp, and isn't shorthand, a call, a yes or a no.
+fn Exchange.asks_for_story(self) -> Bool {
+  @is_spoken()
+    and @task is :home(_) | :camp
+    and is_question(@line)
+    and meanings_fitting(@after, @line).is_empty()
+    and meaning.calls_in(Phrase(@line)).is_empty()
+    and answer_in(Phrase(@line)) is none
+}
+
+fn is_question(line: Str) -> Bool {
+  words_in_order(line).starts_with(["tell", "me"])
+    or (line.trim().ends_with("?") and words_of(line).has_any(Set.of(["you", "your"])))
+}
+
 // The moves are dealt out over the whole route, with a silence after each hand.
-fn climb(moves: [Move]) -> List<Exchange> {
-  var game = Game(), exchanges = List<Exchange>(), next = 0
+fn climb(moves: [Move], opening: List<Text> = []) -> List<Exchange> {
+  var game = Game(), exchanges = List<Exchange>(), next = 0, her_latest = ""
+  for line in opening { game.play(line) }
   _ = game.take_lines()
   while not game.is_over {
     is_silent = moves.is_empty() or exchanges.size % 7 == 6
-    line = if is_silent { "" } else { game.line_for(moves[next % moves.size]) }
+    line = if is_silent { "" } else { game.line_for(moves[next % moves.size], her_latest) }
     if not is_silent { next += 1 }
 
     task = game.scene().task
     before = game.listener.notebook.entries
     game.play(line)
     after = game.listener.notebook.entries
-    exchanges.push(Exchange { line, task, before, after, lines: game.take_lines() })
+    exchange = Exchange { line, task, before, after, lines: game.take_lines() }
+    if exchange.said_by(:partner).last() is some(text) { her_latest = text }
+    exchanges.push(exchange)
   }
 
   exchanges
@@ -210,8 +245,16 @@ test "a phrase is learned only from an exchange that the player saw and went alo
     }
 
     reading = exchange.note_with("unless you say no") else ""
-    shown = if reading.is_empty() { Set() } else { typed }
-    if not reading.is_empty() { expect needs_no_check(exchange.after, exchange.line) }
+    if reading.is_empty() {
+      shown = Set()
+    } else if exchange.asks_for_story() {
+      // What may stand is what she said. A whole story explains itself.
+      shown = hers
+      if hers.size > 1 { reading.add(exchange.said_by(:partner)[0]) }
+    } else {
+      shown = typed
+      expect needs_no_check(exchange.after, exchange.line)
+    }
   }
 }
 
@@ -358,5 +401,106 @@ test "the summit credits a sentence only to someone who said it, at the place th
         row.starts_with("As you said at {place}: “{sentence}”")
       }
     })
+  }
+}
+
+// These climbs keep asking, so that most of them get as far as a story's word.
+fn curious_climb(moves: [Move], question: u8, opening: List<Text> = []) -> List<Exchange> {
+  climb(moves.chunks(2).list().flat_map(chunk => [Move.ask(question)] + chunk), opening)
+}
+
+// The memories that are new in the notebook, as the entries that first stood for them.
+fn Exchange.new_memories(self) -> List<Entry> {
+  @after[@before.size..].filter(entry => {
+    entry.meaning is :memory(_) and not @before.any(earlier => earlier.meaning == entry.meaning)
+  })
+}
+
+test "a new memory belongs to whoever said it, and is never a question that I asked at a camp" (
+  moves: List<Move>,
+  question: u8,
+) {
+  var mine = Set<Text>()
+  var hers = Set<(Text, script.Stage)>()
+  var told = Set.of([stories.lemon_sentence])
+  for exchange in curious_climb(moves, question) {
+    for entry in exchange.new_memories() {
+      text = entry.phrase.text
+      if entry.origin.speaker == :player {
+        expect mine.has(text) and not told.has(text)
+      } else {
+        expect hers.has((text, entry.origin.stage)) and entry.origin.sentence == text
+      }
+    }
+
+    for entry in exchange.after {
+      if entry.meaning is not :memory(_) { continue }
+      expect exchange.after.first_where(first => first.meaning == entry.meaning)?.origin
+        == entry.origin
+    }
+
+    for line in exchange.lines {
+      :speech(speech) = line else continue
+      if speech.speaker == :partner {
+        hers.add((speech.phrase.text, speech.stage))
+        if exchange.note_with("Her story") is not none { told.add(speech.phrase.text) }
+      } else if not (exchange.task is :home(_) | :camp and is_question(exchange.line)) {
+        mine.add(speech.phrase.text)
+      }
+    }
+  }
+}
+
+test "she answers a question with the story, its word or other words that fit only it" (
+  moves: List<Move>,
+  question: u8,
+  are_words_taken: Bool,
+) {
+  taking_words: List<Text> = [
+    "",
+    "",
+    "",
+    "",
+    "My aunt hates opera, lemons, bishops and lighthouses",
+  ]
+  for exchange in curious_climb(moves, question, if are_words_taken { taking_words } else { [] }) {
+    if not exchange.asks_for_story() { continue }
+    expect exchange.lines.all(line => line is not :story(_))
+    (_, wanted) = questions.first_where(((line, _)) => line == exchange.line) else continue
+    [said] = exchange.said_by(:partner) else panic("she answers in one line")
+    :speech(asked) = exchange.lines[0] else panic("the question is spoken first")
+    may_stand = exchange.note_with("unless you say no") is not none
+
+    word = wanted else {
+      expect said.contains("story") and not may_stand
+      continue
+    }
+
+    story = exchange.after.first_where(entry => {
+      entry.origin.speaker == :partner
+        and words_of(entry.phrase.text).has_all(words_of(word))
+        and entry.meaning is :memory(_)
+    }) else {
+      has_breath = asked.stage == :base_camp or (asked.stage == :camp_one and word != "lemon")
+      expect may_stand == has_breath and said.contains(word) == has_breath
+      continue
+    }
+
+    if meanings_fitting(exchange.after, word) == [story.meaning] {
+      expect words_of(said) == words_of(word) and may_stand != is_as_agreed(exchange.after, word)
+      continue
+    }
+
+    expect not may_stand
+    shortest = exchange.after
+      .filter(entry => meanings_fitting(exchange.after, entry.phrase.text) == [story.meaning])
+      .map(entry => entry.briefly().phrase.size())
+      .min()
+    if shortest is some(size) and size <= asked.stage.allowance {
+      expect is_as_agreed(exchange.after, said) and words_in_order(said).size == size
+      expect meanings_fitting(exchange.after, said) == [story.meaning]
+    } else {
+      expect said.lower_ascii().contains("told you")
+    }
   }
 }
