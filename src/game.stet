@@ -1,13 +1,13 @@
 // The climb as it's played: takes the player's lines, and adds what follows to the script.
 import ./guide
-import ./listener { Focus, Footing, Listener }
+import ./listener { Focus, Footing, Listener, is_untold }
 import ./meaning { Meaning, answer_in, objects_to }
 import ./notebook { Entry }
 import ./phrase { Phrase, closed_word }
 import ./request { Action, action_in, serves }
 import ./route { Outcomes, Scene, scenes }
 import ./script { Line, Script, Speaker }
-import ./stories { Reply }
+import ./stories { Reply, is_rightly_credited }
 import ./summit { Memento, Row, Sense, Talk, Turn }
 import ./voice
 
@@ -43,6 +43,9 @@ pub type Game {
 
   // A request doesn't outlive its scene.
   claim if @request is some(said) { @is_requesting(said.meaning) }
+
+  // Her stories are never credited to the player. The listener claims that of the notebook.
+  claim if @request is some(said) { is_rightly_credited(said) }
 
   // No word on the summit, from either of us, has a meaning that we haven't agreed on.
   claim every turn in @talk.turns {
@@ -83,6 +86,9 @@ pub fn Game.play(edit self, line: Str) {
 
   // Agreed shorthand that fits only one thing gets me what I need.
   claim if (old self).is_heard(Phrase(line)) { @has_met_clear_need(old self, Phrase(line)) }
+
+  // A question that I ask at a camp never becomes a new memory.
+  claim @has_kept_question_out(old self, Phrase(line))
 
   // We never leave a camp on a guess.
   claim @has_left_camp_only_if_told(old self, Phrase(line))
@@ -205,6 +211,7 @@ fn Game.hear(edit self, phrase: Phrase) {
   claim @has_learned_fairly(old self, phrase)
   claim @has_shown_reading(old self) and @has_explained_question(old self)
   claim @has_shown_miss(old self) and @has_left_camp_only_if_told(old self, phrase)
+  claim @has_kept_question_out(old self, phrase)
   claim if (old self).scene().task is :need(_, _) { @listener.provisional is none }
   claim if (old self).is_heard(phrase) { @has_asked_if_ambiguous(old self, phrase) }
   claim if (old self).is_heard(phrase) { @has_met_clear_need(old self, phrase) }
@@ -254,6 +261,17 @@ fn Game.hear(edit self, phrase: Phrase) {
 
 // Her reply to a question about her life. The scene stays as it is.
 fn Game.give_reply(edit self, reply: Reply) {
+  proved require if reply is :offers(entry) | :recalls(entry) {
+    entry.phrase.size() <= @script.stage.allowance
+  }
+
+  proved require if reply is :recalls(entry) {
+    @listener.notebook.knows(entry.phrase, entry.meaning)
+      and @listener.notebook.can_only_mean(entry.phrase, entry.meaning)
+  }
+
+  claim if reply is :offers(entry) { @has_offered(old self, entry) }
+
   match reply {
     :offers(entry) => {
       _ = @script.say(:partner, entry.phrase)

@@ -57,11 +57,25 @@ spec fn Game.has_no_new_provisional(self, before: Game) -> Bool {
   @listener.provisional is none or @listener.provisional == before.listener.provisional
 }
 
-// A new reading comes with its note, and the game goes on, so that the player can object.
+// A new reading comes with its note, and the game goes on, so that the player can object. It's
+// never of a story that's untold. That can only be left to stand by her saying it.
 spec fn Game.has_shown_reading(self, before: Game) -> Bool {
   entry = @listener.provisional else return true
+  is_read = @has_noted(before, guide.provisional(entry))
+    and not is_untold(@listener.notebook, entry.meaning)
   before.listener.provisional == entry
-    or (@is_over == before.is_over and @has_noted(before, guide.provisional(entry)))
+    or (@is_over == before.is_over and (is_read or @has_offered(before, entry)))
+}
+
+spec fn Game.has_offered(self, before: Game, entry: Entry) -> Bool {
+  @has_spoken(before, entry.phrase) and @has_noted(before, guide.offered(@listener.notebook, entry))
+}
+
+// A memory only comes from a reading that stands or from a yes, and neither is left open.
+spec fn Game.has_kept_question_out(self, before: Game, line: Phrase) -> Bool {
+  is_asked =
+    before.scene().task is :home(_) | :camp and before.is_heard(line) and stories.is_question(line)
+  not (is_asked and @listener.may_keep_memory())
 }
 
 spec fn Game.has_shown_miss(self, before: Game) -> Bool {

@@ -150,6 +150,8 @@ pub fn provisional(entry: Entry) -> Text {
 
 // For a story that she has just told, or its word.
 pub fn offered(notebook: Notebook, entry: Entry) -> Text {
+  claim result.contains(quoted(sense(entry))) or entry.meaning == :memory(entry.phrase.text)
+
   if entry.meaning != :memory(entry.phrase.text) {
     return "That's her word for {quoted(sense(entry))} It'll stand unless you say no."
   }

@@ -8,7 +8,7 @@ import ./notebook { Entry, Notebook }
 import ./phrase { Phrase, min_sentence_words }
 import ./request { Action, serves }
 import ./script { Stage }
-import ./stories { Reply, is_hers, is_question }
+import ./stories { Reply, is_her_sentence, is_hers, is_question, is_rightly_credited }
 
 // What the moment is about.
 pub type Focus =
@@ -38,6 +38,34 @@ pub type Listener {
   pub readonly question: Question? = none,
   pub readonly provisional: Entry? = none,
   pub readonly unkept: Entry? = none,  // It's remembered for a line, so that a no can be about it.
+}
+  // Her stories are never credited to the player.
+  claim every entry in @notebook.entries { is_rightly_credited(entry) }
+  claim if @provisional is some(entry) { is_rightly_credited(entry) }
+
+  // She never asks whether the player meant a story that they don't share, so a yes can't add one.
+  claim if @question is some(asked) {
+    is_rightly_credited(asked.guess)
+      and not is_untold(@notebook, asked.guess.meaning)
+      and every meaning in asked.others { not is_untold(@notebook, meaning) }
+  }
+
+pub spec fn is_untold(notebook: Notebook, meaning: Meaning) -> Bool {
+  is_hers(meaning) and not notebook.is_established(meaning)
+}
+
+spec fn is_new_memory(notebook: Notebook, meaning: Meaning) -> Bool {
+  meaning is :memory(_) and not notebook.is_established(meaning)
+}
+
+// Whether going on, or any answers to her question, could give the player a new memory.
+pub spec fn Listener.may_keep_memory(self) -> Bool {
+  (@provisional is some(entry)
+      and entry.origin.speaker == :player
+      and is_new_memory(@notebook, entry.meaning))
+    or (@question is some(asked)
+      and (is_new_memory(@notebook, asked.guess.meaning)
+        or any meaning in asked.others { is_new_memory(@notebook, meaning) }))
 }
 
 pub fn Listener.new() -> Listener { Listener { notebook: Notebook() } }
@@ -163,6 +191,13 @@ pub fn Listener.hear(edit self, phrase: Phrase, stage: Stage, focus: Focus) -> R
     is_confirmation or (old @notebook).knows(phrase, entry.meaning)
   }
 
+  // A question at a camp is never taken for a new memory, nor any line for a story that's untold.
+  claim if focus is :home | :camp and is_question(phrase) and not is_answer {
+    not @may_keep_memory()
+  }
+
+  claim if @provisional is some(entry) { not is_untold(@notebook, entry.meaning) }
+
   // Nothing is forgotten, and agreed shorthand that fits only one thing works as agreed.
   claim @notebook.entries.starts_with(before)
   claim every agreed in before {
@@ -221,6 +256,24 @@ pub fn Listener.answer(self, phrase: Phrase) -> Answer? {
 // Call this before `hear`. If the line asks about her life, this is her reply, and there's nothing
 // more to hear. A question that's an answer, shorthand or a call is left for `hear`.
 pub fn Listener.reply(edit self, phrase: Phrase, stage: Stage, focus: Focus) -> Reply? {
+  proved require @provisional is none and @unkept is none
+
+  // Nothing is learned yet, and only what she goes on to say can be left for `settle`.
+  claim @notebook == old @notebook and @unkept is none
+  claim @provisional == if result is some(:offers(entry)) { some(entry) } else { none }
+  claim @question == if result is none { old @question } else { none }
+  claim if result is some(reply) {
+    reply == stories.reply_to(@notebook, phrase, stage) and not @may_keep_memory()
+  }
+
+  // She replies to just the questions at a camp that aren't an answer, shorthand or a call.
+  claim (result is not none)
+    == (focus is :home | :camp
+      and is_question(phrase)
+      and answer_in(phrase) is none
+      and calls_in(phrase).is_empty()
+      and every entry in @notebook.entries { not phrase.is_part_of(entry.phrase) })
+
   if not focus.invites(phrase)
       or answer_in(phrase) is not none
       or @notebook.entries.any(entry => phrase.is_part_of(entry.phrase))
@@ -236,6 +289,7 @@ pub fn Listener.reply(edit self, phrase: Phrase, stage: Stage, focus: Focus) -> 
 
 // She has said something, and sees what the player does about it. Returns whether that was right.
 pub fn Listener.watch(edit self, said: Entry, action: Action) -> Bool {
+  proved require is_rightly_credited(said)
   claim result == serves(action, said.meaning)
   claim @notebook.entries == old @notebook.entries
     or (result and @notebook.entries == old @notebook.entries + [said])
@@ -250,6 +304,8 @@ pub fn Listener.watch(edit self, said: Entry, action: Action) -> Bool {
 fn Listener.knows(self, entry: Entry) -> Bool { @notebook.knows(entry.phrase, entry.meaning) }
 
 fn Listener.ask(edit self, phrase: Phrase, meanings: [Meaning], stage: Stage) -> Response {
+  proved require every meaning in meanings { not is_untold(@notebook, meaning) }
+
   first = meanings.first() else return :puzzled
   question = Question {
     guess: @notebook.draft(phrase, first, :player, stage),
@@ -279,6 +335,8 @@ fn sure_meaning(notebook: Notebook, phrase: Phrase, focus: Focus) -> Meaning? {
 }
 
 fn new_sentence_meaning(notebook: Notebook, phrase: Phrase, focus: Focus) -> Meaning? {
+  claim if result is some(meaning) and meaning is :memory(_) { can_be_new(meaning, phrase, focus) }
+
   memory = new_memory(phrase, focus)
   if focus is :home and memory is not none { return memory }
 
@@ -291,27 +349,46 @@ fn new_sentence_meaning(notebook: Notebook, phrase: Phrase, focus: Focus) -> Mea
   if notebook.near_misses(phrase).all(near => near == meaning) { meaning } else { none }
 }
 
+spec fn can_be_new(memory: Meaning, phrase: Phrase, focus: Focus) -> Bool {
+  not is_hers(memory) and not focus.invites(phrase)
+}
+
 // The memory that a line would be, if it can be one of the player's.
 fn new_memory(phrase: Phrase, focus: Focus) -> Meaning? {
-  memory: Meaning = :memory(phrase.text)
-  if not phrase.is_sentence() or focus.invites(phrase) or is_hers(memory) { none } else { memory }
+  if not phrase.is_sentence() or focus.invites(phrase) or is_her_sentence(phrase) { return none }
+  :memory(phrase.text)
 }
 
 // What she would ask about, likeliest first. She can always point back to something established,
 // but she can suggest anything else only while she has the breath to ask in full.
 fn guesses(notebook: Notebook, phrase: Phrase, stage: Stage, focus: Focus) -> List<Meaning> {
+  claim if any entry in notebook.entries { phrase.is_part_of(entry.phrase) } { result.size > 0 }
+  claim every meaning in result {
+    not is_new_memory(notebook, meaning) or can_be_new(meaning, phrase, focus)
+  }
+
   readings = notebook.readings(phrase)
   recalled = if readings.is_empty() { notebook.near_misses(phrase) } else { readings }
   named = calls_in(phrase).map(call => Meaning.call(call))
   likely = (recalled + askable(named, stage)).sorted_by(meaning => not focus.wants(meaning))
 
+  prove every meaning in named { meaning is :call(_) }
+  prove every meaning in likely { not is_new_memory(notebook, meaning) }
+
   var hunches = List<Meaning>()
   if focus is :need(call) { hunches.push(:call(call)) }
   if new_memory(phrase, focus) is some(memory) { hunches.push(memory) }
 
+  prove every meaning in hunches { meaning is :call(_) or can_be_new(meaning, phrase, focus) }
   Set.of(likely + askable(hunches, stage)).keys()
 }
 
 fn askable(meanings: [Meaning], stage: Stage) -> List<Meaning> {
-  meanings.filter(meaning => meaning.question().size() <= stage.allowance)
+  claim every meaning in result { meanings.has(meaning) }
+
+  meanings.filter(meaning => is_askable(meaning, stage))
+}
+
+fn is_askable(meaning: Meaning, stage: Stage) -> Bool {
+  meaning.question().size() <= stage.allowance
 }

@@ -52,11 +52,18 @@ pub fn Notebook.entries_for(self, meaning: Meaning) -> List<Entry> {
   @entries.filter(entry => entry.meaning == meaning)
 }
 
+pub spec fn Notebook.is_established(self, meaning: Meaning) -> Bool {
+  any entry in @entries { entry.meaning == meaning }
+}
+
 // Every established meaning, oldest first.
 pub fn Notebook.meanings(self) -> List<Meaning> { meanings_of(@entries) }
 
 // Every established thing that the phrase could stand for.
 pub fn Notebook.readings(self, phrase: Phrase) -> List<Meaning> {
+  claim if any entry in @entries { phrase.is_part_of(entry.phrase) } { result.size > 0 }
+  claim every meaning in result { @is_established(meaning) }
+
   meanings_of(@entries.filter(entry => phrase.is_part_of(entry.phrase)))
 }
 
@@ -90,6 +97,8 @@ pub fn Notebook.can_convey(self, phrase: Phrase, meaning: Meaning) -> Bool {
 // The established things that the phrase brings to mind. One telling word in common is enough for a
 // fragment. A sentence needs two, unless the entry has only one.
 pub fn Notebook.near_misses(self, phrase: Phrase) -> List<Meaning> {
+  claim every meaning in result { @is_established(meaning) }
+
   heard = Set.of(phrase.keys)
   meanings_of(@entries.filter(entry => {
     telling = Set.of(entry.phrase.keys).filter(key => is_telling(key))
@@ -109,6 +118,12 @@ pub fn Notebook.is_small_step(self, phrase: Phrase) -> Bool {
 
 // The agreed phrases for a meaning that can't be taken for anything else, shortest first.
 pub fn Notebook.shorthand(self, meaning: Meaning) -> List<Entry> {
+  claim every entry in result {
+    any agreed in @entries {
+      agreed.meaning == entry.meaning and agreed.origin == entry.origin
+    }
+  }
+
   @entries_for(meaning)
     .filter(entry => @can_only_mean(entry.phrase, meaning))
     .map(entry => entry.briefly())
@@ -137,12 +152,17 @@ pub fn Notebook.draft(
       and result.origin.was_spoken == is_own_sentence(phrase, meaning)
       and (not result.origin.was_spoken or result.origin.sentence == phrase.punctuated()))
 
+  // Whoever uses a memory, it stays with the one who told it.
+  claim if meaning is :memory(_) and @is_established(meaning) {
+    any entry in @entries { entry.meaning == meaning and entry.origin == result.origin }
+  }
+
   known = @entries_for(meaning)
   origin = if known.first_where(entry => entry.phrase.has_same_words(phrase)) is some(same) {
     same.origin
   } else if known.first_where(entry => phrase.is_part_of(entry.phrase)) is some(longer) {
     longer.origin
-  } else if is_own_sentence(phrase, meaning) {
+  } else if is_own_sentence(phrase, meaning) and (meaning is :call(_) or known.is_empty()) {
     Origin { sentence: phrase.punctuated(), was_spoken: true, speaker, stage }
   } else if known.min_by(entry => entry.origin.speaker != speaker) is some(earlier) {
     earlier.origin

@@ -40,12 +40,23 @@ table cues(story: Story) -> Str {
 
 const cues_by_story: List<Cues> = Story.all.map(story => cues_in(cues(story)))
 
-const telling_keys: List<Set<Text>> =
-  Story.all.flat_map(story => tellings(story)).map(telling => Set.of(Phrase(telling).keys))
+const all_tellings: List<Text> = Story.all.flat_map(story => tellings(story))
+const telling_keys: List<Set<Text>> = all_tellings.map(telling => Set.of(Phrase(telling).keys))
 
-// Whether it's a memory with just the words of one of her tellings.
-pub fn is_hers(meaning: Meaning) -> Bool {
-  meaning is :memory(sentence) and telling_keys.has(Set.of(Phrase(sentence).keys))
+// Whether the line is one of her tellings, or has just the same words as one.
+pub fn is_her_sentence(phrase: Phrase) -> Bool {
+  claim if is_hers(:memory(phrase.text)) { result }
+
+  all_tellings.has(phrase.text) or telling_keys.has(Set.of(phrase.keys))
+}
+
+pub spec fn is_hers(meaning: Meaning) -> Bool {
+  opaque
+  meaning is :memory(sentence) and all_tellings.has(sentence)
+}
+
+pub spec fn is_rightly_credited(entry: Entry) -> Bool {
+  not is_hers(entry.meaning) or entry.origin.speaker == :partner
 }
 
 pub fn is_question(phrase: Phrase) -> Bool {
@@ -65,24 +76,56 @@ pub type Reply =
   | has_told
 
 pub fn reply_to(notebook: Notebook, question: Phrase, stage: Stage) -> Reply {
+  // She has the breath for it, and it's either a whole story or words that can mean nothing else.
+  claim if result is :offers(entry) | :recalls(entry) {
+    entry.phrase.size() <= stage.allowance
+      and (entry.meaning == :memory(entry.phrase.text)
+        or notebook.can_only_mean(entry.phrase, entry.meaning))
+  }
+
+  // Words that aren't agreed yet are always open to an objection.
+  claim if result is :recalls(entry) {
+    notebook.knows(entry.phrase, entry.meaning)
+      and notebook.can_only_mean(entry.phrase, entry.meaning)
+  }
+
+  claim if result is :offers(entry) { has_fair_origin(notebook, entry) }
+
   story = story_named(question) else return :has_no_story
   if shared_as(notebook, story) is some(memory) {
     return reply_again(notebook, story, memory, stage)
   }
 
-  telling = tellings(story).first_where(text => Phrase(text).size() <= stage.allowance)
+  telling = tellings(story)
+      .map(text => Phrase(text))
+      .first_where(phrase => phrase.size() <= stage.allowance)
     else return :has_no_breath
-  :offers(notebook.draft(Phrase(telling), :memory(telling), :partner, stage))
+  :offers(notebook.draft(telling, :memory(telling.text), :partner, stage))
 }
 
 // The story's word, or else the shortest agreed words that can't be taken for anything else.
 fn reply_again(notebook: Notebook, story: Story, memory: Meaning, stage: Stage) -> Reply {
+  claim if result is :offers(entry) | :recalls(entry) {
+    entry.phrase.size() <= stage.allowance
+      and notebook.can_only_mean(entry.phrase, entry.meaning)
+      and notebook.knows(entry.phrase, entry.meaning) == (result is :recalls(_))
+      and has_fair_origin(notebook, entry)
+  }
+
   word = notebook.draft(Phrase(story.word), memory, :partner, stage)
   entry = ([word] + notebook.shorthand(memory)).first_where(choice => {
-    choice.phrase.size() <= stage.allowance and notebook.can_only_mean(choice.phrase, memory)
+    choice.phrase.size() <= stage.allowance
+      and notebook.can_only_mean(choice.phrase, choice.meaning)
   }) else return :has_told
 
   if notebook.knows(entry.phrase, entry.meaning) { :recalls(entry) } else { :offers(entry) }
+}
+
+// It's hers, or it goes back to the same sentence as something that's already agreed.
+spec fn has_fair_origin(notebook: Notebook, entry: Entry) -> Bool {
+  entry.origin.speaker == :partner or any earlier in notebook.entries {
+    earlier.meaning == entry.meaning and earlier.origin == entry.origin
+  }
 }
 
 pub fn unshared(notebook: Notebook) -> List<Story> {

@@ -1,4 +1,5 @@
 import ./meaning { answer_in, calls_in, is_hedged }
+import ./request
 import ./script { Stage }
 
 test "a question begins 'tell me', or has 'you' or 'your' and ends in a question mark" {
@@ -60,4 +61,13 @@ test "a telling has its own word and no other, and is neither a call nor an answ
     // Her shorthand is spoken without inner punctuation, and may be the whole telling.
     expect telling.is_sentence() and telling.as_statement() == telling
   }
+}
+
+test "each telling is known for hers, and so is the lemon tree from her scenes" {
+  for telling in tellings(each(Story.all)) {
+    expect is_her_sentence(Phrase(telling.lower_ascii())) and Phrase(telling).text == telling
+  }
+
+  expect all_tellings.has(request.lemon_tree.plain())
+  expect not is_her_sentence(Phrase("My father sings opera."))
 }
