@@ -283,14 +283,8 @@ fn Game.give_reply(edit self, reply: Reply) {
       _ = voice.speak(edit @script, voice.no_story)
       @script.note(guide.subjects_left(@listener.notebook))
     }
-    :has_no_breath => {
-      proof closed_word("Breathless.")
-      _ = voice.speak(edit @script, voice.no_breath)
-    }
-    :has_told => {
-      proof closed_word("Told.")
-      _ = voice.speak(edit @script, voice.already_told)
-    }
+    :has_no_breath => { _ = voice.speak(edit @script, voice.no_breath) }
+    :has_told => { _ = voice.speak(edit @script, voice.already_told) }
   }
 }
 

@@ -372,7 +372,6 @@ fn guesses(notebook: Notebook, phrase: Phrase, stage: Stage, focus: Focus) -> Li
   named = calls_in(phrase).map(call => Meaning.call(call))
   likely = (recalled + askable(named, stage)).sorted_by(meaning => not focus.wants(meaning))
 
-  prove every meaning in named { meaning is :call(_) }
   prove every meaning in likely { not is_new_memory(notebook, meaning) }
 
   var hunches = List<Meaning>()
