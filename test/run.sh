@@ -22,3 +22,13 @@ if grep -q "$(printf '\033')" out; then echo 'an escape code was printed'; exit 
   echo a1
 } | "$PROGRAM" > out
 sed -n '/AS MEANT/,$p' out | grep -q 'You:  My cat a1 b1\.'
+
+# She can still be asked after such an evening, over and over, and her word works on the summit.
+{
+  yes '' | head -n 5
+  for n in $(seq 1000); do printf 'my cat a%s b%s\nTell me about your father\nDo you like jazz?\n' "$n" "$n"; done
+  yes '' | head -n 26
+  echo opera
+} | "$PROGRAM" > out
+test "$(grep -c 'Ines: Opera\.$' out)" = 1001  # For 999 questions, on the summit, and as spoken.
+sed -n '/AS MEANT/,$p' out | grep -q 'You:  As you said at Base Camp: “My father sings opera'
