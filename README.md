@@ -25,14 +25,19 @@ summit conversation is printed twice:
 
 - Say things in your own words, in English. Answer her questions with yes or no.
 - When she needs something, choose what to do by its number.
+- At a camp you can ask about her life, in the evening or while she waits to hear about your home. A
+  question is a line that begins "tell me", or that ends in a question mark and has the word "you" or
+  "your" in it. She has stories of her father, her mother, her sister, climbing, food, her plans and
+  home. Ask again, and she gives you the story's word, which you can take to the summit. A question
+  that's a yes or a no, is part of an agreed phrase, or names one of her 13 calls is heard as that.
 - An empty line says nothing and moves on. `/words` lists your shorthand, `/help` repeats the
   introduction, and `/quit` turns back. None of these takes any breath.
 - Misunderstandings cost minutes on the summit.
 
 She isn't a language model. She knows 13 things that climbers say about ropes, rests, weather and
 each other, by their key words, and she remembers anything that you tell her about home. She
-knows a yes or an objection only by key words too, so "you have it backwards" may pass for going on,
-and let her reading stand. A plain yes or no always works.
+knows a question's subject, a yes or an objection only by key words too, so "you have it backwards"
+may pass for going on, and let her reading stand. A plain yes or no always works.
 
 ## What's proved
 
@@ -46,14 +51,15 @@ the game never crashes is only tested.
    the page and printing it are only tested.
 2. **Learning.** Whatever you type, a phrase enters her notebook only if you said yes to it, if it
    was your line for what you needed, if you did what she needed when she said it, or if she had a
-   reading of it and you went on without objecting. Each such reading is shown to you while there's
-   still a line in which to object, and each question is put in full or explained. She takes a new
-   fragment without a check only if it has at least half of the different words in a phrase that has
-   worked. If a line is part of an agreed phrase, she acts on it without a check only if it has the
-   negatives of such a phrase, each followed by the same word or ending both. The same goes for
-   "too", "less" and "enough". While you need something, no reading is left to stand, and a new one
-   that misses, and that she didn't ask about, is shown as not kept. Which English lines count as a
-   yes or an objection, which words are negatives, and comparing what follows them are only tested.
+   reading of it, or said it in reply to a question, and you went on without objecting. Each such
+   reading or reply is shown to you while there's still a line in which to object, and each question
+   of hers is put in full or explained. She takes a new fragment without a check only if it has at
+   least half of the different words in a phrase that has worked. If a line is part of an agreed
+   phrase, she acts on it without a check only if it has the negatives of such a phrase, each
+   followed by the same word or ending both. The same goes for "too", "less" and "enough". While you
+   need something, no reading is left to stand, and a new one that misses, and that she didn't ask
+   about, is shown as not kept. Which English lines count as a yes or an objection, which words are
+   negatives, and comparing what follows them are only tested.
 3. **Asking.** If all of your words are part of the phrases for two established things, the scene
    doesn't move on, and she asks. The exceptions are a line that reads as a yes or a no, and talk
    while she waits for you to do something. Without a yes, she never takes your words for one thing
@@ -77,17 +83,28 @@ the game never crashes is only tested.
    it's a yes or a no. That every turn is recorded, that each agreed word is given its meaning, and
    that the game keeps the right sentence and the right scenes for it, are only tested. So is that
    neither of you is credited with a sentence that you didn't say.
+7. **Whose memory it is.** A question at a camp leaves nothing that could stand, or be confirmed, as
+   a new memory of yours. If it's a yes or a no to her open question, it's just that answer. Whatever
+   the notebook has for one of her stories is recorded as hers, whoever shortened it. Which lines are
+   questions, that the record has the right telling and camp, and the mark in `/words` are only
+   tested.
+8. **Her stories.** A story that you don't share is left to stand only when she has just said it,
+   with its note, and she never asks whether you meant one. What she leaves to stand is a memory in
+   full, or words that fit nothing else, and any other shorthand in her reply is agreed and fits
+   nothing else. Which story, telling or words she picks, and the warning that a fragment would fit
+   two things, are only tested.
 
 All of these take as given which words count as the same, such as "Lemons" and "lemon". That's only
 tested, and so are making sense of a new sentence, the route and the time on the summit.
 
-The tests are examples, whole climbs of generated moves that are held to all six rules, and a script
+The tests are examples, whole climbs of generated moves that are held to all eight rules, and a script
 that plays the built program.
 
 ## The code
 
 In src/, `phrase` splits a line into words, and `meaning` finds what a new sentence is about.
 `notebook` holds the shorthand, and `listener` decides when she acts, asks and learns. `voice` and
-`request` choose her words, and `script` enforces the allowance. `route` is the story, `game` plays
-it, `guide` words the hints, and `summit` keeps the last conversation. `game_rules` has the terms for
-the game's claims, and its tests referee the generated climbs.
+`request` choose her words, `stories` has what she can tell of her life, and `script` enforces the
+allowance. `route` lists the scenes, `game` plays them, `guide` words the hints, and `summit` keeps
+the last conversation. `game_rules` has the terms for the game's claims, and its tests referee the
+generated climbs.
