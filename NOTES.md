@@ -2,10 +2,12 @@
 
 ## Open questions about the spec
 
-- What if I say one of her tellings word for word before we share it? Keeping it as my memory would
-  credit her story to me, so for now she doesn't keep it. See the other rules.
-- Should "you've", "you're" or "yourself" make a line a question? For now they don't, since the
-  ticket names only "you" and "your". So "What's the highest you've been?" can still become a memory.
+- What if a slip could stand for two things, as "bold" could with "hold" and "cold" agreed? The
+  ticket says that she takes a slip with no check, but rule 3 outranks it, so she asks. See the other
+  rules for what I then say aloud.
+- Is a word like "not" or "cancel" an objection when she has no reading to object to? For now it is,
+  as a yes is a yes when she has asked nothing. So "not" is never a slip for "knot".
+- Is a digit a letter, in a slip? For now it is, so "cell0" is a slip for "cello".
 
 ## Rules that must always hold
 
@@ -19,6 +21,8 @@
 7. A question that I ask at a camp never becomes a new memory, and her stories are never credited to
    me.
 8. A story or its word is shared only after she has said it and I've had the chance to object.
+9. A word that she has taken for a slip doesn't enter our shorthand, and she doesn't say it back.
+10. A line that isn't a slip is heard as it was typed.
 
 ## Other rules
 
@@ -38,6 +42,13 @@
   home, any new sentence is a memory, unless it's a question or one of her tellings.
 - A fragment needs no check if it fits one thing only, keeps at least half of a phrase that has
   worked, has more than filler words, and drops no negative, nor a "too", "less" or "enough".
+- A slip does all that its word would do. It can leave a camp, or object if the word is one like
+  "cancel", and if the word fits two things, she asks. You say the word as it was agreed, without its
+  punctuation. A word that was agreed as "slack, slack" counts as agreed by itself, but "slakc, slakc"
+  is two words, and no slip.
+- If a slip is near several agreed words, you say the one for what you need, or else the oldest. If
+  together they fit more than one thing, she asks about each of those things, and that's a check like
+  any other. When a no brings her to another of the words, you say that one aloud before she asks.
 - While she has breath for a four-word question, she can guess from the situation, so any word can
   be made to stand for what you need. Above the Icefall, only words that were used before can work.
 - We've both understood an exchange if she asked and you said yes, if what one of you did was what
@@ -88,7 +99,7 @@
 - The summit allows 8 exchanges, and a check there is free. Each mishap above base camp costs one,
   and so does each scene on the Ridge or the Last Step in which she has to check, down to 3. The
   summit is always reached, unless you turn back.
-- In the summit's last minute she checks any word that hasn't been agreed, since there's no next
+- In the summit's last minute she checks any word that isn't agreed or a slip, since there's no next
   line in which to object.
 - On the summit she answers with an agreed word that hasn't come up yet. If she has none, she says
   yours back if it's agreed and fits one thing, or else just "Yes."
