@@ -26,10 +26,11 @@ summit conversation is printed twice:
 - Say things in your own words, in English. Answer her questions with yes or no.
 - When she needs something, choose what to do by its number.
 - At a camp you can ask about her life, in the evening or while she waits to hear about your home. A
-  question is a line that begins "tell me", or that ends in a question mark and has the word "you" or
-  "your" in it. She has stories of her father, her mother, her sister, climbing, food, her plans and
-  home. Ask again, and she gives you the story's word, which you can take to the summit. A question
-  that's a yes or a no, is part of an agreed phrase, or names one of her 13 calls is heard as that.
+  question is a line that begins "tell me", or that ends in a question mark and has the word "you",
+  "your", "you've", "you're", "you'd", "you'll" or "yourself" in it. She has stories of her father,
+  her mother, her sister, climbing, food, her plans and home. Ask again, and she gives you the story's
+  word, which you can take to the summit. A question that's a yes or a no, is part of an agreed
+  phrase, or names one of her 13 calls is heard as that.
 - An empty line says nothing and moves on. `/words` lists your shorthand, `/help` repeats the
   introduction, and `/quit` turns back. None of these takes any breath.
 - Misunderstandings cost minutes on the summit.

@@ -684,3 +684,12 @@ test "the help, and the note at the first two camps, say that I can ask" {
 
   expect printed.contains("You can ask her about her life.") == (stage != :high_camp)
 }
+
+test "'you've' and 'yourself' make a question, and not a memory" {
+  var game = asked_about_home()
+  expect game.after(["What's the highest you've been?"]).contains("Ines: I have no story for that.")
+  expect game.scene().task is :home(_)
+  expect game.after(["And yourself?"])
+    .contains("Ines: At home we read in flashes by the lighthouse across the bay.")
+  expect not game.after(["ok", "/words"]).contains("highest")
+}

@@ -44,7 +44,9 @@ const questions: List<(Text, Text?)> = [
   ("Your mother?", "lemon"),
   ("Do you miss your family?", "bishops"),
   ("And you?", "lighthouse"),
+  ("And yourself?", "lighthouse"),
   ("Do you like jazz?", none),
+  ("What's the highest you've been?", none),
 ]
 
 const objections: List<Text> = [
@@ -169,7 +171,8 @@ fn Exchange.asks_for_story(self) -> Bool {
 
 fn is_question(line: Str) -> Bool {
   words_in_order(line).starts_with(["tell", "me"])
-    or (line.trim().ends_with("?") and words_of(line).has_any(Set.of(["you", "your"])))
+    or (line.trim().ends_with("?")
+      and words_of(line).has_any(words_of("you your you've you're you'd you'll yourself")))
 }
 
 // The moves are dealt out over the whole route, with a silence after each hand.

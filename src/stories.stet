@@ -59,9 +59,11 @@ pub spec fn is_rightly_credited(entry: Entry) -> Bool {
   not is_hers(entry.meaning) or entry.origin.speaker == :partner
 }
 
+const you_keys: List<Text> = Phrase("you your you've you're you'd you'll yourself").keys
+
 pub fn is_question(phrase: Phrase) -> Bool {
   phrase.keys is ["tell", "me", ..]
-    or (phrase.text.ends_with("?") and phrase.keys.any(key => key is "you" | "your"))
+    or (phrase.text.ends_with("?") and phrase.keys.any(key => you_keys.has(key)))
 }
 
 fn story_named(phrase: Phrase) -> Story? {

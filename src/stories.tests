@@ -12,6 +12,11 @@ test "a question begins 'tell me', or has 'you' or 'your' and ends in a question
   }
 }
 
+test "the other forms of 'you' count as it does" {
+  word = each("you've", "You’re", "youd", "YOU'LL", "yourself")
+  expect is_question(Phrase("So {word} what?")) and not is_question(Phrase("So {word} what"))
+}
+
 // In the order in which she takes them.
 const key_words: List<List<Text>> = [
   ["father", "dad", "boat"],
