@@ -210,8 +210,12 @@ pub fn objects_to(next: Phrase, earlier: Phrase, reading: Meaning) -> Bool {
 
   // "Never calls" only shortens "My brother never calls".
   is_shortening = next.is_part_of(earlier) and not earlier.is_part_of(next)
-  (has_cue(next, complaint_phrases) or denies_reading(next) or is_correction(next))
-    and not is_shortening
+  is_objection(next) and not is_shortening
+}
+
+// Whether the line has the words of an objection, other than a plain no.
+pub fn is_objection(phrase: Phrase) -> Bool {
+  has_cue(phrase, complaint_phrases) or denies_reading(phrase) or is_correction(phrase)
 }
 
 // "Not that dog" and "I didn't mean that dog" do. Most negatives are just talk, as in "I can't

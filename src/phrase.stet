@@ -99,6 +99,14 @@ pub fn Phrase.as_statement(self) -> Phrase {
   if written.keys == @keys { written } else { self }
 }
 
+// Just the words, as in "Sardines" for "Sardines!", unless they wouldn't read back the same.
+pub fn Phrase.unpunctuated(self) -> Phrase {
+  claim result.keys == @keys
+
+  written = Phrase(@words().join(" "))
+  if written.keys == @keys { written } else { self }
+}
+
 // Each word just once, as in "More slack" for "More slack, more slack!".
 pub fn Phrase.without_repeats(self) -> Phrase {
   claim result.has_same_words(self)
