@@ -106,6 +106,10 @@ pub fn Game.play(edit self, line: Str) {
     @take_action(action, meaning, outcomes)
   } else if phrase.size() == 0 {
     @script.note("There are no words in that. An empty line says nothing, and moves on.")
+  } else if @intended(phrase) is [word] {
+    _ = @script.say(:player, word)
+    @script.note(guide.slip(phrase, word))
+    @hear(word)
   } else if @script.say(:player, phrase) {
     @hear(phrase)
   } else {
@@ -147,6 +151,11 @@ fn Game.focus(self) -> Focus {
     :camp => :camp
     :request(_, _) | :summit => :anything
   }
+}
+
+// Nothing is a slip while she waits for an action.
+fn Game.intended(self, typed: Phrase) -> List<Phrase> {
+  if @scene().task is :request(_, _) { [] } else { @listener.intended(typed) }
 }
 
 fn Game.open_scene(edit self) {

@@ -693,3 +693,99 @@ test "'you've' and 'yourself' make a question, and not a memory" {
     .contains("Ines: At home we read in flashes by the lighthouse across the bay.")
   expect not game.after(["ok", "/words"]).contains("highest")
 }
+
+// At the first camp, with "cello" and "slack" agreed.
+fn with_two_words() -> Game {
+  var game = asked_about_home()
+  _ = game.after(["My daughter is learning the cello", "cello", "yes", "slack", "yes"])
+  game
+}
+
+test "she takes a slip for the agreed word, and neither keeps it nor says it back" {
+  var game = with_two_words()
+  line = each("slakc", "slak", "slaack", "slsck", "SLAKC!")
+  list = game.after(["", "/words"])
+  expect game.after([line]).starts_with(
+    "You: slack (You typed “{line}”, and she hears “slack”.) Ines: Slack. All yours. The rope runs free"
+  )
+  expect list.contains("= Slack") and game.after(["", "/words"]) == list
+}
+
+test "a slip costs nothing on the Ridge" {
+  var game = with_two_words()
+  game.skip(21)
+  expect game.after(["slakc"]).contains("Ines: Slack. She gives you exactly one stride of rope.")
+}
+
+test "both printings go by the agreed word, even in the last minute" {
+  var game = with_two_words()
+  game.skip(26)
+  var careful = copy game
+  ending = game.after(["celo", ""])
+  expect ending == careful.after(["cello", ""])
+  expect ending.contains("AS SPOKEN == You: cello Ines: Slack. ==")
+  expect ending.contains("AS MEANT == You: My daughter is learning the cello.")
+
+  game = with_two_words()
+  game.skip(26)
+  expect game.after(["yeti", "yeti"]).contains("One minute left.")
+  expect game.after(["celo"]).contains("You: My daughter is learning the cello.") and game.is_over
+}
+
+test "a slip for the wrong word misses, as that word does" {
+  var game = with_two_words()
+  expect game.after(["", "celo"])
+    .contains("(Between you, that's “My daughter is learning the cello.”) (You still need this.")
+  expect game.misses == 1
+}
+
+test "a word that the slip itself lets stand counts as agreed" {
+  var game = with_two_words()
+  expect game.after([ask_father, "Your father?", "opear"])
+    .ends_with("Ines: Opera. I remember. (Between you, that's “{opera}”)")
+  expect game.after(["ok", "/words"]).ends_with("{opera} (hers) = Opera")
+}
+
+test "two steps, two words or a word that isn't agreed by itself make no slip" {
+  var game = with_two_words()
+  expect game.after(["", "slkac"]).contains("Ines: Slkac? You want more slack?")
+  expect game.after(["some slakc"]).contains("Ines: Some slakc? You want more slack?")
+
+  game = asked_about_home()
+  expect game.after(["My daughter is learning the cello", "cello", "yes", "", "slakc"])
+    == "You: slakc Ines: Slakc? You want more slack? (Yes or no?)"
+}
+
+test "a call is no slip, and a short word has none" {
+  var game = Game()
+  _ = game.after(["Give me some slack", "2", "hold", "yes", "6", "My dog sleeps in the bath"])
+  expect game.after(["cold"]).contains("Ines: Cold? Are you getting cold?")
+  expect game.after(["no", "dog", "yes", "dgo"]).contains("Ines: I don't follow.")
+  expect game.after(["hlod"]).contains("Ines: Hold. Got you.")
+}
+
+test "nothing is a slip while she waits for a number, and nor is a command" {
+  var game = with_two_words()
+  expect game.after(["/slakc"]) == "(The commands are /words, /help and /quit.)"
+  expect game.after(["", "", "slakc"]).starts_with("You: slakc (Talk won't help")
+}
+
+test "a slip drops her open question" {
+  var game = with_two_words()
+  expect game.after(["daughter", "celo", "yes"]).contains("She nods")
+}
+
+test "a slip can leave a camp, or object, if its word would" {
+  var game = with_two_words()
+  expect game.after(["onward", "yes"]).contains("THE GLACIER")
+  _ = game.after(["cancel", "yes"])
+  while game.scene().task is not :camp { game.play("") }
+  expect game.after(["My son keeps bees", "cancle"]).contains("She lets “My son keeps bees” go.")
+  expect game.after(["onwrad"]).contains("THE ICEFALL")
+}
+
+test "she asks about a slip whose word fits two things" {
+  var game = with_aunt()
+  expect game.after([ask_father, "opear"]).contains("“opera” could be 2 things")
+  expect not game.after(["yes", "/words"]).contains("Opear")
+}

@@ -34,6 +34,10 @@ pub fn out_of_breath(phrase: Phrase, stage: Stage) -> Text {
   "That's {phrase.size()} words, and you have breath for {stage.allowance}. Nothing comes out."
 }
 
+pub fn slip(typed: Phrase, word: Phrase) -> Text {
+  "You typed {quoted(typed.text)}, and she hears {quoted(word.text)}."
+}
+
 pub fn action_menu() -> List<Text> {
   labels = Action.all.map(action => "{Int(action) + 1} {action.label}".pad_end(20))
   labels.chunks(3).map(row => "        {row.join("").trim_end()}")

@@ -8,6 +8,7 @@ import ./notebook { Entry, Notebook }
 import ./phrase { Phrase, min_sentence_words }
 import ./request { Action, serves }
 import ./script { Stage }
+import ./slips
 import ./stories { Reply, is_her_sentence, is_hers, is_question, is_rightly_credited }
 
 // What the moment is about.
@@ -69,6 +70,12 @@ pub spec fn Listener.may_keep_memory(self) -> Bool {
 }
 
 pub fn Listener.new() -> Listener { Listener { notebook: Notebook() } }
+
+// If the line is a slip, the agreed words that it may be for. Call this before `settle`, since the
+// player says such a word in place of the line.
+pub fn Listener.intended(self, typed: Phrase) -> List<Phrase> {
+  slips.intended(typed, @notebook.entries, @provisional).map(entry => entry.phrase)
+}
 
 // Call this with each thing that the player says, before `hear`, and with none when they act or
 // keep silent. Returns her latest reading if the player objects to it.
