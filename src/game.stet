@@ -106,14 +106,17 @@ pub fn Game.play(edit self, line: Str) {
     @take_action(action, meaning, outcomes)
   } else if phrase.size() == 0 {
     @script.note("There are no words in that. An empty line says nothing, and moves on.")
-  } else if @intended(phrase) is [word] {
-    _ = @script.say(:player, word)
-    @script.note(guide.slip(phrase, word))
-    @hear(word)
-  } else if @script.say(:player, phrase) {
-    @hear(phrase)
   } else {
-    @script.note(guide.out_of_breath(phrase, @script.stage))
+    words = @intended(phrase)
+    if words.first() is some(word) {
+      _ = @script.say(:player, word)
+      @script.note(guide.slip(phrase, word, words[1..]))
+      @hear(word, words[1..])
+    } else if @script.say(:player, phrase) {
+      @hear(phrase, [])
+    } else {
+      @script.note(guide.out_of_breath(phrase, @script.stage))
+    }
   }
 }
 
@@ -155,7 +158,7 @@ fn Game.focus(self) -> Focus {
 
 // Nothing is a slip while she waits for an action.
 fn Game.intended(self, typed: Phrase) -> List<Phrase> {
-  if @scene().task is :request(_, _) { [] } else { @listener.intended(typed) }
+  if @scene().task is :request(_, _) { [] } else { @listener.intended(typed, @focus()) }
 }
 
 fn Game.open_scene(edit self) {
@@ -214,7 +217,8 @@ fn Game.keep_silent(edit self) {
   }
 }
 
-fn Game.hear(edit self, phrase: Phrase) {
+// After a slip, `rivals` are the other agreed words that it may have been for.
+fn Game.hear(edit self, phrase: Phrase, rivals: [Phrase]) {
   proved require @is_speech(phrase)
   claim if not old @is_over { @has_printed_twice_if_over() }
   claim @has_learned_fairly(old self, phrase)
@@ -241,7 +245,8 @@ fn Game.hear(edit self, phrase: Phrase) {
 
   if @listener.reply(phrase, @script.stage, @focus()) is some(reply) { return @give_reply(reply) }
 
-  match @listener.hear(phrase, @script.stage, @focus()) {
+  denied = if @listener.answer(phrase) == :no { @listener.question?.guess.phrase } else { none }
+  match @listener.hear_among(phrase, rivals, @script.stage, @focus()) {
     :acts(entry, footing) => {
       if @scene().task is :summit {
         @answer_on_summit(entry, footing)
@@ -250,6 +255,7 @@ fn Game.hear(edit self, phrase: Phrase) {
       }
     }
     :asks(question) => {
+      if denied is some(word) and word != question.guess.phrase { @try_word(question.guess.phrase) }
       spoken = voice.speak(edit @script, voice.question(@listener.notebook, question.guess))
       @record(:partner, spoken, :asked(question.guess))
       if @script.stage is :ridge | :last_step and not @has_checked {
@@ -266,6 +272,14 @@ fn Game.hear(edit self, phrase: Phrase) {
       @miss()
     }
   }
+}
+
+// The player says the next word that a slip may have been for, so that a yes is about what was
+// said.
+fn Game.try_word(edit self, word: Phrase) {
+  _ = @script.say(:player, word)
+  @record(:player, word, :unshared)
+  @script.note("You try {guide.quoted(word.text)} instead.")
 }
 
 // Her reply to a question about her life. The scene stays as it is.

@@ -789,3 +789,58 @@ test "she asks about a slip whose word fits two things" {
   expect game.after([ask_father, "opear"]).contains("“opera” could be 2 things")
   expect not game.after(["yes", "/words"]).contains("Opear")
 }
+
+// At the first camp, with "fold" agreed for slack and "bolt" for a tight rope.
+fn with_close_words() -> Game {
+  var game = Game()
+  _ = game.after(["fold", "yes", "2", "bolt", "yes", "6", ""])
+  game
+}
+
+test "she asks about a slip that's near the words for two things, and keeps nothing" {
+  var game = with_close_words()
+  list = game.after(["/words"])
+  expect game.after(["bold"])
+    == """
+      You: fold (You typed “bold”, and she hears “fold”. It's as near to “bolt”.)
+      Ines: Fold? You want more slack? (Yes or no?)
+      """.replace("\n", " ")
+  expect game.after(["no"])
+    == "You: no You: bolt (You try “bolt” instead.) Ines: Bolt? You want it tighter? (Yes or no?)"
+
+  (answer, reply) = each(("yes", "Ines: Bolt. Got you."), ("no", "Ines: I don't follow."))
+  expect game.after([answer]).contains(reply) and game.after(["", "/words"]) == list
+}
+
+test "she asks about what I need first, and on the Ridge that costs what any check does" {
+  var game = with_close_words()
+  (stage, sense) =
+    each((Stage.ridge, "Give me some slack."), (Stage.last_step, "Take in the rope!"))
+  game.jump_to(stage)
+  scene = game.position
+  expect game.after(["bold"]).contains("She's asking if you mean “{sense}")
+  expect game.position == scene and game.misses == 0 and game.summit_minutes == 7
+  _ = game.after(["yes"])
+  expect game.position == scene + 1 and game.summit_minutes == 7
+}
+
+test "the summit spells out the word that I confirm, of two that a slip was near" {
+  var game = with_close_words()
+  game.keep_silent_until(:summit)
+  ending = game.after(["bold", "no", "yes", ""])
+  expect ending.contains("AS SPOKEN == You: fold Ines: Fold? You: no You: bolt Ines:")
+  expect ending.contains("AS MEANT == You: Fold. [Only you know what this meant.]")
+  expect ending.contains("You: No, not that. You: As you said at Base Camp: “Take in the rope!")
+  expect not ending.lower_ascii().contains("bold")
+}
+
+test "two words for the same thing need no check, unless one of them fits something else" {
+  var game = Game()
+  _ = game.after(["fold", "yes", "", "", ""])
+  is_shared = each(false, true)
+  _ = game.after([if is_shared { "My son can bolt a door" } else { "" }, "", "bolt", "yes"])
+  game.keep_silent_until(:ridge)
+  printed = game.after(["bold"])
+  expect printed.contains("Yes or no?") == is_shared
+  expect printed.contains("one stride of rope") != is_shared
+}

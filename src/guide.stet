@@ -34,8 +34,10 @@ pub fn out_of_breath(phrase: Phrase, stage: Stage) -> Text {
   "That's {phrase.size()} words, and you have breath for {stage.allowance}. Nothing comes out."
 }
 
-pub fn slip(typed: Phrase, word: Phrase) -> Text {
-  "You typed {quoted(typed.text)}, and she hears {quoted(word.text)}."
+pub fn slip(typed: Phrase, word: Phrase, rivals: [Phrase]) -> Text {
+  others = Set.of(rivals.filter(rival => rival.keys != word.keys).map(rival => quoted(rival.text)))
+  doubt = if others.is_empty() { "" } else { " It's as near to {others.keys().join(" and ")}." }
+  "You typed {quoted(typed.text)}, and she hears {quoted(word.text)}.{doubt}"
 }
 
 pub fn action_menu() -> List<Text> {

@@ -19,8 +19,11 @@ pub type Focus =
   | anything
   | last_word  // The player won't get another line in which to object.
 
-// She's asking whether the phrase meant `guess`. After a no, she tries the others in turn.
-pub data Question { guess: Entry, others: List<Meaning> }
+pub data Reading { phrase: Phrase, meaning: Meaning }
+
+// She's asking whether the player meant `guess`. After a no, she tries the others in turn. They're
+// all of the same phrase, unless it was a slip that's near several words.
+pub data Question { guess: Entry, others: List<Reading> }
 
 pub type Footing =
   | known        // It was already in the notebook.
@@ -48,7 +51,7 @@ pub type Listener {
   claim if @question is some(asked) {
     is_rightly_credited(asked.guess)
       and not is_untold(@notebook, asked.guess.meaning)
-      and every meaning in asked.others { not is_untold(@notebook, meaning) }
+      and every other in asked.others { not is_untold(@notebook, other.meaning) }
   }
 
 pub spec fn is_untold(notebook: Notebook, meaning: Meaning) -> Bool {
@@ -66,15 +69,17 @@ pub spec fn Listener.may_keep_memory(self) -> Bool {
       and is_new_memory(@notebook, entry.meaning))
     or (@question is some(asked)
       and (is_new_memory(@notebook, asked.guess.meaning)
-        or any meaning in asked.others { is_new_memory(@notebook, meaning) }))
+        or any other in asked.others { is_new_memory(@notebook, other.meaning) }))
 }
 
 pub fn Listener.new() -> Listener { Listener { notebook: Notebook() } }
 
-// If the line is a slip, the agreed words that it may be for. Call this before `settle`, since the
-// player says such a word in place of the line.
-pub fn Listener.intended(self, typed: Phrase) -> List<Phrase> {
-  slips.intended(typed, @notebook.entries, @provisional).map(entry => entry.phrase)
+// If the line is a slip, the agreed words that it may be for, likeliest first. Call this before
+// `settle`, since the player says the first in place of the line.
+pub fn Listener.intended(self, typed: Phrase, focus: Focus) -> List<Phrase> {
+  slips.intended(typed, @notebook.entries, @provisional)
+    .sorted_by(entry => not focus.wants(entry.meaning))
+    .map(entry => entry.phrase)
 }
 
 // Call this with each thing that the player says, before `hear`, and with none when they act or
@@ -217,7 +222,7 @@ pub fn Listener.hear(edit self, phrase: Phrase, stage: Stage, focus: Focus) -> R
 
   answer = @answer(phrase)
   if @question.take() is some(asked) and answer is not none {
-    if answer == :no { return @ask(asked.guess.phrase, asked.others, stage) }
+    if answer == :no { return @ask_in_turn(asked.others, stage) }
     footing: Footing = if @knows(asked.guess) { :known } else { :agreed }
     @notebook.add(asked.guess)
     return :acts(asked.guess, footing)
@@ -245,6 +250,25 @@ pub fn Listener.hear(edit self, phrase: Phrase, stage: Stage, focus: Focus) -> R
   if is_final { return @ask(phrase, [meaning], stage) }
   @provisional = entry
   :acts(entry, :provisional)
+}
+
+// Like `hear`, where the player's line was a slip that may have been for one of `rivals` instead.
+// If the words stand for different things, she asks.
+pub fn Listener.hear_among(
+  edit self,
+  phrase: Phrase,
+  rivals: [Phrase],
+  stage: Stage,
+  focus: Focus,
+) -> Response {
+  proved require @provisional is none and @unkept is none
+
+  if rivals.any(rival => rival.keys != phrase.keys) {
+    readings = readings_of(@notebook, [phrase] + rivals, focus)
+    if readings.size > 1 { return @ask_in_turn(readings, stage) }
+  }
+
+  @hear(phrase, stage, focus)
 }
 
 // How the phrase answers her open question, if it does.
@@ -313,10 +337,16 @@ fn Listener.knows(self, entry: Entry) -> Bool { @notebook.knows(entry.phrase, en
 fn Listener.ask(edit self, phrase: Phrase, meanings: [Meaning], stage: Stage) -> Response {
   proved require every meaning in meanings { not is_untold(@notebook, meaning) }
 
-  first = meanings.first() else return :puzzled
+  @ask_in_turn(meanings.map(meaning => Reading { phrase, meaning }), stage)
+}
+
+fn Listener.ask_in_turn(edit self, readings: [Reading], stage: Stage) -> Response {
+  proved require every reading in readings { not is_untold(@notebook, reading.meaning) }
+
+  first = readings.first() else return :puzzled
   question = Question {
-    guess: @notebook.draft(phrase, first, :player, stage),
-    others: copy meanings[1..],
+    guess: @notebook.draft(first.phrase, first.meaning, :player, stage),
+    others: copy readings[1..],
   }
 
   @question = question
@@ -387,6 +417,26 @@ fn guesses(notebook: Notebook, phrase: Phrase, stage: Stage, focus: Focus) -> Li
 
   prove every meaning in hunches { meaning is :call(_) or can_be_new(meaning, phrase, focus) }
   Set.of(likely + askable(hunches, stage)).keys()
+}
+
+// Each established thing that any of the words could stand for, likeliest first. It goes with a
+// word that's agreed for it, if there is one.
+fn readings_of(notebook: Notebook, words: [Phrase], focus: Focus) -> List<Reading> {
+  all = words
+    .flat_map(phrase => notebook.readings(phrase).map(meaning => Reading { phrase, meaning }))
+    .sorted_by(
+      reading => (
+        not notebook.knows(reading.phrase, reading.meaning),
+        not focus.wants(reading.meaning),
+      )
+    )
+
+  var seen = Set<Meaning>(), readings = List<Reading>()
+  for reading in all {
+    if seen.add(reading.meaning) { readings.push(reading) }
+  }
+
+  readings
 }
 
 fn askable(meanings: [Meaning], stage: Stage) -> List<Meaning> {
