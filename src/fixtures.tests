@@ -18,3 +18,19 @@ pub fn three_sentences() -> Notebook {
   agree(edit notebook, cello.plain(), cello)
   notebook
 }
+
+// Every line that's a step from the word, if the step uses one of these letters.
+pub fn steps_from(word: Str, letters: Str) -> List<Text> {
+  var found = List<Text>()
+  for at in 0..=word.size {
+    head = word[..at]
+    tail = word[at..]
+    for letter in letters.chars { found.push("{head}{letter}{tail}") }
+    if tail.size < 1 { continue }
+    found.push("{head}{tail[1..]}")
+    for letter in letters.chars { found.push("{head}{letter}{tail[1..]}") }
+    if tail.size > 1 { found.push("{head}{tail[1..2]}{tail[..1]}{tail[2..]}") }
+  }
+
+  found.filter(other => other != word)
+}

@@ -1,6 +1,8 @@
-// Generated climbs, with a referee who holds each turn to rules 2 to 8 of NOTES.md. It goes by what
-// was typed and printed, and matches words by itself, so it also covers what the proofs take as
-// given: what's a yes, an objection or a part of a phrase.
+// Generated climbs, with a referee who holds each turn to rules 2 to 10 of NOTES.md. It goes by
+// what was typed and printed, and matches words by itself, so it also covers what the proofs take
+// as given: what's a yes, an objection or a part of a phrase.
+import random
+import ./fixtures { steps_from }
 import ./meaning { Call }
 import ./notebook { Entry }
 
@@ -105,7 +107,7 @@ fn words_in_order(text: Str) -> List<Text> {
     spaced.push_char(if c is 'a'..='z' | '0'..='9' { c } else { ' ' })
   }
 
-  spaced.words().map(word => copy if word.size > 3 { word.trim_suffix("s") } else { word })
+  spaced.words().map(word => copy if word.size > 2 { word.trim_suffix("s") } else { word })
 }
 
 fn words_of(text: Str) -> Set<Text> { Set.of(words_in_order(text)) }
@@ -175,6 +177,14 @@ fn is_question(line: Str) -> Bool {
       and words_of(line).has_any(words_of("you your you've you're you'd you'll yourself")))
 }
 
+fn Game.exchange(edit self, line: Str) -> Exchange {
+  task = @scene().task
+  before = @listener.notebook.entries
+  @play(line)
+  after = @listener.notebook.entries
+  Exchange { line, task, before, after, lines: @take_lines() }
+}
+
 // The moves are dealt out over the whole route, with a silence after each hand.
 fn climb(moves: [Move], opening: List<Text> = []) -> List<Exchange> {
   var game = Game(), exchanges = List<Exchange>(), next = 0, her_latest = ""
@@ -185,11 +195,9 @@ fn climb(moves: [Move], opening: List<Text> = []) -> List<Exchange> {
     line = if is_silent { "" } else { game.line_for(moves[next % moves.size], her_latest) }
     if not is_silent { next += 1 }
 
-    task = game.scene().task
-    before = game.listener.notebook.entries
-    game.play(line)
-    after = game.listener.notebook.entries
-    exchange = Exchange { line, task, before, after, lines: game.take_lines() }
+    // A slip is judged as the word that was said. The last test checks that they come to the same.
+    var exchange = game.exchange(line)
+    if exchange.note_with("You typed") is not none { exchange.line = exchange.said_by(:player)[0] }
     if exchange.said_by(:partner).last() is some(text) { her_latest = text }
     exchanges.push(exchange)
   }
@@ -231,7 +239,7 @@ test "a phrase is learned only from an exchange that the player saw and went alo
         expect exchange.task is :need(call, _) and entry.meaning == :call(call)
         expect needs_no_check(exchange.after.filter(other => other != entry), exchange.line)
       } else {
-        expect words == asked_about and typed.has_any(Set.of(["yes", "right"]))
+        expect words == asked_about and typed.has_any(words_of("yes right"))
       }
     }
 
@@ -505,5 +513,77 @@ test "she answers a question with the story, its word or other words that fit on
     } else {
       expect said.lower_ascii().contains("told you")
     }
+  }
+}
+
+// The agreed words that a line of one word is a slip for, by the ticket's words.
+fn slipped_from(entries: [Entry], line: Str) -> List<Text> {
+  [typed] = words_in_order(line) else return []
+  if typed == "not"
+      or answer_in(Phrase(line)) is not none
+      or not meaning.calls_in(Phrase(line)).is_empty()
+      or not meanings_fitting(entries, line).is_empty() {
+    return []
+  }
+
+  entries.map(entry => words_in_order(entry.phrase.text)[0]).filter(word => {
+    word.size >= 4 and steps_from(word, typed).has(typed) and is_as_agreed(entries, word)
+  })
+}
+
+// Tries the line on a copy of the game, and the word that she hears on another.
+fn Game.judge_fumble(self, line: Str, agreed: [Entry]) {
+  words = if @scene().task is :request(_, _) { List<Text>() } else { slipped_from(agreed, line) }
+  var fumbling = copy self, careful = copy self
+  fumbled = fumbling.exchange(line)
+  expect (fumbled.note_with("You typed “{line}”") is none) == words.is_empty()
+  if words.is_empty() {
+    expect fumbled.said_by(:player).all(said => said == line)
+    return
+  }
+
+  [said] = fumbled.said_by(:player) else panic("one word is said")
+  expect words.has(words_in_order(said).join(" "))
+  if Set.of(words).size > 1
+      and Set.of(words.flat_map(word => meanings_fitting(agreed, word))).size > 1 {
+    expect fumbled.note_with("Yes or no?") is not none and fumbling.position == @position
+  } else {
+    expect fumbled.lines[..1] + fumbled.lines[2..] == careful.exchange(said).lines
+    expect fumbling == careful
+  }
+
+  for answers in ["yes", "no yes", "no no yes"] {
+    var game = copy fumbling, hers = fumbled.said_by(:partner)
+    for answer in answers.words() {
+      if game.listener.question is not none { hers += game.exchange(answer).said_by(:partner) }
+    }
+
+    // Her own sentences may happen to have the word in them.
+    expect not hers.any(
+      text => words_of(text.split_in(sentence_ends).first() else "") == words_of(line)
+    )
+    expect not is_as_agreed(game.listener.notebook.entries, line)
+  }
+}
+
+const sentence_ends = ascii_set(".?!")
+
+test "at any point of a climb, a slip does what its word does, and any other line is said as typed" (
+  moves: List<Move>,
+  seed: u32,
+) {
+  // "Bold" is a step from both of these.
+  opening: List<Text> = ["fold", "yes", "2", "bolt", "yes"]
+  var game = Game(), rng = random.new(seed)
+  for line in opening { _ = game.exchange(line) }
+  for exchange in climb(moves, opening) {
+    var agreed = copy game.listener.notebook.entries
+    if game.listener.provisional is some(entry) { agreed.push(entry) }
+
+    word = words_in_order(agreed[rng.below(agreed.size)].phrase.text)[0]
+    fumbles = steps_from(word, "bt")
+    game.judge_fumble(fumbles[rng.below(fumbles.size)], agreed)
+    game.judge_fumble("bold", agreed)
+    _ = game.exchange(exchange.line)
   }
 }

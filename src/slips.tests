@@ -1,4 +1,4 @@
-import ./fixtures { agree, slack }
+import ./fixtures { agree, slack, steps_from }
 import ./notebook { Notebook }
 
 // The words that the line is a slip for. It makes no difference if the last has yet to stand.
@@ -52,32 +52,14 @@ test "a slip can be near several words" {
   expect words_for("bold", ["hold", "slack", "cold"]) == ["hold", "cold"]
 }
 
-const alphabet: List<Text> = ["a", "b", "c"]
-
-// Takes every step that the ticket names, in every place.
-fn neighbours(word: Str) -> List<Text> {
-  var found = List<Text>()
-  for at in 0..=word.size {
-    head = word[..at]
-    tail = word[at..]
-    for letter in alphabet { found.push("{head}{letter}{tail}") }
-    if tail.size < 1 { continue }
-    found.push("{head}{tail[1..]}")
-    for letter in alphabet { found.push("{head}{letter}{tail[1..]}") }
-    if tail.size > 1 { found.push("{head}{tail[1..2]}{tail[..1]}{tail[2..]}") }
-  }
-
-  found.filter(other => other != word)
-}
-
 test "of all short words, those one step apart are just those that a step makes of each other" {
   var words: List<Text> = [""]
   for _ in 0..5 {
-    words = [""] + words.flat_map(word => alphabet.map(letter => word + letter))
+    words = [""] + words.flat_map(word => ["a", "b", "c"].map(letter => word + letter))
   }
 
   for a in words {
-    near = Set.of(neighbours(a))
+    near = Set.of(steps_from(a, "abc"))
     for b in words {
       expect is_one_step(a.char_list(), b.char_list()) == near.has(b)
     }
