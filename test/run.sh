@@ -32,3 +32,18 @@ sed -n '/AS MEANT/,$p' out | grep -q 'You:  My cat a1 b1\.'
 } | "$PROGRAM" > out
 test "$(grep -c 'Ines: Opera\.$' out)" = 1001  # For 999 questions, on the summit, and as spoken.
 sed -n '/AS MEANT/,$p' out | grep -q 'You:  As you said at Base Camp: “My father sings opera'
+
+# Among a thousand agreed words, she finds the one for each slip, and one still works on the summit.
+{
+  yes '' | head -n 5
+  for n in $(seq 1000 1999); do printf 'my cat a%s b%s\na%s\nyes\na%sx\n' "$n" "$n" "$n" "$n"; done
+  yes '' | head -n 26
+  echo 1a000
+} | "$PROGRAM" > out
+test "$(grep -c 'You typed “a\(....\)x”, and she hears “a\1”\.)' out)" = 1000
+sed -n '/AS MEANT/,$p' out | grep -q 'You:  My cat a1000 b1000\.'
+
+# A word of a million letters can slip too.
+long=$(yes ab | head -n 500000 | tr -d '\n')
+printf '%s\nyes\n2\n%sx\n' "$long" "$long" | "$PROGRAM" > out
+grep -q 'Between you, that.s “Give me some slack' out
