@@ -1,6 +1,6 @@
 // The climb as it's played: takes the player's lines, and adds what follows to the script.
 import ./guide
-import ./listener { Focus, Footing, Listener, is_untold }
+import ./listener { Focus, Footing, Listener, could_mean_two, is_untold }
 import ./meaning { Meaning, answer_in, objects_to }
 import ./notebook { Entry }
 import ./phrase { Phrase, closed_word }
@@ -68,8 +68,17 @@ pub fn Game.prompt(self) -> Text {
 pub fn Game.play(edit self, line: Str) {
   require not @is_over
 
+  // The rules go by what I say aloud, which for a slip is an agreed word.
+  spec intended = (old self).intended(Phrase(line))
+  spec said = intended.first() else Phrase(line)
+
+  // I'm told what she heard in place of a slip.
+  claim if not intended.is_empty() {
+    @has_noted(old self, guide.slip(Phrase(line), said, intended[1..]))
+  }
+
   // A fragment gains a meaning only through an exchange that we both understood.
-  claim @has_learned_fairly(old self, Phrase(line))
+  claim @has_learned_fairly(old self, said)
 
   // While I need something, no reading is left to stand. It gets me that, or she asks, or it's
   // lost.
@@ -82,21 +91,25 @@ pub fn Game.play(edit self, line: Str) {
   claim @has_shown_miss(old self)
 
   // If what I say could stand for two established things, she asks before she acts.
-  claim if (old self).is_heard(Phrase(line)) { @has_asked_if_ambiguous(old self, Phrase(line)) }
+  claim if (old self).is_heard(said) { @has_asked_if_ambiguous(old self, said) }
+  claim if intended.size > 1 and (old self).is_heard(said) {
+    @has_asked_if_in_doubt(old self, said, intended[1..])
+  }
 
   // Agreed shorthand that fits only one thing gets me what I need.
-  claim if (old self).is_heard(Phrase(line)) { @has_met_clear_need(old self, Phrase(line)) }
+  claim if (old self).is_heard(said) and intended.size <= 1 { @has_met_clear_need(old self, said) }
 
   // A question that I ask at a camp never becomes a new memory.
-  claim @has_kept_question_out(old self, Phrase(line))
+  claim @has_kept_question_out(old self, said)
 
   // We never leave a camp on a guess.
-  claim @has_left_camp_only_if_told(old self, Phrase(line))
+  claim @has_left_camp_only_if_told(old self, said)
 
   // However the stay on the summit ends, the conversation is printed twice.
   claim @has_printed_twice_if_over()
 
   phrase = Phrase(line)
+  words = @intended(phrase)
   if phrase.text.is_empty() {
     @keep_silent()
   } else if phrase.text.strip_prefix("/") is some(command) {
@@ -106,17 +119,14 @@ pub fn Game.play(edit self, line: Str) {
     @take_action(action, meaning, outcomes)
   } else if phrase.size() == 0 {
     @script.note("There are no words in that. An empty line says nothing, and moves on.")
+  } else if words.first() is some(word) {
+    _ = @script.say(:player, word)
+    @script.note(guide.slip(phrase, word, words[1..]))
+    @hear(word, words[1..])
+  } else if @script.say(:player, phrase) {
+    @hear(phrase, [])
   } else {
-    words = @intended(phrase)
-    if words.first() is some(word) {
-      _ = @script.say(:player, word)
-      @script.note(guide.slip(phrase, word, words[1..]))
-      @hear(word, words[1..])
-    } else if @script.say(:player, phrase) {
-      @hear(phrase, [])
-    } else {
-      @script.note(guide.out_of_breath(phrase, @script.stage))
-    }
+    @script.note(guide.out_of_breath(phrase, @script.stage))
   }
 }
 
@@ -156,9 +166,20 @@ fn Game.focus(self) -> Focus {
   }
 }
 
-// Nothing is a slip while she waits for an action.
+// A command is no slip, and nor is anything while she waits for an action.
 fn Game.intended(self, typed: Phrase) -> List<Phrase> {
-  if @scene().task is :request(_, _) { [] } else { @listener.intended(typed, @focus()) }
+  claim result.is_empty() or @is_speech(typed)
+  claim every word in result { @is_speech(word) }
+
+  // Shorthand, or a part of it, is always said as it was typed.
+  claim if any entry in @listener.notebook.entries { typed.is_part_of(entry.phrase) } {
+    result.is_empty()
+  }
+
+  if typed.text.starts_with("/") or @scene().task is :request(_, _) { return [] }
+  words = @listener.intended(typed, @focus())
+  if words.any(word => word.text.starts_with("/")) { panic("no agreed word is a command") }
+  words
 }
 
 fn Game.open_scene(edit self) {
@@ -227,7 +248,10 @@ fn Game.hear(edit self, phrase: Phrase, rivals: [Phrase]) {
   claim @has_kept_question_out(old self, phrase)
   claim if (old self).scene().task is :need(_, _) { @listener.provisional is none }
   claim if (old self).is_heard(phrase) { @has_asked_if_ambiguous(old self, phrase) }
-  claim if (old self).is_heard(phrase) { @has_met_clear_need(old self, phrase) }
+  claim if (old self).is_heard(phrase) { @has_asked_if_in_doubt(old self, phrase, rivals) }
+  claim if (old self).is_heard(phrase) and rivals.is_empty() {
+    @has_met_clear_need(old self, phrase)
+  }
 
   dropped = @settle(phrase)
   @record(:player, phrase, :unshared)
@@ -246,7 +270,9 @@ fn Game.hear(edit self, phrase: Phrase, rivals: [Phrase]) {
   if @listener.reply(phrase, @script.stage, @focus()) is some(reply) { return @give_reply(reply) }
 
   denied = if @listener.answer(phrase) == :no { @listener.question?.guess.phrase } else { none }
-  match @listener.hear_among(phrase, rivals, @script.stage, @focus()) {
+  response = @listener.doubt(phrase, rivals, @script.stage, @focus())
+    else @listener.hear(phrase, @script.stage, @focus())
+  match response {
     :acts(entry, footing) => {
       if @scene().task is :summit {
         @answer_on_summit(entry, footing)

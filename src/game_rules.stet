@@ -113,6 +113,14 @@ spec fn Game.has_asked_if_ambiguous(self, before: Game, line: Phrase) -> Bool {
   }
 }
 
+// The same goes for a slip that's near the words for two things.
+spec fn Game.has_asked_if_in_doubt(self, before: Game, word: Phrase, rivals: [Phrase]) -> Bool {
+  not could_mean_two(before.listener.notebook, word, rivals)
+    or (@position == before.position
+      and @mementos == before.mementos
+      and (@listener.question is not none or answer_in(word) is not none))
+}
+
 // The scene ends well. A reading that this line lets stand counts as one more thing that it may
 // fit.
 spec fn Game.has_met_clear_need(self, before: Game, line: Phrase) -> Bool {

@@ -77,6 +77,11 @@ pub fn Listener.new() -> Listener { Listener { notebook: Notebook() } }
 // If the line is a slip, the agreed words that it may be for, likeliest first. Call this before
 // `settle`, since the player says the first in place of the line.
 pub fn Listener.intended(self, typed: Phrase, focus: Focus) -> List<Phrase> {
+  claim result.size == slips.intended(typed, @notebook.entries, @provisional).size
+  claim every word in result {
+    any entry in slips.intended(typed, @notebook.entries, @provisional) { entry.phrase == word }
+  }
+
   slips.intended(typed, @notebook.entries, @provisional)
     .sorted_by(entry => not focus.wants(entry.meaning))
     .map(entry => entry.phrase)
@@ -252,23 +257,40 @@ pub fn Listener.hear(edit self, phrase: Phrase, stage: Stage, focus: Focus) -> R
   :acts(entry, :provisional)
 }
 
-// Like `hear`, where the player's line was a slip that may have been for one of `rivals` instead.
-// If the words stand for different things, she asks.
-pub fn Listener.hear_among(
+// Call this before `hear`, with any other words that a slip may have been for. If the words stand
+// for different things, she asks, and there's nothing more to hear.
+pub fn Listener.doubt(
   edit self,
   phrase: Phrase,
   rivals: [Phrase],
   stage: Stage,
   focus: Focus,
-) -> Response {
-  proved require @provisional is none and @unkept is none
-
-  if rivals.any(rival => rival.keys != phrase.keys) {
-    readings = readings_of(@notebook, [phrase] + rivals, focus)
-    if readings.size > 1 { return @ask_in_turn(readings, stage) }
+) -> Response? {
+  claim @notebook == old @notebook and @provisional == old @provisional and @unkept == old @unkept
+  claim if result is none { @question == old @question }
+  claim if result is some(response) {
+    response is :asks(question)
+      and @question == question
+      and not rivals.is_empty()
+      and (@provisional is not none or not @may_keep_memory())
   }
 
-  @hear(phrase, stage, focus)
+  claim if could_mean_two(@notebook, phrase, rivals) { result is not none }
+
+  if rivals.all(rival => rival.keys == phrase.keys) { return none }
+  readings = readings_of(@notebook, [phrase] + rivals, focus)
+  if readings.size > 1 { @ask_in_turn(readings, stage) } else { none }
+}
+
+// Whether the word fits one established thing, and a different word among its rivals fits another.
+pub spec fn could_mean_two(notebook: Notebook, word: Phrase, rivals: [Phrase]) -> Bool {
+  any rival in rivals {
+    rival.keys != word.keys and any a in notebook.entries {
+      any b in notebook.entries {
+        word.is_part_of(a.phrase) and rival.is_part_of(b.phrase) and a.meaning != b.meaning
+      }
+    }
+  }
 }
 
 // How the phrase answers her open question, if it does.
@@ -337,7 +359,7 @@ fn Listener.knows(self, entry: Entry) -> Bool { @notebook.knows(entry.phrase, en
 fn Listener.ask(edit self, phrase: Phrase, meanings: [Meaning], stage: Stage) -> Response {
   proved require every meaning in meanings { not is_untold(@notebook, meaning) }
 
-  @ask_in_turn(meanings.map(meaning => Reading { phrase, meaning }), stage)
+  @ask_in_turn(read_as(phrase, meanings), stage)
 }
 
 fn Listener.ask_in_turn(edit self, readings: [Reading], stage: Stage) -> Response {
@@ -422,21 +444,55 @@ fn guesses(notebook: Notebook, phrase: Phrase, stage: Stage, focus: Focus) -> Li
 // Each established thing that any of the words could stand for, likeliest first. It goes with a
 // word that's agreed for it, if there is one.
 fn readings_of(notebook: Notebook, words: [Phrase], focus: Focus) -> List<Reading> {
-  all = words
-    .flat_map(phrase => notebook.readings(phrase).map(meaning => Reading { phrase, meaning }))
-    .sorted_by(
-      reading => (
-        not notebook.knows(reading.phrase, reading.meaning),
-        not focus.wants(reading.meaning),
-      )
-    )
-
-  var seen = Set<Meaning>(), readings = List<Reading>()
-  for reading in all {
-    if seen.add(reading.meaning) { readings.push(reading) }
+  claim every reading in result { notebook.is_established(reading.meaning) }
+  claim every word in words {
+    every entry in notebook.entries {
+      if word.is_part_of(entry.phrase) {
+        any reading in result { reading.meaning == entry.meaning }
+      }
+    }
   }
 
-  readings
+  all = words.flat_map(word => read_as(word, notebook.readings(word)))
+  prove every word in words {
+    every entry in notebook.entries {
+      if word.is_part_of(entry.phrase) {
+        any reading in all { reading.meaning == entry.meaning }
+      }
+    }
+  }
+
+  first_for_each_meaning(all.sorted_by(reading => {
+    (not notebook.knows(reading.phrase, reading.meaning), not focus.wants(reading.meaning))
+  }))
+}
+
+fn read_as(phrase: Phrase, meanings: [Meaning]) -> List<Reading> {
+  claim every reading in result { reading.phrase == phrase and meanings.has(reading.meaning) }
+  claim every meaning in meanings {
+    any reading in result { reading.meaning == meaning }
+  }
+
+  meanings.map(meaning => Reading { phrase, meaning })
+}
+
+fn first_for_each_meaning(readings: [Reading]) -> List<Reading> {
+  claim every first in result { readings.has(first) }
+  claim every reading in readings {
+    any first in result { first.meaning == reading.meaning }
+  }
+
+  var seen = Set<Meaning>(), firsts = List<Reading>()
+  for at, reading in readings {
+    invariant every earlier in readings[..at] { seen.has(earlier.meaning) }
+    invariant every meaning in seen {
+      any first in firsts { first.meaning == meaning }
+    }
+
+    if seen.add(reading.meaning) { firsts.push(reading) }
+  }
+
+  firsts
 }
 
 fn askable(meanings: [Meaning], stage: Stage) -> List<Meaning> {

@@ -62,6 +62,10 @@ pub fn Notebook.meanings(self) -> List<Meaning> { meanings_of(@entries) }
 // Every established thing that the phrase could stand for.
 pub fn Notebook.readings(self, phrase: Phrase) -> List<Meaning> {
   claim if any entry in @entries { phrase.is_part_of(entry.phrase) } { result.size > 0 }
+  claim every entry in @entries {
+    if phrase.is_part_of(entry.phrase) { result.has(entry.meaning) }
+  }
+
   claim every meaning in result { @is_established(meaning) }
 
   meanings_of(@entries.filter(entry => phrase.is_part_of(entry.phrase)))

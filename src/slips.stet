@@ -9,6 +9,20 @@ const min_letters = 4
 // `pending` is the reading that's waiting to stand. It counts as agreed, since a slip is no
 // objection.
 pub fn intended(typed: Phrase, agreed: [Entry], pending: Entry?) -> List<Entry> {
+  spec can_slip = typed.size() == 1
+    and answer_in(typed) is none
+    and not is_objection(typed)
+    and calls_in(typed).is_empty()
+    and not (pending is some(entry) and typed.is_part_of(entry.phrase))
+    and every entry in agreed { not typed.is_part_of(entry.phrase) }
+
+  claim result.is_empty() or can_slip
+  claim every word in result {
+    word.phrase.size() == 1
+      and ((pending is some(entry) and word.phrase.has_same_words(entry.phrase))
+        or any entry in agreed { word.phrase.has_same_words(entry.phrase) })
+  }
+
   [key] = typed.keys else return []
   if (pending is some(entry) and typed.is_part_of(entry.phrase))
       or agreed.any(entry => typed.is_part_of(entry.phrase))
