@@ -483,8 +483,7 @@ fn first_for_each_meaning(readings: [Reading]) -> List<Reading> {
   }
 
   var seen = Set<Meaning>(), firsts = List<Reading>()
-  for at, reading in readings {
-    invariant every earlier in readings[..at] { seen.has(earlier.meaning) }
+  for reading in readings {
     invariant every meaning in seen {
       any first in firsts { first.meaning == meaning }
     }
