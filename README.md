@@ -31,6 +31,13 @@ summit conversation is printed twice:
   her mother, her sister, climbing, food, her plans and home. Ask again, and she gives you the story's
   word, which you can take to the summit. A question that's a yes or a no, is part of an agreed
   phrase, or names one of her 13 calls is heard as that.
+- She forgives a slip of the finger: type "celo", and you say the "cello" that you agreed, with a
+  note to tell you so. A slip is a line of one word that's one step from a word that you've agreed by
+  itself, or that this very line lets stand. A step is a letter added, left out or changed, or two
+  neighbouring letters swapped. The agreed word needs four letters or more, and case, apostrophes and
+  a final s don't count. A line is no slip if it's a yes, a no or an objection, names a call, or is
+  part of an agreed phrase, or while she waits for a number. She checks a slip only if it could stand
+  for two things.
 - An empty line says nothing and moves on. `/words` lists your shorthand, `/help` repeats the
   introduction, and `/quit` turns back. None of these takes any breath.
 - Misunderstandings cost minutes on the summit.
@@ -43,7 +50,8 @@ may pass for going on, and let her reading stand. A plain yes or no always works
 ## What's proved
 
 The numbers are those of the rules in NOTES.md. Each proof is about the calls that return, so that
-the game never crashes is only tested.
+the game never crashes is only tested. They go by what you say aloud, which for a slip is the agreed
+word.
 
 1. **The allowance.** The text of a line of speech, yours or hers, never has more words than the
    allowance where it's said, and any line that fits can be said. A word is whatever has a letter or
@@ -68,8 +76,8 @@ the game never crashes is only tested.
    whether to go on, or words that are agreed for that.
 4. **Keeping.** Nothing in the game removes anything from the notebook. She acts without asking on
    a phrase that's said as agreed and fits only one thing, and if that's what you need, the scene
-   ends well. The exceptions are a yes or a no to her open question, and talk while she waits for
-   you to act.
+   ends well. The exceptions are a yes or a no to her open question, talk while she waits for
+   you to act, and a slip that's near several agreed words.
 5. **Her shorthand.** A request is one of her whole sentences, or words from the notebook that fit
    nothing else. The shortenings that she picks a request from never have the key words of some
    other call, unless you've agreed on them. The words that she brings up at camp, and those that
@@ -94,18 +102,25 @@ the game never crashes is only tested.
    full, or words that fit nothing else, and any other shorthand in her reply is agreed and fits
    nothing else. Which story, telling or words she picks, and the warning that a fragment would fit
    two things, are only tested.
+9. **Slips.** What she hears in place of a slip is one word that's agreed, or was waiting to stand,
+   and you get a note. If that word fits one established thing, and another that was found near the
+   slip fits a second, she asks as in 3. Finding the words that are a step away, the wording of the
+   note, and that she neither keeps what you typed nor says it back are only tested.
+10. **Other lines.** A line is never taken for a slip if it has several words, reads as a yes, a no
+    or an objection, names a call, or is part of an agreed phrase. That nothing is a slip while she
+    waits for a number is only tested.
 
 All of these take as given which words count as the same, such as "Lemons" and "lemon". That's only
 tested, and so are making sense of a new sentence, the route and the time on the summit.
 
-The tests are examples, whole climbs of generated moves that are held to all eight rules, and a script
+The tests are examples, whole climbs of generated moves that are held to all ten rules, and a script
 that plays the built program.
 
 ## The code
 
 In src/, `phrase` splits a line into words, and `meaning` finds what a new sentence is about.
-`notebook` holds the shorthand, and `listener` decides when she acts, asks and learns. `voice` and
-`request` choose her words, `stories` has what she can tell of her life, and `script` enforces the
-allowance. `route` lists the scenes, `game` plays them, `guide` words the hints, and `summit` keeps
-the last conversation. `game_rules` has the terms for the game's claims, and its tests referee the
-generated climbs.
+`notebook` holds the shorthand, `slips` finds the word that a slip was for, and `listener` decides
+when she acts, asks and learns. `voice` and `request` choose her words, `stories` has what she can
+tell of her life, and `script` enforces the allowance. `route` lists the scenes, `game` plays them,
+`guide` words the hints, and `summit` keeps the last conversation. `game_rules` has the terms for the
+game's claims, and its tests referee the generated climbs.
