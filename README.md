@@ -49,69 +49,65 @@ may pass for going on, and let her reading stand. A plain yes or no always works
 
 ## What's proved
 
-The numbers are those of the rules in NOTES.md. Each proof is about the calls that return, so that
-the game never crashes is only tested. They go by what you say aloud, which for a slip is the agreed
-word.
+The numbers are those of the rules in NOTES.md. A phrase is *agreed* once it's in the shorthand that
+you share. When she shows you how she took a line, or tells you a story, it *stands*, and so is
+agreed, unless your next line objects. After a slip, the rules go by the word that she heard.
 
-1. **The allowance.** The text of a line of speech, yours or hers, never has more words than the
-   allowance where it's said, and any line that fits can be said. A word is whatever has a letter or
-   a digit in it, between spaces and punctuation. Whenever she asks, replies or uses shorthand, she
-   has a line that fits. For a request she may have none, and waves an arm. Wrapping that text to
-   the page and printing it are only tested.
-2. **Learning.** Whatever you type, a phrase enters her notebook only if you said yes to it, if it
-   was your line for what you needed, if you did what she needed when she said it, or if she had a
-   reading of it, or said it in reply to a question, and you went on without objecting. Each such
-   reading or reply is shown to you while there's still a line in which to object, and each question
-   of hers is put in full or explained. She takes a new fragment without a check only if it has at
-   least half of the different words in a phrase that has worked. If a line is part of an agreed
-   phrase, she acts on it without a check only if it has the negatives of such a phrase, each
-   followed by the same word or ending both. The same goes for "too", "less" and "enough". While you
-   need something, no reading is left to stand, and a new one that misses, and that she didn't ask
-   about, is shown as not kept. Which English lines count as a yes or an objection, which words are
-   negatives, and comparing what follows them are only tested.
-3. **Asking.** If all of your words are part of the phrases for two established things, the scene
-   doesn't move on, and she asks. The exceptions are a line that reads as a yes or a no, and talk
-   while she waits for you to do something. Without a yes, she never takes your words for one thing
-   when they were part of another. You leave a camp only on an empty line, a yes to her asking
-   whether to go on, or words that are agreed for that.
-4. **Keeping.** Nothing in the game removes anything from the notebook. She acts without asking on
-   a phrase that's said as agreed and fits only one thing, and if that's what you need, the scene
-   ends well. The exceptions are a yes or a no to her open question, talk while she waits for
-   you to act, and a slip that's near several agreed words.
-5. **Her shorthand.** A request is one of her whole sentences, or words from the notebook that fit
-   nothing else. The shortenings that she picks a request from never have the key words of some
-   other call, unless you've agreed on them. The words that she brings up at camp, and those that
-   are spelled out as hers on the summit, are agreed ones that fit nothing else. She leaves out
-   their repeats, and that this loses no word is checked on every call. The wording of her questions
-   and other replies is only tested.
-6. **The summit.** However your stay ends, both printings follow, with a line for each recorded turn
-   and its speaker. The first has its exact words. In the second, a word has a meaning only if the
-   notebook has that word with that meaning. Its line then opens with the sentence that the word was
-   traced back to, recalls each scene in which the speaker needed that thing and got it, and takes
-   nothing from the scenes of other meanings. A word with no meaning is marked as yours alone, unless
-   it's a yes or a no. That every turn is recorded, that each agreed word is given its meaning, and
-   that the game keeps the right sentence and the right scenes for it, are only tested. So is that
-   neither of you is credited with a sentence that you didn't say.
-7. **Whose memory it is.** A question at a camp leaves nothing that could stand, or be confirmed, as
-   a new memory of yours. If it's a yes or a no to her open question, it's just that answer. Whatever
-   the notebook has for one of her stories is recorded as hers, whoever shortened it. Which lines are
-   questions, that the record has the right telling and camp, and the mark in `/words` are only
-   tested.
-8. **Her stories.** A story that you don't share is left to stand only when she has just said it,
-   with its note, and she never asks whether you meant one. What she leaves to stand is a memory in
-   full, or words that fit nothing else, and any other shorthand in her reply is agreed and fits
-   nothing else. Which story, telling or words she picks, and the warning that a fragment would fit
-   two things, are only tested.
-9. **Slips.** What she hears in place of a slip is one word that's agreed, or was waiting to stand,
-   and you get a note. If that word fits one established thing, and another that was found near the
-   slip fits a second, she asks as in 3. Finding the words that are a step away, the wording of the
-   note, and that she neither keeps what you typed nor says it back are only tested.
-10. **Other lines.** A line is never taken for a slip if it has several words, reads as a yes, a no
-    or an objection, names a call, or is part of an agreed phrase. That nothing is a slip while she
-    waits for a number is only tested.
+1. **The allowance.** Neither of you ever says more words than the allowance, and she always has a
+   question or a reply that fits. For a request she may have no words, and waves an arm. A word is
+   whatever has a letter or a digit in it, between spaces and punctuation.
+2. **Learning.** A phrase is agreed in only four ways: you said yes to it, it got you what you needed,
+   you did what she needed when she said it, or you let it stand.
+   - You're always shown what may stand, in time to object, and told what each of her checks is about.
+   - While you need something, nothing is left to stand. If she takes a new line wrongly without
+     asking, you're shown that it isn't kept.
+   - She takes a new fragment, of up to three different words, without a check only if it keeps at
+     least half of an agreed phrase.
+   - She takes part of an agreed phrase without a check only if each negative, "too", "less" or
+     "enough" is still there, before the same word.
+3. **Asking.** If all of your words are in the agreed phrases for each of two things, she asks, and
+   the scene waits. That leaves out a yes or a no, and talk while she waits for a number. Without a
+   yes, she never takes part of the phrase for one thing to mean another. You climb on from an evening
+   at camp only on an empty line, words agreed for going on, or a yes when she asks about it.
+4. **Keeping.** Agreed shorthand is never removed. If you say it as agreed and it fits only one thing,
+   she acts without asking, and if that's what you need, you get it. That leaves out a yes or a no to
+   her check, talk while she waits for a number, and a slip that's near several agreed words.
+5. **Her shorthand.** She makes a request in a whole sentence, or in words from agreed phrases that
+   fit nothing else. Those words never name some other call, unless you've agreed on them. The
+   shorthand that she brings up at camp, or answers with on the summit, is agreed and fits nothing
+   else. When she drops a repeated word, the program checks on every call that no other is lost. The
+   words of her checks and other replies are only tested.
+6. **The summit.** However your stay ends, the turns that were recorded are printed twice, line for
+   line: in their exact words, and then spelled out. A word is given only a meaning that was agreed for
+   it. Its line opens with the sentence behind it, and recalls each scene in which the speaker needed
+   that thing and got it, and no scene about anything else. A word of yours that's given no meaning is
+   marked as yours alone, unless it's a yes or a no. It's only tested that every turn is recorded,
+   that every agreed word gets its meaning, and that the sentence, who said it and the scenes are the
+   right ones.
+7. **Whose memory it is.** A question never becomes a new memory of yours if you ask it in the
+   evening, or while she waits to hear about your home. While you need something it can, even at a
+   camp, if you say yes to "Is that about home?" Her stories are always recorded as hers, whoever
+   shortens them. That they're credited to the right telling and camp is only tested.
+8. **Her stories.** A story that you don't share can stand only when she has just told it, with a
+   note, and she never asks whether you meant one. Any shorthand that she answers a question with fits
+   nothing else. Which story or words she picks is only tested, and so is the warning that a story
+   would make a phrase fit two things.
+9. **Slips.** In place of a slip she hears one word, which is agreed or was waiting to stand, and you
+   get a note. If the words that she finds near the slip fit two things, she asks as in 3. Finding
+   those words is only tested, and so is that she neither keeps what you typed nor says it back.
+10. **Other lines.** A line is never a slip if it has several words, is a yes, a no or an objection,
+    names a call, or is part of an agreed phrase. That nothing is a slip while she waits for a number
+    is only tested.
 
-All of these take as given which words count as the same, such as "Lemons" and "lemon". That's only
-tested, and so are making sense of a new sentence, the route and the time on the summit.
+All ten rest on these, which are only tested:
+
+- **Her English.** Which lines are a yes, a no, an objection or a question, which name a call, which
+  words are negatives and what follows them, and what a new sentence is about. Also which words count
+  as the same, such as "Lemons" and "lemon".
+- **What you see.** That each line of yours that fits is printed as she heard it, the wording of the
+  notes and of `/words`, and wrapping it all to the page. Nothing is proved of the hints, and the
+  sentence that one suggests can miss (see REVIEWS.md).
+- **The rest of the game.** The route, the minutes on the summit, and that it never crashes.
 
 The tests are examples, whole climbs of generated moves that are held to all ten rules, and a script
 that plays the built program.
