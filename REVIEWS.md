@@ -54,8 +54,11 @@ names, so I don't count them as bugs. Those that a player is likeliest to meet c
 5. **Objections go by key words, which can err both ways.** To the camp, then
    `No one walks him but me`: she lets the dog go, with a note. To the camp, then
    `Stop pulling on the rope`, `you have it backwards`: that sentence means a rest for good.
-6. **Only ' and ’ are apostrophes.** When you need the rope tight, she checks `Don't give me slack`. But
-   for `Don´t give me slack` or `Don‘t give me slack`, she pays out without asking.
+6. **Only ' and ’ are apostrophes.** When you need the rope tight, she checks
+   `Don't give me slack`. But for `Don´t give me slack` or `Don‘t give me slack`, she pays out without
+   asking.
+7. **"Not" is never a slip for "knot"**, as NOTES.md says. On the summit it gets "What?", and costs the
+   minute, even when there's nothing to object to.
 
-The other gaps that NOTES.md names did no harm. A slip that's near two words is asked about, and a yes
-gives the right meaning in the second printing.
+The other two open questions in NOTES.md did no harm. `kn0t` is heard as "knot". A slip that's near two
+words is asked about, and a yes gives the right meaning in the second printing.
