@@ -2,12 +2,7 @@
 
 ## Open questions about the spec
 
-- What if a slip could stand for two things, as "bold" could with "hold" and "cold" agreed? The
-  ticket says that she takes a slip with no check, but rule 3 outranks it, so she asks. See the other
-  rules for what I then say aloud.
-- Is a word like "not" or "cancel" an objection when she has no reading to object to? For now it is,
-  as a yes is a yes when she has asked nothing. So "not" is never a slip for "knot".
-- Is a digit a letter, in a slip? For now it is, so "cell0" is a slip for "cello".
+None.
 
 ## Rules that must always hold
 
@@ -18,8 +13,8 @@
    as agreed.
 5. She only uses shorthand that comes from things we've both understood.
 6. The summit conversation is printed twice, line for line: as spoken, and with all that it meant.
-7. A question that I ask at a camp never becomes a new memory, and her stories are never credited to
-   me.
+7. A question that I ask in the evening, or while she waits to hear about my home, never becomes a
+   new memory, and her stories are never credited to me.
 8. A story or its word is shared only after she has said it and I've had the chance to object.
 9. A word that she has taken for a slip doesn't enter our shorthand, and she doesn't say it back.
 10. A line that isn't a slip is heard as it was typed.
@@ -46,6 +41,8 @@
   "cancel", and if the word fits two things, she asks. You say the word as it was agreed, without its
   punctuation. A word that was agreed as "slack, slack" counts as agreed by itself, but "slakc, slakc"
   is two words, and no slip.
+- A word like "not" or "cancel" is never a slip, even when there's no reading to object to, so "not"
+  isn't heard as "knot". A digit counts as a letter, so "cell0" is a slip for "cello".
 - If a slip is near several agreed words, you say the one for what you need, or else the oldest. If
   together they fit more than one thing, she asks about each of those things, and that's a check like
   any other. When a no brings her to another of the words, you say that one aloud before she asks.
