@@ -844,3 +844,41 @@ test "two words for the same thing need no check, unless one of them fits someth
   expect printed.contains("Yes or no?") == is_shared
   expect printed.contains("one stride of rope") != is_shared
 }
+
+// At the crevasse I need slack, but have said our word for a tight rope.
+fn after_wrong_word() -> Game {
+  var game = at_camp_with_dog()
+  _ = game.after(["sardines", "yes", "", "sardines"])
+  game
+}
+
+test "when I correct her with 'no, slack', only 'slack' is kept, and that's what she calls" {
+  var game = after_wrong_word()
+  line = each("no, slack", "No! Slack!", "nope, slack")
+  expect game.after([line]) == "You: {line} Ines: Slack? You want more slack? (Yes or no?)"
+  expect game.after(["yes"]).contains("you land on the far side")
+
+  list = game.after(["/words"])
+  expect list.contains("= Slack") and not list.contains("= No")
+  game.skip(10)
+  expect game.after([""]).contains("Ines: Slack! (What do you do?")
+}
+
+test "a longer correction objects, and is then heard without its no" {
+  var game = Game()
+  expect game.after(["Stop pulling on the rope", "No, more slack please"])
+    == """
+      You: No, more slack please (She lets “Stop pulling on the rope” go. It stands for nothing new.)
+      Ines: More slack please? You want more slack? (Yes or no?)
+      """.replace("\n", " ")
+  expect game.after(["yes", "2", "No more slack!"]).ends_with("Yes or no?)") and game.misses == 0
+}
+
+test "'no, slack' is just a no to a reading, or to her check" {
+  var game = at_camp_with_dog()
+  expect game.after(["no, slack"])
+    == "You: no, slack (She lets “My dog sleeps in the bath” go. It stands for nothing new.)"
+
+  game = Game()
+  expect game.after(["tight", "no, slack"]).contains("Ines: Tight? You want more slack?")
+}
