@@ -587,3 +587,48 @@ test "at any point of a climb, a slip does what its word does, and any other lin
     _ = game.exchange(exchange.line)
   }
 }
+
+// Tries the correction on a copy of the game, and a no and then the rest by itself on another.
+fn Game.judge_correction(self, opening: Str, rest: Str) {
+  line = "{opening}{rest}"
+  var corrected = copy self, apart = copy self
+  correction = corrected.exchange(line)
+  if words_in_order(line).size > @script.stage.allowance {
+    expect not correction.is_spoken() and corrected == self
+    return
+  }
+
+  expect correction.said_by(:player)[0] == line
+  has_reading = (@listener.provisional else @listener.unkept) is not none
+  is_just_no = answer_in(Phrase(line)) == :no
+    and (@listener.question is not none
+      or (has_reading and not is_as_agreed(correction.before, line)))
+  if is_just_no {
+    apart.hear(Phrase("no"), [])
+  } else {
+    _ = apart.settle(Phrase("no"))
+    _ = apart.settle(none)  // This drops her question.
+    apart.hear(Phrase(rest), [])
+  }
+
+  expect correction.lines[1..] == apart.take_lines() and corrected == apart
+
+  _ = corrected.exchange("yes")
+  expect corrected.listener.notebook.entries.all(entry => entry.phrase.text != line)
+}
+
+test "at any point of a climb, a no that's set off is no part of what she hears or keeps" (
+  moves: List<Move>,
+  seed: u32,
+) {
+  openings: List<Text> = ["no, ", "No! ", "nope. ", "NAH,", "no... ", "No, no! ", "no no, "]
+  var rests: List<Text> = ["yes", "yes, I need slack", "that's right", "ropw", "slack"]
+  rests += own_words + questions.map(((question, _)) => question)
+
+  var game = Game(), rng = random.new(seed)
+  for line in ["rope", "yes"] { _ = game.exchange(line) }
+  for exchange in climb(moves, ["rope", "yes"]) {
+    game.judge_correction(openings[rng.below(openings.size)], rests[rng.below(rests.size)])
+    _ = game.exchange(exchange.line)
+  }
+}
