@@ -17,7 +17,8 @@ None.
    new memory, and her stories are never credited to me.
 8. A story or its word is shared only after she has said it and I've had the chance to object.
 9. A word that she has taken for a slip doesn't enter our shorthand, and she doesn't say it back.
-10. A line that isn't a slip is heard as it was typed.
+10. A line that isn't a slip is heard as it was typed, apart from an opening no.
+11. A no with which I correct her never becomes part of our shorthand.
 
 ## Other rules
 
@@ -58,7 +59,9 @@ None.
   the line that she read, it also objects if it begins with "not", has a negative along with "mean"
   or "meant", or has a correction ("wrong", "misunderstood", "I meant ..."). It's then heard for
   itself, unless it's a no that isn't shorthand. A fragment that begins with a no, such as "no,
-  slack", is just a no.
+  slack", is just a no when there's a reading to object to or a check to answer.
+- Several opening nos are all left out, as in "No, no! Slack" and "no no, slack". If all that follows
+  is a lone yes or no, she nods.
 - While a fragment is part of two established things, she asks about it every time, even after it
   was confirmed as one of them.
 - She asks about one meaning at a time. Any line but a yes or a no drops the question. A denial that

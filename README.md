@@ -24,6 +24,11 @@ summit conversation is printed twice:
     tmp/main < test/climb.in    # or watch the climb that's quoted above
 
 - Say things in your own words, in English. Answer her questions with yes or no.
+- An opening "no", "nope" or "nah" that's set off by a comma, a full stop or an exclamation mark isn't
+  part of what follows. The line can still object to her reading, or answer her check. But wherever
+  she hears it for itself, she goes by the rest alone, and only the rest can be kept, so "no, slack"
+  teaches her "slack". The rest is never a yes or a slip. The whole line takes breath, and is printed
+  as you said it. "No slack", without the comma, is a phrase like any other.
 - When she needs something, choose what to do by its number.
 - At a camp you can ask about her life, in the evening or while she waits to hear about your home. A
   question is a line that begins "tell me", or that ends in a question mark and has the word "you",
@@ -51,7 +56,8 @@ may pass for going on, and let her reading stand. A plain yes or no always works
 
 The numbers are those of the rules in NOTES.md. A phrase is *agreed* once it's in the shorthand that
 you share. When she shows you how she took a line, or tells you a story, it *stands*, and so is
-agreed, unless your next line objects. After a slip, the rules go by the word that she heard.
+agreed, unless your next line objects. After a slip, the rules go by the word that she heard, and
+after an opening no, by the rest of the line.
 
 1. **The allowance.** Neither of you ever says more words than the allowance, and she always has a
    question or a reply that fits. For a request she may have no words, and waves an arm. A word is
@@ -71,7 +77,8 @@ agreed, unless your next line objects. After a slip, the rules go by the word th
    at camp only on an empty line, words agreed for going on, or a yes when she asks about it.
 4. **Keeping.** Agreed shorthand is never removed. If you say it as agreed and it fits only one thing,
    she acts without asking, and if that's what you need, you get it. That leaves out a yes or a no to
-   her check, talk while she waits for a number, and a slip that's near several agreed words.
+   her check, a "no, slack" that only objects, talk while she waits for a number, and a slip that's
+   near several agreed words.
 5. **Her shorthand.** She makes a request in a whole sentence, or in words from agreed phrases that
    fit nothing else. Those words never name some other call, unless you've agreed on them. The
    shorthand that she brings up at camp, or answers with on the summit, is agreed and fits nothing
@@ -98,8 +105,10 @@ agreed, unless your next line objects. After a slip, the rules go by the word th
 10. **Other lines.** A line is never a slip if it has several words, is a yes, a no or an objection,
     names a call, or is part of an agreed phrase. That nothing is a slip while she waits for a number
     is only tested.
+11. **An opening no.** As in 2, what's kept is what she heard. That this leaves out the no, and
+    nothing else, is only tested.
 
-All ten rest on these, which are only tested:
+All of them rest on these, which are only tested:
 
 - **Her English.** Which lines are a yes, a no, an objection or a question, which name a call, which
   words are negatives and what follows them, and what a new sentence is about. Also which words count
@@ -109,7 +118,7 @@ All ten rest on these, which are only tested:
   sentence that one suggests can miss (see REVIEWS.md).
 - **The rest of the game.** The route, the minutes on the summit, and that it never crashes.
 
-The tests are examples, whole climbs of generated moves that are held to all ten rules, and a script
+The tests are examples, whole climbs of generated moves that are held to all the rules, and a script
 that plays the built program.
 
 ## The code

@@ -1,7 +1,7 @@
 // The climb as it's played: takes the player's lines, and adds what follows to the script.
 import ./guide
 import ./listener { Focus, Footing, Listener, could_mean_two, is_untold }
-import ./meaning { Meaning, answer_in, objects_to }
+import ./meaning { Meaning, answer_in, objects_to, without_opening_no }
 import ./notebook { Entry }
 import ./phrase { Phrase, closed_word }
 import ./request { Action, action_in, serves }
@@ -169,7 +169,7 @@ fn Game.focus(self) -> Focus {
 // A command is no slip, and nor is anything while she waits for an action.
 fn Game.intended(self, typed: Phrase) -> List<Phrase> {
   claim result.is_empty() or @is_speech(typed)
-  claim every word in result { @is_speech(word) }
+  claim every word in result { @is_speech(word) and word.size() == 1 }
 
   // Shorthand, or a part of it, is always said as it was typed.
   claim if any entry in @listener.notebook.entries { typed.is_part_of(entry.phrase) } {
@@ -240,7 +240,7 @@ fn Game.keep_silent(edit self) {
 
 // After a slip, `rivals` are the other agreed words that it may have been for.
 fn Game.hear(edit self, phrase: Phrase, rivals: [Phrase]) {
-  proved require @is_speech(phrase)
+  proved require @is_speech(phrase) and (rivals.is_empty() or phrase.size() == 1)
   claim if not old @is_over { @has_printed_twice_if_over() }
   claim @has_learned_fairly(old self, phrase)
   claim @has_shown_reading(old self) and @has_explained_question(old self)
@@ -269,9 +269,24 @@ fn Game.hear(edit self, phrase: Phrase, rivals: [Phrase]) {
 
   if @listener.reply(phrase, @script.stage, @focus()) is some(reply) { return @give_reply(reply) }
 
+  spec heard = without_opening_no(phrase)
+  spec is_clear =
+    (old self).scene().task is :need(call, _) and (old self).is_clear(heard, :call(call))
+  prove if is_clear {
+    @focus() is :need(call)
+      and @listener.notebook.knows(heard, :call(call))
+      and @listener.notebook.can_only_mean(heard, :call(call))
+  }
+
+  prove @listener.answer(phrase) == (old @listener).answer(phrase)
+
   denied = if @listener.answer(phrase) == :no { @listener.question?.guess.phrase } else { none }
   response = @listener.doubt(phrase, rivals, @script.stage, @focus())
     else @listener.hear(phrase, @script.stage, @focus())
+  prove if is_clear and rivals.is_empty() and (old self).is_heard(phrase) {
+    response is :acts(entry, _) and @focus().wants(entry.meaning)
+  }
+
   match response {
     :acts(entry, footing) => {
       if @scene().task is :summit {

@@ -882,3 +882,24 @@ test "'no, slack' is just a no to a reading, or to her check" {
   game = Game()
   expect game.after(["tight", "no, slack"]).contains("Ines: Tight? You want more slack?")
 }
+
+test "what follows an opening no can be shorthand, a memory or a question" {
+  var game = with_two_words()
+  expect game.after(["", "cello", "no, slack"]).contains("Ines: Slack. All yours. The rope runs")
+
+  game = asked_about_home()
+  expect game.after(["No. My dog snores loudly", "ok", "/words"])
+    .ends_with(") My dog snores loudly.")
+  line = each("No, tell me about your father", "No, your father?", "No, yeah, and your father?")
+  expect game.after([line]).contains("Ines: {opera}")
+}
+
+test "what follows an opening no is never a yes or a slip, and the no takes breath" {
+  var game = with_two_words()
+  expect not game.after(["", "banana", "No, yes I want slack", "/words"]).contains("Banana")
+
+  game = with_two_words()
+  expect game.after(["", "no, slakc"]).contains("Ines: Slakc? You want more slack?")
+  game.keep_silent_until(:last_step)
+  expect game.after(["no, slack"]).starts_with("(That's 2 words")
+}

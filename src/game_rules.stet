@@ -28,8 +28,9 @@ spec fn Game.has_learned_fairly(self, before: Game, line: Phrase) -> Bool {
 spec fn Game.was_understood(self, entry: Entry, line: Phrase) -> Bool {
   said_yes =
     @listener.question is some(asked) and asked.guess == entry and @listener.answer(line) == :yes
-  got_need =
-    @scene().task is :need(call, _) and entry.phrase == line and entry.meaning == :call(call)
+  got_need = @scene().task is :need(call, _)
+    and entry.phrase == without_opening_no(line)
+    and entry.meaning == :call(call)
   met_need =
     @request == entry and action_in(line.text) is some(action) and serves(action, entry.meaning)
   went_on =
@@ -73,8 +74,9 @@ spec fn Game.has_offered(self, before: Game, entry: Entry) -> Bool {
 
 // A memory only comes from a reading that stands or from a yes, and neither is left open.
 spec fn Game.has_kept_question_out(self, before: Game, line: Phrase) -> Bool {
-  is_asked =
-    before.scene().task is :home(_) | :camp and before.is_heard(line) and stories.is_question(line)
+  is_asked = before.scene().task is :home(_) | :camp
+    and before.is_heard(line)
+    and stories.is_question(without_opening_no(line))
   not (is_asked and @listener.may_keep_memory())
 }
 
@@ -102,12 +104,14 @@ spec fn Game.has_explained_question(self, before: Game) -> Bool {
 
 // Nothing happens yet, and she asks. A yes or a no may only get a nod, or take a reading back.
 spec fn Game.has_asked_if_ambiguous(self, before: Game, line: Phrase) -> Bool {
+  heard = without_opening_no(line)
+  is_answer = answer_in(line) is not none or answer_in(heard) is not none
   every a in before.listener.notebook.entries {
     every b in before.listener.notebook.entries {
-      if line.is_part_of(a.phrase) and line.is_part_of(b.phrase) and a.meaning != b.meaning {
+      if heard.is_part_of(a.phrase) and heard.is_part_of(b.phrase) and a.meaning != b.meaning {
         @position == before.position
           and @mementos == before.mementos
-          and (@listener.question is not none or answer_in(line) is not none)
+          and (@listener.question is not none or is_answer)
       }
     }
   }
@@ -121,16 +125,25 @@ spec fn Game.has_asked_if_in_doubt(self, before: Game, word: Phrase, rivals: [Ph
       and (@listener.question is not none or answer_in(word) is not none))
 }
 
-// The scene ends well. A reading that this line lets stand counts as one more thing that it may
-// fit.
+// The scene ends well. But straight after a reading, a fragment like "no, slack" is just a no.
 spec fn Game.has_met_clear_need(self, before: Game, line: Phrase) -> Bool {
   :need(call, _) = before.scene().task else return true
-  is_clear = before.listener.notebook.knows(line, :call(call))
-    and before.listener.notebook.can_only_mean(line, :call(call))
-    and not (before.listener.provisional is some(entry)
-      and line.is_part_of(entry.phrase)
-      and entry.meaning != :call(call))
-  not is_clear or (@position == before.position + 1 and @mementos.size == before.mementos.size + 1)
+  has_reading = before.listener.provisional is not none or before.listener.unkept is not none
+  if has_reading and answer_in(line) == :no and not before.listener.notebook.has(line) {
+    return true
+  }
+
+  not before.is_clear(without_opening_no(line), :call(call))
+    or (@position == before.position + 1 and @mementos.size == before.mementos.size + 1)
+}
+
+// A reading that the phrase lets stand counts as one more thing that it may fit.
+spec fn Game.is_clear(self, phrase: Phrase, meaning: Meaning) -> Bool {
+  @listener.notebook.knows(phrase, meaning)
+    and @listener.notebook.can_only_mean(phrase, meaning)
+    and not (@listener.provisional is some(entry)
+      and phrase.is_part_of(entry.phrase)
+      and entry.meaning != meaning)
 }
 
 // It takes an empty line, a yes to her asking about it, or words that are agreed for going on.
@@ -139,7 +152,9 @@ spec fn Game.has_left_camp_only_if_told(self, before: Game, line: Phrase) -> Boo
   said_yes = before.listener.question is some(asked)
     and asked.guess.meaning == :call(:onward)
     and before.listener.answer(line) == :yes
-  line.text.is_empty() or said_yes or @listener.notebook.knows(line, :call(:onward))
+  line.text.is_empty()
+    or said_yes
+    or @listener.notebook.knows(without_opening_no(line), :call(:onward))
 }
 
 spec fn Game.is_requesting(self, meaning: Meaning) -> Bool {

@@ -603,10 +603,8 @@ fn Game.judge_correction(self, opening: Str, rest: Str) {
   is_just_no = answer_in(Phrase(line)) == :no
     and (@listener.question is not none
       or (has_reading and not is_as_agreed(correction.before, line)))
-  if is_just_no {
-    apart.hear(Phrase("no"), [])
-  } else {
-    _ = apart.settle(Phrase("no"))
+  if is_just_no or has_reading { apart.hear(Phrase("no"), []) }
+  if not is_just_no {
     _ = apart.settle(none)  // This drops her question.
     apart.hear(Phrase(rest), [])
   }

@@ -2,7 +2,7 @@
 // can change her notebook.
 import ./meaning {
   Answer, Call, Meaning, answer_in, answer_to, calls_in, has_hedges_in, has_same_wording, is_hedge,
-  is_hedged, is_lone_answer, mentions_home, objects_to,
+  is_hedged, is_lone_answer, mentions_home, objects_to, without_opening_no,
 }
 import ./notebook { Entry, Notebook }
 import ./phrase { Phrase, min_sentence_words }
@@ -117,11 +117,13 @@ pub fn Listener.settle(edit self, next: Phrase?) -> Entry? {
   none
 }
 
-pub fn Listener.hear(edit self, phrase: Phrase, stage: Stage, focus: Focus) -> Response {
+pub fn Listener.hear(edit self, line: Phrase, stage: Stage, focus: Focus) -> Response {
   proved require @provisional is none and @unkept is none
 
-  spec is_answer = (old self).answer(phrase) is not none
-  spec is_confirmation = (old self).answer(phrase) == :yes
+  // Only the whole line can answer her. Otherwise she goes by what follows any opening no.
+  spec is_answer = (old self).answer(line) is not none
+  spec is_confirmation = (old self).answer(line) == :yes
+  spec phrase = without_opening_no(line)
   spec before = old @notebook.entries
 
   // If it could stand for two established things, she asks.
@@ -225,7 +227,7 @@ pub fn Listener.hear(edit self, phrase: Phrase, stage: Stage, focus: Focus) -> R
     }
   }
 
-  answer = @answer(phrase)
+  answer = @answer(line)
   if @question.take() is some(asked) and answer is not none {
     if answer == :no { return @ask_in_turn(asked.others, stage) }
     footing: Footing = if @knows(asked.guess) { :known } else { :agreed }
@@ -233,12 +235,13 @@ pub fn Listener.hear(edit self, phrase: Phrase, stage: Stage, focus: Focus) -> R
     return :acts(asked.guess, footing)
   }
 
-  if is_lone_answer(phrase) and not @notebook.has(phrase) { return :nods }
+  heard = without_opening_no(line)
+  if is_lone_answer(heard) and not @notebook.has(heard) { return :nods }
 
-  meaning = sure_meaning(@notebook, phrase, focus)
-    else return @ask(phrase, guesses(@notebook, phrase, stage, focus), stage)
+  meaning = sure_meaning(@notebook, heard, focus)
+    else return @ask(heard, guesses(@notebook, heard, stage, focus), stage)
 
-  entry = @notebook.draft(phrase, meaning, :player, stage)
+  entry = @notebook.draft(heard, meaning, :player, stage)
   if @knows(entry) { return :acts(entry, :known) }
   if focus.wants(meaning) {
     @notebook.add(entry)
@@ -252,7 +255,7 @@ pub fn Listener.hear(edit self, phrase: Phrase, stage: Stage, focus: Focus) -> R
 
   // A no would come too late once the game is over, or the camp is left.
   is_final = focus is :last_word or (focus is :camp and meaning == :call(:onward))
-  if is_final { return @ask(phrase, [meaning], stage) }
+  if is_final { return @ask(heard, [meaning], stage) }
   @provisional = entry
   :acts(entry, :provisional)
 }
@@ -308,8 +311,10 @@ pub fn Listener.answer(self, phrase: Phrase) -> Answer? {
 
 // Call this before `hear`. If the line asks about her life, this is her reply, and there's nothing
 // more to hear. A question that's an answer, shorthand or a call is left for `hear`.
-pub fn Listener.reply(edit self, phrase: Phrase, stage: Stage, focus: Focus) -> Reply? {
+pub fn Listener.reply(edit self, line: Phrase, stage: Stage, focus: Focus) -> Reply? {
   proved require @provisional is none and @unkept is none
+
+  spec phrase = without_opening_no(line)
 
   // Nothing is learned yet, and only what she goes on to say can be left for `settle`.
   claim @notebook == old @notebook and @unkept is none
@@ -323,18 +328,23 @@ pub fn Listener.reply(edit self, phrase: Phrase, stage: Stage, focus: Focus) -> 
   claim (result is not none)
     == (focus is :home | :camp
       and is_question(phrase)
-      and answer_in(phrase) is none
+      and (old self).answer(line) is none
+      and answer_in(line) != :yes
+      and answer_in(phrase) != :no
       and calls_in(phrase).is_empty()
       and every entry in @notebook.entries { not phrase.is_part_of(entry.phrase) })
 
-  if not focus.invites(phrase)
-      or answer_in(phrase) is not none
-      or @notebook.entries.any(entry => phrase.is_part_of(entry.phrase))
-      or not calls_in(phrase).is_empty() {
+  heard = without_opening_no(line)
+  if not focus.invites(heard)
+      or @answer(line) is not none
+      or answer_in(line) == :yes  // What follows a no is never a yes.
+      or answer_in(heard) == :no
+      or @notebook.entries.any(entry => heard.is_part_of(entry.phrase))
+      or not calls_in(heard).is_empty() {
     return none
   }
 
-  reply = stories.reply_to(@notebook, phrase, stage)
+  reply = stories.reply_to(@notebook, heard, stage)
   @question = none
   if reply is :offers(entry) { @provisional = entry }
   reply

@@ -123,6 +123,7 @@ const correction_phrases = cues_in("I mean, I meant")
 const lone_yes_phrases = cues_in(lone_yeses)
 const thanks_keys: List<Text> = Phrase(thanks).keys
 const denial_keys: Set<Text> = Set.of(Phrase(denials).keys + Phrase(denial_padding).keys)
+const no_keys: List<Text> = ["no", "nope", "nah"]
 const yes_keys: Set<Text> = Set.of(Phrase(yeses).keys)
 const lone_yes_keys: Set<Text> = Set.of(Phrase(lone_yeses).keys)
 const hedge_keys: Set<Text> = Set.of(Phrase(hedges).keys)
@@ -198,6 +199,14 @@ pub fn answer_to(phrase: Phrase, earlier: Phrase, guess: Meaning) -> Answer? {
 // A yes or a no, and nothing more.
 pub fn is_lone_answer(phrase: Phrase) -> Bool {
   (phrase.different_words == 1 or is_lone_yes(phrase)) and answer_in(phrase) is not none
+}
+
+// What she goes by when she hears a line for itself: "slack" for "No, slack", but all of "No
+// slack".
+pub fn without_opening_no(line: Phrase) -> Phrase {
+  claim result == line or (line.size() > 1 and no_keys.has(line.keys[0]))
+
+  if line.size() > 1 and no_keys.has(line.keys[0]) { line.after_opening(no_keys) } else { line }
 }
 
 // Whether `next` says that `earlier` didn't mean `reading`.

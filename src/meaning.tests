@@ -64,3 +64,28 @@ test "an objection that she took for a memory is still one when it's said again"
   line = Phrase("I meant the other one")
   expect objects_to(line, line, :memory(line.text))
 }
+
+test "an opening no is left out if a comma, a period or an exclamation mark sets it off" {
+  opening =
+    each("no, ", "Nope.", "NAH! ", "no , ", "...no... ", "No!? ", "no, /", "No, no! ", "no no, ")
+  for rest in ["slack", "no slack!", "“Rex” is my dog", "Émile, no, Zoë", "nope!"] {
+    expect without_opening_no(Phrase("{opening}{rest}")).text == rest
+  }
+}
+
+test "any other no is part of the line" {
+  line = Phrase(
+    each(
+      "no slack",
+      "no - slack",
+      "no? slack",
+      "No one, ever",
+      "...no slack",
+      "Oh no, rain",
+      "not, slack",
+      "No!",
+      "",
+    )
+  )
+  expect without_opening_no(line) == line
+}

@@ -122,6 +122,30 @@ pub fn Phrase.without_repeats(self) -> Phrase {
   shorter
 }
 
+// What follows an opening of just these words, if a comma, a period or an exclamation mark sets it
+// off, as "slack" follows "No, no!". Otherwise it's the whole phrase.
+pub fn Phrase.after_opening(self, openers: [Text]) -> Phrase {
+  chars = @text.char_list()
+  var at = 0, start = 0, has_opened = false, is_set_off = false
+  for run in chars.split_where(c => not is_in_word(c)) {
+    if run.any(c => unicode.is_letter(c) or unicode.is_digit(c)) {
+      if is_set_off {
+        start = if chars[at - 1] is '"' | '“' | '‘' | '(' { at - 1 } else { at }
+      }
+
+      if not openers.has(key_of(without_quotes(Text.from_chars(run)))) { break }
+      has_opened = true
+      is_set_off = false
+    }
+
+    at += run.size
+    if has_opened and chars.get(at) is some(',' | '.' | '!') { is_set_off = true }
+    at += 1
+  }
+
+  if start == 0 { self } else { Phrase(Text.from_chars(chars[start..])) }
+}
+
 // The text as it would be written in a paragraph, since players seldom type capitals or periods.
 pub fn Phrase.punctuated(self) -> Text {
   is_closed = @text.char_list().last() is some('.' | '!' | '?' | '…')
