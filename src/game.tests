@@ -903,3 +903,24 @@ test "what follows an opening no is never a yes or a slip, and the no takes brea
   game.keep_silent_until(:last_step)
   expect game.after(["no, slack"]).starts_with("(That's 2 words")
 }
+
+// On the Glacier, I've understood her own sentence for a rest, and now need one myself.
+fn needing_rest() -> Game {
+  var game = at_camp_with_dog()
+  _ = game.after(["", "", "3"])
+  game
+}
+
+test "she doesn't call 'Continue!' when she needs a rest" {
+  var game = needing_rest()
+  _ = game.after(["I can't continue any more", "yes", "My fingers and toes are numb"])
+  game.skip(19)
+  expect game.after([""]).contains("She turns her head. Ines: Count! (What do you do?")
+}
+
+test "she still picks a word that names the call, out of a phrase with a negative" {
+  var game = needing_rest()
+  _ = game.after(["I need to rest", "I can't feel my fingers", "yes"])
+  game.skip(12)
+  expect game.after([""]).contains("Ines: Fingers! (What do you do?")
+}
