@@ -116,7 +116,6 @@ pub fn has_cue(phrase: Phrase, wanted: Cues) -> Bool { wanted.any(cue => phrase.
 
 const cues_by_call: List<Cues> = Call.all.map(call => cues_in(cues(call)))
 const home_phrases = cues_in(home_cues)
-const negative_phrases = cues_in(negatives)
 const complaint_phrases = cues_in(complaints)
 const denial_phrases = cues_in(denials)
 const correction_phrases = cues_in("I mean, I meant")
@@ -126,6 +125,7 @@ const denial_keys: Set<Text> = Set.of(Phrase(denials).keys + Phrase(denial_paddi
 const no_keys: List<Text> = ["no", "nope", "nah"]
 const yes_keys: Set<Text> = Set.of(Phrase(yeses).keys)
 const lone_yes_keys: Set<Text> = Set.of(Phrase(lone_yeses).keys)
+const negative_keys: Set<Text> = Set.of(Phrase(negatives).keys)
 const hedge_keys: Set<Text> = Set.of(Phrase(hedges).keys)
 const filler_keys: Set<Text> = Set.of(Phrase(fillers).keys)
 
@@ -138,6 +138,10 @@ pub fn calls_in(phrase: Phrase) -> List<Call> {
 }
 
 pub fn mentions_home(phrase: Phrase) -> Bool { has_cue(phrase, home_phrases) }
+
+fn is_negative(key: Str) -> Bool { negative_keys.has(key) }
+
+pub fn has_negative(phrase: Phrase) -> Bool { phrase.keys.any(key => is_negative(key)) }
 
 pub fn is_hedge(key: Str) -> Bool { hedge_keys.has(key) }
 
@@ -231,7 +235,7 @@ pub fn is_objection(phrase: Phrase) -> Bool {
 // wait".
 fn denies_reading(phrase: Phrase) -> Bool {
   phrase.keys.first() is some("not")
-    or (has_cue(phrase, negative_phrases) and phrase.keys.any(key => key is "mean" | "meant"))
+    or (has_negative(phrase) and phrase.keys.any(key => key is "mean" | "meant"))
 }
 
 fn is_lone_yes(phrase: Phrase) -> Bool { lone_yes_phrases.has(Set.of(phrase.keys).keys()) }

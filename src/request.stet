@@ -1,5 +1,5 @@
 // When the partner needs something herself: how she puts it, and what the player can do about it.
-import ./meaning { Call, Meaning, calls_in, is_hedge }
+import ./meaning { Call, Meaning, calls_in, has_negative, is_hedge }
 import ./notebook { Notebook }
 import ./phrase { Phrase }
 import ./stories { lemon_sentence }
@@ -54,6 +54,17 @@ pub fn wordings(notebook: Notebook, meaning: Meaning) -> List<Phrase> {
       or notebook.knows(wording, meaning)
       or ((every call in calls_in(wording) { meaning == :call(call) })
         and any key in wording.keys { not is_hedge(key) })
+  }
+
+  // Unless they're agreed or name the call, each word has stood for it with no negative around.
+  claim every wording in result {
+    if meaning is :call(call) and not is_whole(wording, meaning) {
+      notebook.knows(wording, meaning) or calls_in(wording).has(call) or every key in wording.keys {
+        any entry in notebook.entries {
+          entry.meaning == meaning and entry.phrase.keys.has(key) and not has_negative(entry.phrase)
+        }
+      }
+    }
   }
 
   own = idioms(meaning).map(idiom => Phrase(idiom))

@@ -38,3 +38,29 @@ test "only a listed number is an action" {
   expect action_in("1") == :pay_out and action_in("6") == :listen
   expect action_in(each("0", "7", "-9223372036854775808", "one", "1 2")) is none
 }
+
+test "out of a call's phrase with a negative, she picks only words that stand for it anyway" {
+  negative = each("no", "not", "never", "can't", "won’t", "nothing")
+  at = each(0..=4)
+  words: List<Text> = ["banana", "mango", "kiwi", "loose"]
+  var notebook = Notebook()
+  agree(edit notebook, (words[..at] + [negative] + words[at..]).join(" "), slack)
+  expect texts(notebook, slack) == ["Give me some slack.", "Loose!"]
+
+  agree(edit notebook, "kiwi", slack)
+  agree(edit notebook, "I want a mango too", slack)
+  expect texts(notebook, slack)
+    == ["Kiwi!", "Give me some slack.", "Mango!", "Loose!", "Mango!", "Kiwi!", "Kiwi!"]
+}
+
+test "a phrase with a negative doesn't let her shorten her own idiom for a call" {
+  var notebook = Notebook()
+  agree(edit notebook, "We are not sardines", tight)
+  expect not texts(notebook, tight).has("Sardines!")
+}
+
+test "a negative makes no difference to the words for a memory" {
+  var notebook = Notebook()
+  agree(edit notebook, "It is not an orange", lemon_tree)
+  expect texts(notebook, lemon_tree).has("Orange!")
+}
