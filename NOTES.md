@@ -76,6 +76,9 @@ None.
   "that's right" or "that's it". Those three are a yes only by themselves.
 - She never cuts a phrase down to a word that names some other call, or to a bare "don't", unless
   you've agreed on that word. "Give me no slack" doesn't become "Slack!".
+- For a request, she picks no word out of a call's phrase that has a negative in it, unless the word
+  names that call by itself, is agreed, or is also in an agreed phrase for that call with no negative.
+  "I can't continue" doesn't become "Continue!". That goes for the short forms of her idioms too.
 - After three lines that she takes wrongly or can't follow, or an empty line, you manage without what
   you need. A line that she asks about doesn't count until she runs out of guesses. There's one try
   at doing what she needs, and talking makes her repeat it.

@@ -71,7 +71,21 @@ pub fn wordings(notebook: Notebook, meaning: Meaning) -> List<Phrase> {
   borrowed = as_calls(voice.fragments(notebook, meaning))
   picked = as_calls(voice.telling_words(notebook, meaning))
   choices = own + borrowed + [Phrase(meaning.plain())] + picked
-  choices.filter(choice => notebook.can_convey(choice, meaning) or is_whole(choice, meaning))
+  choices.filter(choice => {
+    is_whole(choice, meaning)
+      or (notebook.can_convey(choice, meaning) and not may_say_opposite(notebook, choice, meaning))
+  })
+}
+
+// A word may if it's only been heard along with a negative, like the "continue" of "I can't
+// continue".
+fn may_say_opposite(notebook: Notebook, choice: Phrase, meaning: Meaning) -> Bool {
+  :call(call) = meaning else return false
+  if calls_in(choice).has(call) or notebook.knows(choice, meaning) { return false }
+
+  choice.keys.any(key => not notebook.entries.any(entry => {
+    entry.meaning == meaning and entry.phrase.keys.has(key) and not has_negative(entry.phrase)
+  }))
 }
 
 fn as_calls(phrases: [Phrase]) -> List<Phrase> {
