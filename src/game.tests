@@ -924,3 +924,18 @@ test "she still picks a word that names the call, out of a phrase with a negativ
   game.skip(12)
   expect game.after([""]).contains("Ines: Fingers! (What do you do?")
 }
+
+test "a memory with a negative can be shortened straight away, or objected to" {
+  (memory, shortening, listed) = each(
+    ("I can't be there for her birthday", "I can't be there", "I can't be there"),
+    ("No one waters my plants", "no one waters", "No one waters"),
+  )
+  var game = asked_about_home()
+  printed = game.after([memory, shortening])
+  expect not printed.contains("She lets") and not printed.contains("Yes or no?")
+  expect game.after(["ok", "/words"]).ends_with("{memory}. = {listed}")
+
+  game = asked_about_home()
+  expect game.after([memory, each("no", "That's not what I meant")])
+    .contains("She lets “{memory}” go.")
+}
