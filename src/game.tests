@@ -939,3 +939,9 @@ test "a memory with a negative can be shortened straight away, or objected to" {
   expect game.after([memory, each("no", "That's not what I meant")])
     .contains("She lets “{memory}” go.")
 }
+
+test "a shortening that reads as a no is still one after a miss, since nothing waits to stand" {
+  var game = asked_about_home()
+  _ = game.after(["I can't be there for her birthday", "", "I can't be there for her"])
+  expect game.after(["I can't be there"]).contains("She lets") and game.misses == 1
+}

@@ -117,7 +117,7 @@ fn negated_in(text: Str) -> Set<Text> {
   words = words_in_order(text) + ["."]
   var negated = Set<Text>()
   for at, word in words {
-    if word is "no" | "not" | "never" { negated.add("{word} {words[at + 1]}") }
+    if word is "no" | "not" | "never" | "cant" { negated.add("{word} {words[at + 1]}") }
   }
 
   negated
@@ -628,5 +628,51 @@ test "at any point of a climb, a no that's set off is no part of what she hears 
   for exchange in climb(moves, ["rope", "yes"]) {
     game.judge_correction(openings[rng.below(openings.size)], rests[rng.below(rests.size)])
     _ = game.exchange(exchange.line)
+  }
+}
+
+// Many lines of these words read as a no, or as another objection.
+type Word = no | nope | never | cant | wrong | i | meant | there | too | dog
+type Wording = List<Word> where 1 <= it.size <= 6
+
+test "a line that keeps half of mine and its negatives lets it stand, and a plain no never does" (
+  wording: Wording,
+  turn: u8,
+) {
+  words = wording.map(word => copy word.name) + ["for", "her", "birthday"]
+  memory = words.join(" ")
+  var waiting = Game()
+  for line in ["", "", "", "", memory] { _ = waiting.exchange(line) }
+
+  // Each run of its words, as they are, from another word round, and with a word added.
+  var lines = List<Text>()
+  for start in 0..words.size {
+    for end in start + 1..=words.size {
+      run = words[start..end]
+      at = Int(turn) % run.size
+      lines += [run.join(" "), (run[at..] + run[..at]).join(" "), "{run.join(" ")} that"]
+    }
+  }
+
+  for line in lines {
+    var game = copy waiting, patient = copy waiting
+    exchange = game.exchange(line)
+    kept = words_of(line)
+    if kept.size >= 2
+        and 2 * kept.size >= words_of(memory).size
+        and words_of(memory).has_all(kept)
+        and negated_in(memory).has_all(negated_in(line)) {
+      _ = patient.exchange("ok")
+      expect exchange.lines == patient.exchange(line).lines and game == patient
+    } else {
+      expect (exchange.note_with("She lets") is not none)
+        == meaning.objects_to(Phrase(line), Phrase(memory), :memory(memory))
+    }
+  }
+
+  for line in ["no", "No!", "nope", "nah", "no no", "no, nope", "no, {words[1..].join(" ")}"] {
+    var game = copy waiting
+    exchange = game.exchange(line)
+    expect exchange.note_with("She lets") is not none and exchange.after.is_empty()
   }
 }
