@@ -19,6 +19,7 @@ None.
 9. A word that she has taken for a slip doesn't enter our shorthand, and she doesn't say it back.
 10. A line that isn't a slip is heard as it was typed, apart from an opening no.
 11. A no with which I correct her never becomes part of our shorthand.
+12. A plain no always objects to a reading that's waiting to stand.
 
 ## Other rules
 
@@ -60,6 +61,10 @@ None.
   or "meant", or has a correction ("wrong", "misunderstood", "I meant ..."). It's then heard for
   itself, unless it's a no that isn't shorthand. A fragment that begins with a no, such as "no,
   slack", is just a no when there's a reading to object to or a check to answer.
+- But a line is no objection if it has two different words or more, keeps at least half of the words
+  of your line that's waiting to stand, and adds none. Each negative that it has must be before the
+  same word as it was, or end both lines, and a no that's set off is before no word. Your line then
+  stands, and she hears the new one as she would after "ok". That goes for saying all of it again too.
 - Several opening nos are all left out, as in "No, no! Slack" and "no no, slack". If all that follows
   is a lone yes or no, she nods.
 - While a fragment is part of two established things, she asks about it every time, even after it

@@ -108,6 +108,8 @@ after an opening no, by the rest of the line.
     is only tested.
 11. **An opening no.** As in 2, what's kept is what she heard. That this leaves out the no, and
     nothing else, is only tested.
+12. **A plain no.** "No", "nope" or "nah" by itself always objects to a reading that's waiting to
+    stand. That a shortening of your line lets it stand is only tested.
 
 All of them rest on these, which are only tested:
 

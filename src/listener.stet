@@ -2,7 +2,7 @@
 // can change her notebook.
 import ./meaning {
   Answer, Call, Meaning, answer_in, answer_to, calls_in, has_hedges_in, has_same_wording, is_hedge,
-  is_hedged, is_lone_answer, mentions_home, objects_to, without_opening_no,
+  is_hedged, is_lone_answer, mentions_home, objects_to, restates, without_opening_no,
 }
 import ./notebook { Entry, Notebook }
 import ./phrase { Phrase, min_sentence_words }
@@ -87,13 +87,25 @@ pub fn Listener.intended(self, typed: Phrase, focus: Focus) -> List<Phrase> {
     .map(entry => entry.phrase)
 }
 
+// Whether the line objects to her latest reading.
+pub fn Listener.hears_objection(self, line: Phrase) -> Bool {
+  // A plain no always objects to a reading that's waiting to stand, however often it's said.
+  claim if @provisional is not none
+      and line.different_words == 1
+      and line.keys.first() is some("no" | "nope" | "nah") {
+    result
+  }
+
+  if @provisional is some(entry) and restates(line, entry.phrase) { return false }
+  latest = @provisional else @unkept
+  latest is some(entry) and objects_to(line, entry.phrase, entry.meaning)
+}
+
 // Call this with each thing that the player says, before `hear`, and with none when they act or
 // keep silent. Returns her latest reading if the player objects to it.
 pub fn Listener.settle(edit self, next: Phrase?) -> Entry? {
   spec latest = (old @provisional) else old @unkept
-  spec objects = next is some(phrase)
-    and latest is some(entry)
-    and objects_to(phrase, entry.phrase, entry.meaning)
+  spec objects = next is some(phrase) and (old self).hears_objection(phrase)
 
   claim @notebook.entries.starts_with(old @notebook.entries)
   claim every entry in @notebook.entries {
@@ -109,10 +121,11 @@ pub fn Listener.settle(edit self, next: Phrase?) -> Entry? {
   claim @question == if next is none { none } else { old @question }
 
   if next is none { @question = none }
+  is_taken_back = next is some(phrase) and @hears_objection(phrase)
   pending = @provisional.take()
   missed = @unkept.take()
   entry = try (pending else missed)
-  if next is some(phrase) and objects_to(phrase, entry.phrase, entry.meaning) { return entry }
+  if is_taken_back { return entry }
   if pending is not none { @notebook.add(entry) }
   none
 }

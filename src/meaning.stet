@@ -149,9 +149,13 @@ pub fn is_hedged(phrase: Phrase) -> Bool { phrase.keys.any(key => is_hedge(key))
 
 // Each word like "not" or "too" in `a` is followed by the same word in `b`, or ends both.
 pub fn has_hedges_in(a: Phrase, b: Phrase) -> Bool {
-  every at, key in a.keys {
-    not is_hedge(key)
-      or any other, same in b.keys { same == key and b.keys.get(other + 1) == a.keys.get(at + 1) }
+  every at, key in a.keys { not is_hedge(key) or has_same_sequel(a, at, b) }
+}
+
+// Whether this word of `a` is followed by the same word in `b`, or ends both.
+fn has_same_sequel(a: Phrase, at: Int, b: Phrase) -> Bool {
+  any other, key in b.keys {
+    key == a.keys[at] and b.keys.get(other + 1) == a.keys.get(at + 1)
   }
 }
 
@@ -224,6 +228,16 @@ pub fn objects_to(next: Phrase, earlier: Phrase, reading: Meaning) -> Bool {
   // "Never calls" only shortens "My brother never calls".
   is_shortening = next.is_part_of(earlier) and not earlier.is_part_of(next)
   is_objection(next) and not is_shortening
+}
+
+// Whether `next` says `earlier` again, or half of it or more, with each negative before the same
+// word. A no that's set off isn't before any word.
+pub fn restates(next: Phrase, earlier: Phrase) -> Bool {
+  next.different_words >= 2
+    and 2 * next.different_words >= earlier.different_words
+    and next.is_part_of(earlier)
+    and without_opening_no(next) == next
+    and every at, key in next.keys { not is_negative(key) or has_same_sequel(next, at, earlier) }
 }
 
 // Whether the line has the words of an objection, other than a plain no.
