@@ -945,3 +945,23 @@ test "a shortening that reads as a no is still one after a miss, since nothing w
   _ = game.after(["I can't be there for her birthday", "", "I can't be there for her"])
   expect game.after(["I can't be there"]).contains("She lets") and game.misses == 1
 }
+
+const own_sentence_only = "Say it in a sentence of your own.)"
+
+test "the hint doesn't offer a sentence that she would take for another call" {
+  var game = at_camp_with_dog()
+  _ = game.after(["", "Give me some slack", "3"])
+  var plain = copy game
+  expect game.after(["I need to rest, my hands are freezing", "yes"]).ends_with(own_sentence_only)
+  expect game.after(["My fingers have gone numb"]).contains("She holds your hands")
+  expect plain.after(["I need to rest"]).ends_with("or try “My hands are freezing.”)")
+}
+
+test "the hint doesn't offer a sentence that she would take for a memory, even after a miss" {
+  var game = asked_about_home()
+  _ = game.after(["I'm so glad you're here with me"])
+  game.skip(7)
+  expect game.after([""]).ends_with("thank her. ({own_sentence_only}")
+  expect game.after(["I'm glad you're here"]).ends_with("You still need this. {own_sentence_only}")
+  expect game.after(["Thank you for the socks"]).contains("There's nobody else I'd tie on to.")
+}
