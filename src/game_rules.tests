@@ -676,3 +676,39 @@ test "a line that keeps half of mine and its negatives lets it stand, and a plai
     expect exchange.note_with("She lets") is not none and exchange.after.is_empty()
   }
 }
+
+// Whether the line gets me what I need, if I answer her checks truthfully.
+fn Game.is_served_by(self, line: Str) -> Bool {
+  var game = copy self
+  game.play(line)
+  while game.listener.question is some(asked) {
+    game.play(if game.focus().wants(asked.guess.meaning) { "yes" } else { "no" })
+  }
+
+  game.mementos.size > @mementos.size
+}
+
+test "what a hint quotes gets me what I need, and it holds back only a sentence that wouldn't" (
+  moves: List<Move>,
+  spoiled: List<(Call, u8)>,
+) {
+  // Stock sentences become parts of the phrases for other things.
+  endings: List<Text> = ["Banana", "Not today", "So my aunt says", "So my old aunt from Leeds says"]
+  lines = spoiled.map(((call, n)) => "{call.plain} {pick(endings, n)}") + ["", ""]
+  opening: List<Text> = ["", "", "", "", lines[0], "{lines[1]} dog", "no", "yes"]
+
+  var game = Game()
+  for line in opening + climb(moves, opening).map(exchange => exchange.line) {
+    exchange = game.exchange(line)
+    :need(call, _) = game.scene().task else continue
+    hint =
+      exchange.note_with("sentence of your own") else exchange.note_with("has worked") else continue
+    if hint.cut_text("“").1?.cut_text("”").0 is some(quoted) {
+      expect game.is_served_by(quoted)
+        or (hint.contains("Try fewer")
+          and words_in_order(quoted).size > game.script.stage.allowance)
+    } else {
+      expect not game.is_served_by(call.plain)
+    }
+  }
+}
