@@ -20,6 +20,7 @@ None.
 10. A line that isn't a slip is heard as it was typed, apart from an opening no.
 11. A no with which I correct her never becomes part of our shorthand.
 12. A plain no always objects to a reading that's waiting to stand.
+13. A sentence that a hint tells me to try gets me what I need, at once or after her checks.
 
 ## Other rules
 

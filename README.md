@@ -110,6 +110,8 @@ after an opening no, by the rest of the line.
     nothing else, is only tested.
 12. **A plain no.** "No", "nope" or "nah" by itself always objects to a reading that's waiting to
     stand. That a shortening of your line lets it stand is only tested.
+13. **Hints.** Nothing is proved of them. That the sentence which one offers gets you what you need,
+    at once or after her checks, is only tested.
 
 All of them rest on these, which are only tested:
 
@@ -117,8 +119,7 @@ All of them rest on these, which are only tested:
   words are negatives and what follows them, and what a new sentence is about. Also which words count
   as the same, such as "Lemons" and "lemon".
 - **What you see.** That each line of yours that fits is printed as she heard it, the wording of the
-  notes and of `/words`, and wrapping it all to the page. Nothing is proved of the hints, and the
-  sentence that one suggests can miss (see REVIEWS.md).
+  notes and of `/words`, and wrapping it all to the page.
 - **The rest of the game.** The route, the minutes on the summit, and that it never crashes.
 
 The tests are examples, whole climbs of generated moves that are held to all the rules, and a script

@@ -1,4 +1,4 @@
-// Generated climbs, with a referee who holds each turn to rules 2 to 10 of NOTES.md. It goes by
+// Generated climbs, with a referee who holds each turn to rules 2 to 13 of NOTES.md. It goes by
 // what was typed and printed, and matches words by itself, so it also covers what the proofs take
 // as given: what's a yes, an objection or a part of a phrase.
 import random

@@ -1,5 +1,5 @@
 // The notes that tell the player where things stand. None of this is spoken, so it takes no breath.
-import ./listener { Footing }
+import ./listener { Footing, would_mistake }
 import ./meaning { Call }
 import ./notebook { Entry, Notebook }
 import ./phrase { Phrase, min_sentence_words }
@@ -87,10 +87,12 @@ pub fn reminder(notebook: Notebook, call: Call, stage: Stage) -> Text {
   if known.min_by(entry => (entry.origin.speaker != :player, entry.phrase.size())) is some(best) {
     advice = if best.phrase.size() > 1 { " Try fewer of the same words." } else { "" }
     "{quoted(best.phrase.text)} has worked before.{advice}"
-  } else if Phrase(call.question).size() <= stage.allowance {
-    "Say it in a sentence of your own, or try {quoted(call.plain)}"
-  } else {
+  } else if Phrase(call.question).size() > stage.allowance {
     "You never agreed on words for this, and it's too late now. An empty line moves on."
+  } else if would_mistake(notebook, Phrase(call.plain), call) {
+    "Say it in a sentence of your own."
+  } else {
+    "Say it in a sentence of your own, or try {quoted(call.plain)}"
   }
 }
 

@@ -405,6 +405,11 @@ pub fn Focus.wants(self, meaning: Meaning) -> Bool {
 // Whether the line is a question, at a time when the player can ask one.
 fn Focus.invites(self, phrase: Phrase) -> Bool { self is :home | :camp and is_question(phrase) }
 
+// Whether she would take the phrase for something else without asking, when the player needs this.
+pub fn would_mistake(notebook: Notebook, phrase: Phrase, needed: Call) -> Bool {
+  sure_meaning(notebook, phrase, :need(needed)) is some(meaning) and meaning != :call(needed)
+}
+
 // What the phrase means, if there's no need to check.
 fn sure_meaning(notebook: Notebook, phrase: Phrase, focus: Focus) -> Meaning? {
   if notebook.entries.first_where(entry => phrase.is_part_of(entry.phrase)) is some(longer) {
