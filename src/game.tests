@@ -965,3 +965,14 @@ test "the hint doesn't offer a sentence that she would take for a memory, even a
   expect game.after(["I'm glad you're here"]).ends_with("You still need this. {own_sentence_only}")
   expect game.after(["Thank you for the socks"]).contains("There's nobody else I'd tie on to.")
 }
+
+test "she forgives 'toas' for 'toast', but not 'toa' or 'tos'" {
+  var game = asked_about_home()
+  _ = game.after(["The smell of toast on Sunday mornings", "toast", "yes"])
+  game.skip(26)
+  var careful = copy game, careless = copy game
+  note = "(You typed “toas”, and she hears “toast”.) "
+  expect game.after(["toas"]) == careful.after(["toast"]).replace("Ines:", "{note}Ines:")
+  expect game.after([""]) == careful.after([""])
+  expect careless.after([each("toa", "tos")]).ends_with("Ines: What?")
+}
