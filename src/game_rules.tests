@@ -526,8 +526,11 @@ fn slipped_from(entries: [Entry], line: Str) -> List<Text> {
     return []
   }
 
+  // A final s of the line may be left out, or counted.
   entries.map(entry => words_in_order(entry.phrase.text)[0]).filter(word => {
-    word.size >= 4 and steps_from(word, typed).has(typed) and is_as_agreed(entries, word)
+    word.size >= 4
+      and steps_from(word, line).any(step => step == typed or step == line)
+      and is_as_agreed(entries, word)
   })
 }
 

@@ -65,3 +65,23 @@ test "of all short words, those one step apart are just those that a step makes 
     }
   }
 }
+
+// Few letters, so that a step often leaves an s at the end.
+type Letter = b | k | s
+type Letters = List<Letter> where 3 <= it.size <= 5
+
+test "every step from a word is forgiven, wherever it leaves an s" (letters: Letters) {
+  word = letters.map(letter => letter.name).join("") + "t"
+  for line in steps_from(word, "bst") {
+    // The plural is the word itself, and so needs no forgiving.
+    if line != "{word}s" { expect words_for(line, [word]) == [word] }
+  }
+}
+
+test "with its final s counted, a slip is held to the same conditions" {
+  expect words_for(each("toas", "TOAS!", "toa’s"), [each("toast", "toasts")]).size == 1
+  expect words_for("toas", ["toast", "My dog is called Toa"]).is_empty()
+  for (line, word) in [("yes", "yest"), ("as", "ask"), ("tos", "toast")] {
+    expect words_for(line, [word]).is_empty()
+  }
+}
