@@ -40,9 +40,9 @@ summit conversation is printed twice:
   note to tell you so. A slip is a line of one word that's one step from a word that you've agreed by
   itself, or that this very line lets stand. A step is a letter added, left out or changed, or two
   neighbouring letters swapped. The agreed word needs four letters or more, and case, apostrophes and
-  a final s don't count. A line is no slip if it's a yes, a no or an objection, names a call, or is
-  part of an agreed phrase, or while she waits for a number. She checks a slip only if it could stand
-  for two things.
+  a final s don't count. But a final s that you typed can, so "toas" is a slip for "toast". A line is
+  no slip if it's a yes, a no or an objection, names a call, or is part of an agreed phrase, or while
+  she waits for a number. She checks a slip only if it could stand for two things.
 - An empty line says nothing and moves on. `/words` lists your shorthand, `/help` repeats the
   introduction, and `/quit` turns back. None of these takes any breath.
 - Misunderstandings cost minutes on the summit.

@@ -69,6 +69,9 @@ pub fn Phrase.is_sentence(self) -> Bool { @different_words >= min_sentence_words
 // The words as they were written, without the punctuation between them.
 pub fn Phrase.words(self) -> List<Text> { split_words(@text) }
 
+// Like the keys, but each keeps its final s.
+pub fn Phrase.spellings(self) -> List<Text> { @words().map(word => folded(word).replace("'", "")) }
+
 // Whether this could be a shortening of `longer`. The order of the words doesn't matter.
 pub fn Phrase.is_part_of(self, longer: Phrase) -> Bool {
   claim result == every key in @keys { longer.keys.has(key) }
@@ -193,9 +196,12 @@ fn without_quotes(word: Str) -> Text { unicode.trim_where(word, is_apostrophe) }
 // An unseen mark that follows some emoji, and so begins any word that's typed right after one.
 const emoji_style = "\u{fe0f}"
 
+fn folded(word: Str) -> Text {
+  unicode.name_key(word).replace(emoji_style, "").replace("’", "'")
+}
+
 // Ignores case, apostrophes and a final s, so that "Lemons" recalls "lemon", and "Chris's" "Chris".
 fn key_of(word: Str) -> Text {
-  plain = unicode.name_key(word).replace(emoji_style, "").replace("’", "'")
-  key = plain.trim_suffix("'s").replace("'", "")
+  key = folded(word).trim_suffix("'s").replace("'", "")
   if key.size > 2 { key.trim_suffix("s") } else { key }
 }

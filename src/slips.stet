@@ -30,9 +30,10 @@ pub fn intended(typed: Phrase, agreed: [Entry], pending: Entry?) -> List<Entry> 
     return []
   }
 
-  letters = key.char_list()
-  var near = agreed.filter(entry => is_near(letters, entry))
-  if pending is some(entry) and is_near(letters, entry) { near.push(entry) }
+  // A final s may be a plural's, as in "celos", or the word's own, as in "toas".
+  forms = ([key] + typed.spellings()).map(form => form.char_list())
+  var near = agreed.filter(entry => is_near(forms, entry))
+  if pending is some(entry) and is_near(forms, entry) { near.push(entry) }
   near.map(entry => as_word(entry))
 }
 
@@ -40,11 +41,13 @@ fn speaks_for_itself(line: Phrase) -> Bool {
   answer_in(line) is not none or is_objection(line) or not calls_in(line).is_empty()
 }
 
-// Whether the entry is for a word by itself that's long enough, and one step from these letters.
-fn is_near(letters: [Char], entry: Entry) -> Bool {
+// Whether the entry is for a word by itself that's long enough, and one step from any of these.
+fn is_near(forms: [List<Char>], entry: Entry) -> Bool {
   if entry.phrase.different_words != 1 { return false }
   word = entry.phrase.keys[0].char_list()
-  word.size >= min_letters and is_one_step(letters, word) and entry.briefly().phrase.size() == 1
+  word.size >= min_letters
+    and forms.any(form => is_one_step(form, word))
+    and entry.briefly().phrase.size() == 1
 }
 
 fn as_word(entry: Entry) -> Entry {
