@@ -47,3 +47,16 @@ sed -n '/AS MEANT/,$p' out | grep -q 'You:  My cat a1000 b1000\.'
 long=$(yes ab | head -n 500000 | tr -d '\n')
 printf '%s\nyes\n2\n%sx\n' "$long" "$long" | "$PROGRAM" > out
 grep -q 'Between you, that.s “Give me some slack' out
+
+# Each of a thousand memories is told after a no, and shortened at once.
+{
+  yes '' | head -n 5
+  for n in $(seq 1000); do printf 'No, my cat a%s b%s\ncat a%s\nok\n' "$n" "$n" "$n"; done
+  echo /words
+} | "$PROGRAM" > out
+test "$(grep -c '^  My cat a' out)" = 1000
+test "$(grep -c '^    = Cat a' out)" = 1000
+
+# A million marks set a no off as well as one does.
+{ printf no; yes , | head -n 1000000 | tr -d '\n'; printf 'slack\nyes\n'; } | "$PROGRAM" > out
+grep -q '(“slack” now stands for' out
