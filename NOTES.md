@@ -2,7 +2,12 @@
 
 ## Open questions about the spec
 
-None.
+- Does rule 11 go beyond an opening no that's set off? For now it doesn't. With no reading to object
+  to and no check to answer, "not that", "That's not what I meant" and "wrong, slack" are heard for
+  themselves, as "no slack" is, and a yes to her check makes them shorthand.
+- Should saying all of a line again object to it, if the line reads as an objection? For now it lets
+  the line stand, as any other that keeps half of the words does. So if she takes "I meant the other
+  one" for a memory, repeating it keeps that memory.
 
 ## Rules that must always hold
 

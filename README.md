@@ -80,11 +80,11 @@ after an opening no, by the rest of the line.
    her check, a "no, slack" that only objects, talk while she waits for a number, and a slip that's
    near several agreed words.
 5. **Her shorthand.** She makes a request in a whole sentence, or in words from agreed phrases that
-   fit nothing else. Those words never name some other call, unless you've agreed on them. When
-   she makes a call, each word is in a phrase for it that has no negative, unless her words are agreed
-   or name that call. The shorthand that she brings up at camp, or answers with on the summit, is
-   agreed and fits nothing else. When she drops a repeated word, the program checks on every call that
-   no other is lost. The words of her checks and other replies are only tested.
+   fit nothing else. Those words never name some other call, unless you've agreed on them. If they
+   stand for a call, each is in an agreed phrase for it that has no negative, unless they're agreed or
+   name that call. The shorthand that she brings up at camp, or answers with on the summit, is agreed
+   and fits nothing else. When she drops a repeated word, the program checks on every call that no
+   other is lost. The words of her checks and other replies are only tested.
 6. **The summit.** However your stay ends, the turns that were recorded are printed twice, line for
    line: in their exact words, and then spelled out. A word is given only a meaning that was agreed for
    it. Its line opens with the sentence behind it, and recalls each scene in which the speaker needed
@@ -118,7 +118,7 @@ All of them rest on these, which are only tested:
 - **Her English.** Which lines are a yes, a no, an objection or a question, which name a call, which
   words are negatives and what follows them, and what a new sentence is about. Also which words count
   as the same, such as "Lemons" and "lemon".
-- **What you see.** That each line of yours that fits is printed as she heard it, the wording of the
+- **What you see.** That each line of yours that fits is printed as you said it, the wording of the
   notes and of `/words`, and wrapping it all to the page.
 - **The rest of the game.** The route, the minutes on the summit, and that it never crashes.
 

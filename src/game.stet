@@ -269,6 +269,7 @@ fn Game.hear(edit self, phrase: Phrase, rivals: [Phrase]) {
 
   if @listener.reply(phrase, @script.stage, @focus()) is some(reply) { return @give_reply(reply) }
 
+  // Shorthand that was clear still is, now that her reading is settled, so she acts on it.
   spec heard = without_opening_no(phrase)
   spec is_clear =
     (old self).scene().task is :need(call, _) and (old self).is_clear(heard, :call(call))
