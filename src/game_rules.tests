@@ -153,6 +153,9 @@ fn Exchange.said_by(self, speaker: Speaker) -> List<Text> {
   })
 }
 
+// What she goes by if she hears the line for itself. The moves have no other opening no.
+fn Exchange.heard(self) -> Str { @line.trim_prefix("No, ") }
+
 fn Exchange.is_spoken(self) -> Bool { not @said_by(:player).is_empty() }
 
 fn Exchange.note_with(self, part: Str) -> Text? {
@@ -221,7 +224,7 @@ test "a phrase is learned only from an exchange that the player saw and went alo
 ) {
   var asked_about = Set<Text>(), shown = Set<Text>(), reading = "", hers = Set<Text>()
   for exchange in climb(moves) {
-    typed = words_of(exchange.line)
+    typed = words_of(exchange.heard())
     expect exchange.after.starts_with(exchange.before)
     for entry in exchange.after[exchange.before.size..] {
       words = words_of(entry.phrase.text)
@@ -237,7 +240,7 @@ test "a phrase is learned only from an exchange that the player saw and went alo
         )
       } else if words == typed {
         expect exchange.task is :need(call, _) and entry.meaning == :call(call)
-        expect needs_no_check(exchange.after.filter(other => other != entry), exchange.line)
+        expect needs_no_check(exchange.after.filter(other => other != entry), exchange.heard())
       } else {
         expect words == asked_about and typed.has_any(words_of("yes right"))
       }
@@ -264,7 +267,7 @@ test "a phrase is learned only from an exchange that the player saw and went alo
       if hers.size > 1 { reading.add(exchange.said_by(:partner)[0]) }
     } else {
       shown = typed
-      expect needs_no_check(exchange.after, exchange.line)
+      expect needs_no_check(exchange.after, exchange.heard())
     }
   }
 }
@@ -278,8 +281,10 @@ test "a line that missed the need isn't learned when the player goes on" (moves:
     next = exchanges[at + 1..].first_where(later => later.line != "/words") else continue
 
     // The next line may be the same one, in a scene where it's right.
-    if not is_miss or words_of(next.line) == words_of(exchange.line) { continue }
-    for entry in next.after[next.before.size..] { expect entry.phrase.text != exchange.line.trim() }
+    if not is_miss or words_of(next.heard()) == words_of(exchange.heard()) { continue }
+    for entry in next.after[next.before.size..] {
+      expect entry.phrase.text != exchange.heard().trim()
+    }
   }
 }
 
@@ -294,11 +299,11 @@ test "she asks about a line that fits two things, and not about shorthand that f
     if exchange.is_spoken()
         and exchange.task is not :request(_, _)
         and not (is_asking and is_answer) {
-      is_agreed = is_as_agreed(exchange.before, exchange.line)
-      if meanings_fitting(exchange.before, exchange.line).size > 1 {
+      is_agreed = is_as_agreed(exchange.before, exchange.heard())
+      if meanings_fitting(exchange.before, exchange.heard()).size > 1 {
         expect asks or is_answer
         expect exchange.lines.all(line => line is not :story(_))
-      } else if is_agreed and meanings_fitting(exchange.after, exchange.line) is [meaning] {
+      } else if is_agreed and meanings_fitting(exchange.after, exchange.heard()) is [meaning] {
         expect not asks and exchange.note_with("nods") is none
         expect exchange.said_by(:partner).first() is some(reply) and not voice.puzzlement.has(reply)
         if exchange.task is :need(call, outcomes) {
@@ -316,14 +321,14 @@ test "she says that she remembers a memory just if it was already in her noteboo
 ) {
   for exchange in climb(moves) {
     reply = exchange.said_by(:partner).first() else continue
-    if words_of(exchange.line).size < 4 or exchange.task is :request(_, _) { continue }
+    if words_of(exchange.heard()).size < 4 or exchange.task is :request(_, _) { continue }
     if exchange.note_with("Yes or no?") is not none
         or answer_in(Phrase(exchange.line)) is not none {
       continue
     }
 
     // A reading that this line lets stand is in the notebook by the time that she replies.
-    is_old_memory = meanings_fitting(exchange.after, exchange.line) is [:memory(_)]
+    is_old_memory = meanings_fitting(exchange.after, exchange.heard()) is [:memory(_)]
     expect reply.starts_with("I remember.") == is_old_memory
   }
 }
@@ -456,7 +461,7 @@ test "a new memory belongs to whoever said it, and is never a question that I as
         hers.add((speech.phrase.text, speech.stage))
         if exchange.note_with("Her story") is not none { told.add(speech.phrase.text) }
       } else if not (exchange.task is :home(_) | :camp and is_question(exchange.line)) {
-        mine.add(speech.phrase.text)
+        mine.add(speech.phrase.text.trim_prefix("No, "))
       }
     }
   }
