@@ -5,9 +5,8 @@
 - Does rule 11 go beyond an opening no that's set off? For now it doesn't. With no reading to object
   to and no check to answer, "not that", "That's not what I meant" and "wrong, slack" are heard for
   themselves, as "no slack" is, and a yes to her check makes them shorthand.
-- Should saying all of a line again object to it, if the line reads as an objection? For now it lets
-  the line stand, as any other that keeps half of the words does. So if she takes "I meant the other
-  one" for a memory, repeating it keeps that memory.
+- What if she takes "That's not what I meant" for a memory, and I say it again? By the ticket's rule
+  for shortenings it would stand, but rules 2 and 11 outrank that, so it still objects.
 
 ## Rules that must always hold
 
@@ -70,7 +69,8 @@
 - But a line is no objection if it has two different words or more, keeps at least half of the words
   of your line that's waiting to stand, and adds none. Each negative that it has must be before the
   same word as it was, or end both lines, and a no that's set off is before no word. Your line then
-  stands, and she hears the new one as she would after "ok". That goes for saying all of it again too.
+  stands, and she hears the new one as she would after "ok". That goes for saying all of it again too,
+  unless it begins with "not", has a negative along with "mean" or "meant", or has a correction.
 - Several opening nos are all left out, as in "No, no! Slack" and "no no, slack". If all that follows
   is a lone yes or no, she nods.
 - While a fragment is part of two established things, she asks about it every time, even after it

@@ -940,6 +940,17 @@ test "a memory with a negative can be shortened straight away, or objected to" {
     .contains("She lets “{memory}” go.")
 }
 
+test "a memory stands if it's told again, but an objection that she took for one doesn't" {
+  (line, stands) = each(
+    ("I can't be there", true),
+    ("No one waters my plants", true),
+    ("That's not what I meant", false),
+    ("I meant the other one", false),
+  )
+  var game = asked_about_home()
+  expect game.after([line, line, "/words"]).contains(line) == stands
+}
+
 test "a shortening that reads as a no is still one after a miss, since nothing waits to stand" {
   var game = asked_about_home()
   _ = game.after(["I can't be there for her birthday", "", "I can't be there for her"])

@@ -666,7 +666,9 @@ test "a line that keeps half of mine and its negatives lets it stand, and a plai
     var game = copy waiting, patient = copy waiting
     exchange = game.exchange(line)
     kept = words_of(line)
+    is_insisting = kept == words_of(memory) and meaning.is_objection(Phrase(line))
     if kept.size >= 2
+        and not is_insisting
         and 2 * kept.size >= words_of(memory).size
         and words_of(memory).has_all(kept)
         and negated_in(memory).has_all(negated_in(line)) {

@@ -231,12 +231,13 @@ pub fn objects_to(next: Phrase, earlier: Phrase, reading: Meaning) -> Bool {
 }
 
 // Whether `next` says `earlier` again, or half of it or more, with each negative before the same
-// word. A no that's set off isn't before any word.
+// word. A no that's set off isn't before any word, and to repeat an objection is to insist on it.
 pub fn restates(next: Phrase, earlier: Phrase) -> Bool {
   next.different_words >= 2
     and 2 * next.different_words >= earlier.different_words
     and next.is_part_of(earlier)
     and without_opening_no(next) == next
+    and not (is_objection(next) and earlier.is_part_of(next))
     and every at, key in next.keys { not is_negative(key) or has_same_sequel(next, at, earlier) }
 }
 

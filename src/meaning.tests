@@ -60,7 +60,7 @@ test "a shortening doesn't object, even if it begins with 'not' or has a word of
   expect not objects_to(line, earlier, :memory(earlier.text))
 }
 
-test "an objection that's said again is no shortening of itself" {
+test "an objection that she took for a memory is still one when it's said again" {
   line = Phrase("I meant the other one")
   expect objects_to(line, line, :memory(line.text))
 }
