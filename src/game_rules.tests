@@ -154,7 +154,9 @@ fn Exchange.said_by(self, speaker: Speaker) -> List<Text> {
 }
 
 // What she goes by if she hears the line for itself. The moves have no other opening no.
-fn Exchange.heard(self) -> Str { @line.trim_prefix("No, ") }
+fn after_no(line: Str) -> Str { line.trim_prefix("No, ") }
+
+fn Exchange.heard(self) -> Str { after_no(@line) }
 
 fn Exchange.is_spoken(self) -> Bool { not @said_by(:player).is_empty() }
 
@@ -219,6 +221,15 @@ fn needs_no_check(entries: [Entry], line: Str) -> Bool {
   })
 }
 
+// It has two words or more, adds none, and has each of its negatives before the same word.
+fn keeps_half(line: Str, earlier: Str) -> Bool {
+  kept = words_of(line)
+  kept.size >= 2
+    and 2 * kept.size >= words_of(earlier).size
+    and words_of(earlier).has_all(kept)
+    and negated_in(earlier).has_all(negated_in(line))
+}
+
 test "a phrase is learned only from an exchange that the player saw and went along with" (
   moves: List<Move>,
 ) {
@@ -230,6 +241,7 @@ test "a phrase is learned only from an exchange that the player saw and went alo
       words = words_of(entry.phrase.text)
       if words == shown {
         expect not objections.has(exchange.line)
+          or (typed != shown and keeps_half(exchange.line, entry.phrase.text))
         expect [entry.origin.sentence, entry.meaning.plain(), "piece of home"].any(
           sense => reading.contains(sense)
         )
@@ -346,7 +358,7 @@ test "her requests and questions use only shorthand that fits what she means" (m
     } else if exchange.note_with("She's asking if you mean") is some(note) {
       // With nothing better, she says the player's own words back.
       if said == "This?"
-          or exchanges[..=at].any(earlier => words_of(earlier.line) == words_of(said)) {
+          or exchanges[..=at].any(earlier => words_of(earlier.heard()) == words_of(said)) {
         continue
       }
 
@@ -409,7 +421,7 @@ test "the summit credits a sentence only to someone who said it, at the place th
     }
 
     expect speeches.any(speech => {
-      sentence = speech.phrase.punctuated()
+      sentence = Phrase(after_no(speech.phrase.text)).punctuated()
       place = speech.stage.title
       if speech.speaker == turns[at].speaker {
         row.starts_with("{sentence} I told you that at {place}")
@@ -461,7 +473,7 @@ test "a new memory belongs to whoever said it, and is never a question that I as
         hers.add((speech.phrase.text, speech.stage))
         if exchange.note_with("Her story") is not none { told.add(speech.phrase.text) }
       } else if not (exchange.task is :home(_) | :camp and is_question(exchange.line)) {
-        mine.add(speech.phrase.text.trim_prefix("No, "))
+        mine.add(after_no(speech.phrase.text))
       }
     }
   }
@@ -665,13 +677,8 @@ test "a line that keeps half of mine and its negatives lets it stand, and a plai
   for line in lines {
     var game = copy waiting, patient = copy waiting
     exchange = game.exchange(line)
-    kept = words_of(line)
-    is_insisting = kept == words_of(memory) and meaning.is_objection(Phrase(line))
-    if kept.size >= 2
-        and not is_insisting
-        and 2 * kept.size >= words_of(memory).size
-        and words_of(memory).has_all(kept)
-        and negated_in(memory).has_all(negated_in(line)) {
+    is_insisting = words_of(line) == words_of(memory) and meaning.is_objection(Phrase(line))
+    if keeps_half(line, memory) and not is_insisting {
       _ = patient.exchange("ok")
       expect exchange.lines == patient.exchange(line).lines and game == patient
     } else {
