@@ -117,7 +117,9 @@ fn negated_in(text: Str) -> Set<Text> {
   words = words_in_order(text) + ["."]
   var negated = Set<Text>()
   for at, word in words {
-    if word is "no" | "not" | "never" | "cant" { negated.add("{word} {words[at + 1]}") }
+    if word is "no" | "not" | "never" | "none" | "nobody" | "cant" | "dont" | "wouldnt" {
+      negated.add("{word} {words[at + 1]}")
+    }
   }
 
   negated
