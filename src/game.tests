@@ -1,18 +1,68 @@
-import ./fixtures { tight }
+import ./fixtures { slack, tight }
+import ./meaning { Call }
 import ./script { Stage }
 
-// Plays the lines, and returns what the last one printed, as a single row.
+// What has been printed since the last look, as a single row.
+fn Game.printed(edit self) -> Text {
+  @take_lines().map(line => line.text()).join(" ").words().list().join(" ")
+}
+
+// Plays the lines, and returns what the last one printed.
 fn Game.after(edit self, lines: [Str]) -> Text {
   for line in lines {
     _ = @take_lines()
     @play(line)
   }
 
-  @take_lines().map(line => line.text()).join(" ").words().list().join(" ")
+  @printed()
 }
 
-fn Game.keep_silent_until(edit self, stage: Stage) {
-  while @script.stage != stage { @play("") }
+// A scene of the route.
+type Place =
+  | start_of(Stage)
+  | my_need(Stage, Call)
+  | her_request(Stage, Meaning)
+  | home_question(Stage)
+  | evening(Stage)
+
+fn Place.position(self) -> Size {
+  scenes.find_where(scene => match self {
+    :start_of(stage) => scene.stage == stage
+    :my_need(stage, call) => scene.stage == stage and scene.task is :need(need, _) and need == call
+    :her_request(stage, meaning) =>
+      scene.stage == stage and scene.task is :request(wanted, _) and wanted == meaning
+    :home_question(stage) => scene.stage == stage and scene.task is :home(_)
+    :evening(stage) => scene.stage == stage and scene.task is :camp
+  }) else panic("the route has that scene")
+}
+
+// Says nothing until that scene opens. What the last empty line printed is left for `printed`.
+fn Game.walk_to(edit self, place: Place) {
+  while @position != place.position() {
+    _ = @take_lines()
+    @play("")
+  }
+}
+
+// Skips to the first scene of a stage, without the mishaps on the way.
+fn Game.jump_to(edit self, stage: Stage) {
+  @request = none
+  @position = Place.start_of(stage).position()
+  @open_scene()
+}
+
+// She has just asked about home. `at_supper` is 6 to catch her lemon tree, or 1 to miss it.
+fn asked_about_home(at_supper: Str = "6") -> Game {
+  var game = Game()
+  _ = game.after(["Give me some slack", "2", "Keep the rope tight", at_supper])
+  game
+}
+
+// It's the evening at Base Camp, and her reading of the memory is waiting to stand.
+fn at_camp_with_dog() -> Game {
+  var game = asked_about_home()
+  _ = game.after(["My dog sleeps in the bath"])
+  game
 }
 
 test "a need that's understood moves the climb on" {
@@ -55,7 +105,7 @@ test "after three misses the player manages without" {
 fn after_a_reading() -> Game {
   var game = Game()
   _ = game.after(["Give me some slack"])
-  while game.scene().task is not :camp { game.play("") }
+  game.walk_to(:evening(:base_camp))
   expect game.after(["give slack"]).contains("She takes that to mean “Give me some slack.”")
   game
 }
@@ -97,7 +147,7 @@ test "a call with a negative in it lets a reading stand" {
 test "shorthand that begins with a no still works while a reading is waiting to stand" {
   var game = Game()
   _ = game.after(["no slack", "yes"])
-  while game.scene().task is not :camp { game.play("") }
+  game.walk_to(:evening(:base_camp))
   expect game.after(["My dog snores loudly", "no slack"]).contains("Ines: No slack. All yours.")
 }
 
@@ -109,7 +159,7 @@ test "a reading stands if the player agrees, or just goes on" {
 
 test "a camp lasts until the player is ready" {
   var game = Game()
-  while game.scene().task is not :camp { game.play("") }
+  game.walk_to(:evening(:base_camp))
   expect game.after(["My son keeps bees", "bees", "yes", "bees"])
     == "You: bees Ines: Bees. I remember. (Between you, that's “My son keeps bees.”)"
   expect game.after(["I'm ready to go on", "yes"]).contains("THE GLACIER")
@@ -117,14 +167,14 @@ test "a camp lasts until the player is ready" {
 
 test "she remembers a memory that's told again in the same words" {
   var game = Game()
-  while game.scene().task is not :camp { game.play("") }
+  game.walk_to(:evening(:base_camp))
   expect game.after(["My son keeps bees", "My son keeps bees"])
     == "You: My son keeps bees Ines: I remember. I was thinking of it too."
 }
 
 test "words that were never agreed on are no use high up" {
   var game = Game()
-  game.keep_silent_until(:ridge)
+  game.walk_to(:start_of(:ridge))
   expect game.after(["slack"])
     .contains("Ines: Say again? (You still need this. You never agreed on words for this")
 }
@@ -149,20 +199,20 @@ test "she repeats a request for as long as the player only talks" {
 test "she uses the player's own word when she needs the same thing" {
   var game = Game()
   _ = game.after(["banana", "yes"])
-  game.keep_silent_until(:icefall)
+  game.walk_to(:start_of(:icefall))
   expect game.after([""]).contains("Ines: Banana!")
 }
 
 test "she doesn't shout 'Slack!' when she needs the rope tight" {
   var game = Game()
   expect game.after(["", "", "Give me no slack", "no", "yes"]).contains("She leans back")
-  game.keep_silent_until(:ridge)
+  game.walk_to(:start_of(:ridge))
   expect game.after([""]).contains("a foot shorter. (She has no words short enough")
 }
 
 test "with no words in common, she can only gesture" {
   var game = Game()
-  game.keep_silent_until(:ridge)
+  game.walk_to(:start_of(:ridge))
   expect game.after([""]).contains("can only wave an arm")
   expect game.after(["2"]).contains("You land her on the snow.")
   expect game.listener.notebook.entries.is_empty()
@@ -171,9 +221,9 @@ test "with no words in common, she can only gesture" {
 // A climb with every mishap, and one memory that was cut down to "bees".
 fn on_summit() -> Game {
   var game = Game()
-  while game.scene().task is not :camp { game.play("") }
+  game.walk_to(:evening(:base_camp))
   _ = game.after(["my son keeps bees", "bees", "yes"])
-  game.keep_silent_until(:summit)
+  game.walk_to(:start_of(:summit))
   game
 }
 
@@ -204,9 +254,9 @@ test "a word that she checks on the summit is printed with the meaning that was 
 // "Dog" is half of "dog snores", so it needs no check. There are three minutes on the summit.
 fn on_summit_with_dog() -> Game {
   var game = Game()
-  while game.scene().task is not :camp { game.play("") }
+  game.walk_to(:evening(:base_camp))
   _ = game.after(["My dog snores loudly", "dog snores"])
-  game.keep_silent_until(:summit)
+  game.walk_to(:start_of(:summit))
   game
 }
 
@@ -253,7 +303,7 @@ test "leaving the game on the summit still prints the conversation" {
   var game = on_summit()
   _ = game.after(["bees"])
   game.quit()
-  expect game.after([]).contains("AS MEANT")
+  expect game.printed().contains("AS MEANT")
 }
 
 test "the word list shows each sentence with its fragments, and warns of ambiguous ones" {
@@ -277,16 +327,10 @@ test "a command takes no breath, and leaves a question open" {
 
 test "a question that's only a word is spelled out, and a camp suggests the latest memory" {
   var game = Game()
-  while game.scene().task is not :home(_) { game.play("") }
+  game.walk_to(:home_question(:base_camp))
   expect game.after(["My son keeps bees"]).contains("fewer words of “My son keeps bees”")
   expect game.after(["bees"])
     == "You: bees Ines: Keeps? (She's asking if you mean “My son keeps bees.” Yes or no?)"
-}
-
-// Skips to the first scene of a stage, without the mishaps on the way.
-fn Game.jump_to(edit self, stage: Stage) {
-  @position = scenes.find_where(scene => scene.stage == stage) else panic("every stage has a scene")
-  @open_scene()
 }
 
 test "on the ridge a check costs a minute, and shorthand from lower down saves it" {
@@ -305,7 +349,7 @@ test "on the ridge a check costs a minute, and shorthand from lower down saves i
 
 test "at a camp she brings up the player's memory, in the player's shorthand" {
   var game = Game()
-  while game.scene().task is not :camp { game.play("") }
+  game.walk_to(:evening(:base_camp))
   _ = game.after(["my son keeps bees", "bees", "yes"])
   game.jump_to(:high_camp)
   expect game.after(["", "", ""]).contains("daylight. Ines: Bees.")
@@ -313,7 +357,7 @@ test "at a camp she brings up the player's memory, in the player's shorthand" {
 
 test "she uses a word that was first agreed as 'bees, bees'" {
   var game = Game()
-  while game.scene().task is not :camp { game.play("") }
+  game.walk_to(:evening(:base_camp))
   _ = game.after(["my son keeps bees", "bees, bees", "yes", "my dog snores loudly", "dog", "yes"])
   game.jump_to(:high_camp)
   expect not game.after(["", "", ""]).contains("try fewer words")
@@ -367,20 +411,6 @@ test "a yes can't keep a reading that missed, unless she asked" {
   expect game.after(["stop", "yes", "/words"]) == "RESTS I need to rest. = Stop"
 }
 
-// Says what's needed in each scene as far as the first camp. Her reading of the memory is waiting
-// to stand.
-fn at_camp_with_dog() -> Game {
-  var game = Game()
-  _ = game.after([
-    "Give me some slack",
-    "2",
-    "Keep the rope tight",
-    "6",
-    "My dog sleeps in the bath",
-  ])
-  game
-}
-
 test "ordinary talk with a negative in it doesn't take a memory back" {
   var game = at_camp_with_dog()
   line = each("I can't wait to see him again", "He doesn't like the postman")
@@ -415,7 +445,7 @@ test "she asks before leaving a camp on new words, and only a yes leaves" {
   expect game.script.stage == :base_camp and not game.listener.notebook.has(Phrase(line))
 
   expect game.after([line, "yes"]).contains("THE GLACIER")
-  while game.scene().task is not :camp { game.play("") }
+  game.walk_to(:evening(:camp_one))
   printed = game.after([line])
   expect printed.contains("THE ICEFALL") and not printed.contains("Yes or no?")
 }
@@ -423,8 +453,9 @@ test "she asks before leaving a camp on new words, and only a yes leaves" {
 test "at every camp, a shortening of the words for going on is checked once" {
   var game = at_camp_with_dog()
   _ = game.after(["Shall we set off now?", "yes"])
-  game.jump_to(each(Stage.base_camp, Stage.camp_one, Stage.high_camp))
-  while game.scene().task is not :camp { game.play("") }
+  stage = each(Stage.base_camp, Stage.camp_one, Stage.high_camp)
+  game.jump_to(stage)
+  game.walk_to(:evening(stage))
   camp = game.position
   expect game.after(["we set off"]).ends_with("Yes or no?)") and game.position == camp
 
@@ -437,7 +468,7 @@ test "at every camp, a shortening of the words for going on is checked once" {
 test "the summit doesn't say that anyone spoke the stock sentence behind a coined word" {
   var game = Game()
   _ = game.after(["banana", "yes"])
-  game.keep_silent_until(:summit)
+  game.walk_to(:start_of(:summit))
   meant = game.after(["banana", ""]).cut_text("AS MEANT == ").1 else panic("it's printed twice")
   expect meant.starts_with("You: Give me some slack.")
   expect meant.contains("Ines: Give me some slack.") and not meant.contains("As you said")
@@ -446,16 +477,9 @@ test "the summit doesn't say that anyone spoke the stock sentence behind a coine
 test "a stock sentence that the player did say is still quoted" {
   var game = Game()
   _ = game.after(["Give me some slack"])
-  game.keep_silent_until(:summit)
+  game.walk_to(:start_of(:summit))
   expect game.after(["slack", "yes", ""])
     .contains("Ines: As you said at Base Camp: “Give me some slack.”")
-}
-
-// She has just asked about home. `at_supper` is 6 to catch her lemon tree, or 1 to miss it.
-fn asked_about_home(at_supper: Str = "6") -> Game {
-  var game = Game()
-  _ = game.after(["Give me some slack", "2", "Keep the rope tight", at_supper])
-  game
 }
 
 test "a question that names a call is that call, and she still waits to hear about home" {
@@ -470,10 +494,6 @@ const ask_father = "Tell me about your father"
 const opera = "My father sings opera to the gulls while he mends his nets."
 const short_opera = "My father sings opera to gulls."
 const lemons = "My mother keeps a lemon tree in the bath all winter."
-
-fn Game.skip(edit self, empty_lines: Int) {
-  for _ in 0..empty_lines { @play("") }
-}
 
 test "she tells a story when asked, and it stands, but my question doesn't" {
   var game = at_camp_with_dog()
@@ -499,11 +519,11 @@ test "a story that I object to counts as untold" {
 
 test "she gives the longest telling that fits, and keeps nothing if none does" {
   var game = at_camp_with_dog()
-  game.skip(11)
+  game.walk_to(:evening(:camp_one))
   expect game.after([ask_father]).contains("Ines: {short_opera}")
 
   game = at_camp_with_dog()
-  game.skip(20)
+  game.walk_to(:evening(:high_camp))
   expect game.after(["Your father?"]) == "You: Your father? Ines: Not enough breath."
   expect game.script.stage == :high_camp and not game.after(["ok", "/words"]).contains("opera")
 }
@@ -541,11 +561,11 @@ test "asking is a second chance at the lemon tree, but only at Base Camp" {
   var game = asked_about_home(at_supper: "1")
   expect game.after(["My dog sleeps in the bath", "Tell me about your mother"])
     .contains("Ines: {lemons}")
-  game.skip(8)
-  expect game.after([""]).contains("toward the roof. Ines: The lemon tree in the bath. (What do")
+  game.walk_to(:her_request(:camp_one, request.lemon_tree))
+  expect game.printed().contains("toward the roof. Ines: The lemon tree in the bath. (What do")
 
   game = asked_about_home(at_supper: "1")
-  game.skip(11)
+  game.walk_to(:home_question(:camp_one))
   expect game.after(["Tell me about your mother"]).ends_with("more breath than this.")
 }
 
@@ -581,7 +601,7 @@ test "away from the camps, a question is heard as any other line is" {
   var game = Game()
   expect game.after([ask_father]).contains("Ines: You want more slack?")
   expect game.after(["", ask_father]).contains("Talk won't help")
-  game.keep_silent_until(:summit)
+  game.walk_to(:start_of(:summit))
   expect game.after(["You?"]) == "You: You? Ines: What?"
 }
 
@@ -595,7 +615,7 @@ test "asked again, she answers with the story's word, which works on the summit"
   var game = at_camp_with_dog()
   expect game.after(["What's your father like?", "Do you miss your father?"])
     .ends_with("Ines: Opera. (That's her word for “{opera}” It'll stand unless you say no.)")
-  game.skip(26)
+  game.walk_to(:start_of(:summit))
   expect game.meant_by("opera")
     == """
       You: As you said at Base Camp: “{opera}” I've carried that all the way up.
@@ -606,17 +626,17 @@ test "asked again, she answers with the story's word, which works on the summit"
 test "the summit spells out the telling that stood, from the camp where she gave it" {
   var game = at_camp_with_dog()
   if each(false, true) { _ = game.after([ask_father, "no"]) }
-  game.skip(11)
+  game.walk_to(:evening(:camp_one))
   expect game.after([ask_father]).contains("Ines: {short_opera}")
   expect game.after(["Your father?"]).contains("Ines: Opera.")
-  game.skip(15)
+  game.walk_to(:start_of(:summit))
   expect game.meant_by("opera").starts_with("You: As you said at Camp One: “{short_opera}”")
 }
 
 test "at High Camp she has the breath for the word of a story that we share" {
   var game = at_camp_with_dog()
   _ = game.after([ask_father])
-  game.skip(20)
+  game.walk_to(:evening(:high_camp))
   expect game.after(["Your father?"]).contains("Ines: Opera. (That's her word")
   expect game.after(["Your father?"]) == "You: Your father? Ines: Opera."
 }
@@ -640,7 +660,7 @@ test "if the word fits something else too, she uses other agreed words, or says 
 
   is_shortened = each(false, true)
   if is_shortened { _ = game.after(["opera to gulls", "yes", "his nets", "yes"]) }
-  game.skip(20)
+  game.walk_to(:evening(:high_camp))
   answer = if is_shortened { "His nets." } else { "Told you already." }
   expect game.after(["Your father?"]) == "You: Your father? Ines: {answer}"
 }
@@ -649,17 +669,21 @@ test "I can shorten her story myself, and it's still hers" {
   var game = at_camp_with_dog()
   expect game.after([ask_father, "gulls"]).ends_with("you mean “{opera}” Yes or no?)")
   _ = game.after(["yes"])
-  game.skip(26)
+  game.walk_to(:start_of(:summit))
   expect game.meant_by("gulls").starts_with("You: As you said at Base Camp: “{opera}”")
 }
 
 test "each story can be drawn out at either low camp, and comes back on the summit" {
   story = each(stories.Story.all)
-  (empty_lines, place) = each((0, "Base Camp"), (10, "Camp One"), (11, "Camp One"))
+  (scene, place) = each(
+    (Place.evening(:base_camp), "Base Camp"),
+    (Place.home_question(:camp_one), "Camp One"),
+    (Place.evening(:camp_one), "Camp One"),
+  )
   var game = asked_about_home(at_supper: "1")
-  game.skip(1 + empty_lines)
+  game.walk_to(scene)
   _ = game.after(["Tell me about {story.subject}", "Tell me about {story.subject}"])
-  game.keep_silent_until(:summit)
+  game.walk_to(:start_of(:summit))
   is_told = story != :mother or place == "Base Camp"
   expect game.meant_by(story.word).starts_with("You: As you said at {place}: “") == is_told
 }
@@ -677,12 +701,8 @@ test "the help, and the note at the first two camps, say that I can ask" {
   expect game.after(["/help"]).contains("you can ask her about her life")
 
   stage = each(Stage.base_camp, Stage.camp_one, Stage.high_camp)
-  var printed = ""
-  while not (game.script.stage == stage and game.scene().task is :camp) {
-    printed = game.after([""])
-  }
-
-  expect printed.contains("You can ask her about her life.") == (stage != :high_camp)
+  game.walk_to(:evening(stage))
+  expect game.printed().contains("You can ask her about her life.") == (stage != :high_camp)
 }
 
 test "'you've' and 'yourself' make a question, and not a memory" {
@@ -713,13 +733,13 @@ test "she takes a slip for the agreed word, and neither keeps it nor says it bac
 
 test "a slip costs nothing on the Ridge" {
   var game = with_two_words()
-  game.skip(21)
+  game.walk_to(:start_of(:ridge))
   expect game.after(["slakc"]).contains("Ines: Slack. She gives you exactly one stride of rope.")
 }
 
 test "both printings go by the agreed word, even in the last minute" {
   var game = with_two_words()
-  game.skip(26)
+  game.walk_to(:start_of(:summit))
   var careful = copy game
   ending = game.after(["celo", ""])
   expect ending == careful.after(["cello", ""])
@@ -727,7 +747,7 @@ test "both printings go by the agreed word, even in the last minute" {
   expect ending.contains("AS MEANT == You: My daughter is learning the cello.")
 
   game = with_two_words()
-  game.skip(26)
+  game.walk_to(:start_of(:summit))
   expect game.after(["yeti", "yeti"]).contains("One minute left.")
   expect game.after(["celo"]).contains("You: My daughter is learning the cello.") and game.is_over
 }
@@ -779,7 +799,7 @@ test "a slip can leave a camp, or object, if its word would" {
   var game = with_two_words()
   expect game.after(["onward", "yes"]).contains("THE GLACIER")
   _ = game.after(["cancel", "yes"])
-  while game.scene().task is not :camp { game.play("") }
+  game.walk_to(:evening(:camp_one))
   expect game.after(["My son keeps bees", "cancle"]).contains("She lets “My son keeps bees” go.")
   expect game.after(["onwrad"]).contains("THE ICEFALL")
 }
@@ -826,7 +846,7 @@ test "she asks about what I need first, and on the Ridge that costs what any che
 
 test "the summit spells out the word that I confirm, of two that a slip was near" {
   var game = with_close_words()
-  game.keep_silent_until(:summit)
+  game.walk_to(:start_of(:summit))
   ending = game.after(["bold", "no", "yes", ""])
   expect ending.contains("AS SPOKEN == You: fold Ines: Fold? You: no You: bolt Ines:")
   expect ending.contains("AS MEANT == You: Fold. [Only you know what this meant.]")
@@ -839,7 +859,7 @@ test "two words for the same thing need no check, unless one of them fits someth
   _ = game.after(["fold", "yes", "", "", ""])
   is_shared = each(false, true)
   _ = game.after([if is_shared { "My son can bolt a door" } else { "" }, "", "bolt", "yes"])
-  game.keep_silent_until(:ridge)
+  game.walk_to(:start_of(:ridge))
   printed = game.after(["bold"])
   expect printed.contains("Yes or no?") == is_shared
   expect printed.contains("one stride of rope") != is_shared
@@ -860,8 +880,8 @@ test "when I correct her with 'no, slack', only 'slack' is kept, and that's what
 
   list = game.after(["/words"])
   expect list.contains("= Slack") and not list.contains("= No")
-  game.skip(10)
-  expect game.after([""]).contains("Ines: Slack! (What do you do?")
+  game.walk_to(:her_request(:icefall, slack))
+  expect game.printed().contains("Ines: Slack! (What do you do?")
 }
 
 test "a longer correction objects, and is then heard without its no" {
@@ -900,7 +920,7 @@ test "what follows an opening no is never a yes or a slip, and the no takes brea
 
   game = with_two_words()
   expect game.after(["", "no, slakc"]).contains("Ines: Slakc? You want more slack?")
-  game.keep_silent_until(:last_step)
+  game.walk_to(:start_of(:last_step))
   expect game.after(["no, slack"]).starts_with("(That's 2 words")
 }
 
@@ -914,15 +934,15 @@ fn needing_rest() -> Game {
 test "she doesn't call 'Continue!' when she needs a rest" {
   var game = needing_rest()
   _ = game.after(["I can't continue any more", "yes", "My fingers and toes are numb"])
-  game.skip(19)
-  expect game.after([""]).contains("She turns her head. Ines: Count! (What do you do?")
+  game.walk_to(:her_request(:last_step, :call(:rest)))
+  expect game.printed().contains("She turns her head. Ines: Count! (What do you do?")
 }
 
 test "she still picks a word that names the call, out of a phrase with a negative" {
   var game = needing_rest()
   _ = game.after(["I need to rest", "I can't feel my fingers", "yes"])
-  game.skip(12)
-  expect game.after([""]).contains("Ines: Fingers! (What do you do?")
+  game.walk_to(:her_request(:high_camp, :call(:cold)))
+  expect game.printed().contains("Ines: Fingers! (What do you do?")
 }
 
 test "a memory with a negative can be shortened straight away, or objected to" {
@@ -971,8 +991,8 @@ test "the hint doesn't offer a sentence that she would take for another call" {
 test "the hint doesn't offer a sentence that she would take for a memory, even after a miss" {
   var game = asked_about_home()
   _ = game.after(["I'm so glad you're here with me"])
-  game.skip(7)
-  expect game.after([""]).ends_with("thank her. ({own_sentence_only}")
+  game.walk_to(:my_need(:camp_one, :glad))
+  expect game.printed().ends_with("thank her. ({own_sentence_only}")
   expect game.after(["I'm glad you're here"]).ends_with("You still need this. {own_sentence_only}")
   expect game.after(["Thank you for the socks"]).contains("There's nobody else I'd tie on to.")
 }
@@ -980,7 +1000,7 @@ test "the hint doesn't offer a sentence that she would take for a memory, even a
 test "she forgives 'toas' for 'toast', but not 'toa' or 'tos'" {
   var game = asked_about_home()
   _ = game.after(["The smell of toast on Sunday mornings", "toast", "yes"])
-  game.skip(26)
+  game.walk_to(:start_of(:summit))
   var careful = copy game, careless = copy game
   note = "(You typed “toas”, and she hears “toast”.) "
   expect game.after(["toas"]) == careful.after(["toast"]).replace("Ines:", "{note}Ines:")
