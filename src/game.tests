@@ -1007,3 +1007,69 @@ test "she forgives 'toas' for 'toast', but not 'toa' or 'tos'" {
   expect game.after([""]) == careful.after([""])
   expect careless.after([each("toa", "tos")]).ends_with("Ines: What?")
 }
+
+test "a line with no words isn't spoken, and leaves her check open" {
+  var game = Game()
+  expect game.after(["banana", "!!!"])
+    == "(There are no words in that. An empty line says nothing, and moves on.)"
+  expect game.after(["yes"]).contains("(“banana” now stands for “Give me some slack.”)")
+}
+
+test "each mishap above Base Camp costs a minute, until three are left" {
+  var game = Game()
+  for _ in 0..6 { expect not game.after([""]).contains("Time lost") }
+  for minutes in reverse 3..=7 {
+    expect game.after([""]).contains("(Time lost. You'll have {minutes} minutes on the summit.)")
+  }
+
+  expect not game.after([""]).contains("Time lost") and game.summit_minutes == 3
+}
+
+test "a need opens with a hint as far as Camp One, and above that only a miss brings one" {
+  var game = at_camp_with_dog()
+  expect game.after([""])
+    .ends_with("(“Give me some slack” has worked before. Try fewer of the same words.)")
+  game.walk_to(:start_of(:icefall))
+  expect game.printed().ends_with("The rope hangs in a loop.")
+  expect game.after(["banana", "no"]).ends_with(
+    "(You still need this. “Keep the rope tight” has worked before. Try fewer of the same words.)"
+  )
+}
+
+test "I'm told that a fragment fits two things, before and after I confirm one" {
+  var game = Game()
+  expect game.after(["more rope over here", "2", "rope"])
+    .ends_with("(“rope” could be 2 things. Yes or no?)")
+  expect game.after(["yes"])
+    .contains("Ines: Got you. (“rope” fits something else too, so she'll ask every time.)")
+}
+
+test "a word with no scene to recall says where it was coined, or who said its sentence" {
+  var coined = at_camp_with_dog(), spoken = at_camp_with_dog()
+  _ = coined.after(["view", "yes"])
+  coined.walk_to(:start_of(:summit))
+  in_full = "Look at that view. We've had our own way to put that since Base Camp."
+  expect coined.meant_by("view") == "You: {in_full} Ines: {in_full}"
+
+  _ = spoken.after(["Look at that view", "view", "yes"])
+  spoken.walk_to(:start_of(:summit))
+  expect spoken.meant_by("view")
+    .ends_with("Ines: As you said at Base Camp: “Look at that view.” I was listening.")
+}
+
+test "at High Camp she has the breath to say that she has no story" {
+  var game = at_camp_with_dog()
+  game.walk_to(:evening(:high_camp))
+  expect game.after(["Your jazz?"])
+    == """
+      You: Your jazz? Ines: No story there. (Stories that you don't share yet:
+      her father, her sister, climbing, food, her plans, home.)
+      """.replace("\n", " ")
+}
+
+test "with nothing to object to, 'not that' is heard for itself, and a yes makes it shorthand" {
+  var game = after_wrong_word()
+  expect game.after(["not that"])
+    == "You: not that Ines: Not that? You want more slack? (Yes or no?)"
+  expect game.after(["yes"]).contains("(“not that” now stands for “Give me some slack.”)")
+}

@@ -24,6 +24,18 @@ test "at a terminal, the prompt shows the allowance, and each line is answered" 
   })
 }
 
+test "at a terminal, the prompt asks for a number while she waits for one" with scenarios {
+  with_game(() => {
+    game = start_command("", has_terminal: true)
+    game.type_text("Give me some slack\n")
+    expect becomes_true(1s, () => game.terminal_output().ends_with("Do [1-6]: "))
+    game.type_text("2\n")
+    expect becomes_true(1s, () => game.terminal_output().ends_with("You [14]: "))
+    game.close_input()
+    expect game.wait_for_exit(1s) == 0
+  })
+}
+
 test "it takes no arguments" with scenarios {
   with_game(() => {
     expect run_command("--help").stdout.contains("usage")
