@@ -129,24 +129,18 @@ pub fn Phrase.without_repeats(self) -> Phrase {
 // off, as "slack" follows "No, no!". Otherwise it's the whole phrase.
 pub fn Phrase.after_opening(self, openers: [Text]) -> Phrase {
   chars = @text.char_list()
-  var at = 0, start = 0, has_opened = false, is_set_off = false
-  for run in chars.split_where(c => not is_in_word(c)) {
-    if run.any(c => unicode.is_letter(c) or unicode.is_digit(c)) {
-      if is_set_off {
-        start = if chars[at - 1] is '"' | '“' | '‘' | '(' { at - 1 } else { at }
-      }
+  spans = word_spans(chars)
+  first_other = @keys.find_where(key => not openers.has(key)) else @size() - 1
+  for next in reverse 1..=first_other {
+    gap = chars[spans[next - 1].end..spans[next].start]
+    if not gap.any(c => c is ',' | '.' | '!') { continue }
 
-      if not openers.has(key_of(without_quotes(Text.from_chars(run)))) { break }
-      has_opened = true
-      is_set_off = false
-    }
-
-    at += run.size
-    if has_opened and chars.get(at) is some(',' | '.' | '!') { is_set_off = true }
-    at += 1
+    // The rest keeps an opening quotation mark or bracket, or it would have only the closing one.
+    start = spans[next].start - if gap.last() is some('"' | '“' | '‘' | '(') { 1 } else { 0 }
+    return Phrase(Text.from_chars(chars[start..]))
   }
 
-  if start == 0 { self } else { Phrase(Text.from_chars(chars[start..])) }
+  self
 }
 
 // The text as it would be written in a paragraph, since players seldom type capitals or periods.
@@ -178,17 +172,34 @@ fn is_in_word(c: Char) -> Bool {
   is_apostrophe(c) or not (c.is_space() or unicode.is_punctuation_or_symbol(c))
 }
 
+// Where a word is among the characters of a text.
+data Span { start: Size, end: Size }
+
 // Hyphens and commas part words too, or "give-me-slack" would take only one word of breath.
+fn word_spans(chars: [Char]) -> List<Span> {
+  claim result.size == chars
+    .split_where(c => parts_words(c))
+    .count(run => run.any(c => unicode.is_letter(c) or unicode.is_digit(c)))
+
+  runs = chars.split_where(c => not is_in_word(c))
+  var spans = List<Span>(), start = 0
+  for at, run in runs {
+    invariant spans.size == runs[..at].count(done => is_word(done))
+
+    if is_word(run) { spans.push(Span { start, end: start + run.size }) }
+    start += run.size + 1
+  }
+
+  spans
+}
+
+fn is_word(run: [Char]) -> Bool { run.any(c => unicode.is_letter(c) or unicode.is_digit(c)) }
+
 fn split_words(text: Str) -> List<Text> {
   claim result.size == word_count(text)
 
   chars = text.char_list()
-  runs = chars.split_where(c => not is_in_word(c))
-  prove runs.count(run => run.any(c => unicode.is_letter(c) or unicode.is_digit(c)))
-    == word_count(text)
-  runs
-    .filter(run => run.any(c => unicode.is_letter(c) or unicode.is_digit(c)))
-    .map(run => without_quotes(Text.from_chars(run)))
+  word_spans(chars).map(span => without_quotes(Text.from_chars(chars[span.start..span.end])))
 }
 
 fn without_quotes(word: Str) -> Text { unicode.trim_where(word, is_apostrophe) }

@@ -65,3 +65,13 @@ test "shorthand is said back with a capital, unless that would change the word" 
   expect Phrase("anna's cello!").as_statement().text == "Anna's cello."
   expect Phrase("ılık").as_statement().text == "ılık"
 }
+
+test "what follows an opening keeps its own quotation mark or bracket" {
+  rest = each("“Rex” barks", "\"Rex\"", "‘Rex’", "'Rex'", "(Rex)", "('Rex')")
+  expect Phrase("no, {rest}").after_opening(["no"]).text == rest
+}
+
+test "a phrase is left whole if it has no opening, or nothing after one" {
+  phrase = Phrase(each("", "...", "no!", "no no", "oh, no, Rex"))
+  expect phrase.after_opening(["no"]) == phrase
+}
