@@ -1,5 +1,5 @@
 // The phrases that have worked between the two climbers, and what each one stood for.
-import ./meaning { Meaning, calls_in, has_same_hedges, has_same_wording, is_hedge, is_telling }
+import ./meaning { Meaning, has_same_hedges, has_same_wording, is_telling }
 import ./phrase { Phrase }
 import ./script { Speaker, Stage }
 
@@ -88,14 +88,6 @@ pub fn Notebook.made_ambiguous_by(self, added: Entry) -> List<Phrase> {
     .filter(entry => entry.meaning != added.meaning and entry.phrase.is_part_of(added.phrase))
     .filter(entry => @can_only_mean(entry.phrase, entry.meaning))
     .map(entry => entry.phrase)
-}
-
-// Whether she can use the words for this meaning. If they haven't been agreed, they mustn't say
-// something else, as the "slack" of "Give me no slack" would.
-pub fn Notebook.can_convey(self, phrase: Phrase, meaning: Meaning) -> Bool {
-  keeps_sense = calls_in(phrase).all(call => meaning == :call(call))
-    and phrase.keys.any(key => not is_hedge(key))
-  @can_only_mean(phrase, meaning) and (keeps_sense or @knows(phrase, meaning))
 }
 
 // The established things that the phrase brings to mind. One telling word in common is enough for a

@@ -1,9 +1,9 @@
 // When the partner needs something herself: how she puts it, and what the player can do about it.
+import ./borrowing { can_request_with, fragments, telling_words }
 import ./meaning { Call, Meaning, calls_in, has_negative, is_hedge }
 import ./notebook { Notebook }
 import ./phrase { Phrase }
 import ./stories { lemon_sentence }
-import ./voice
 
 pub table Action | label: Str          | deed: Str {
   pay_out        | "pay out rope"      | "You pay out rope."
@@ -68,24 +68,10 @@ pub fn wordings(notebook: Notebook, meaning: Meaning) -> List<Phrase> {
   }
 
   own = idioms(meaning).map(idiom => Phrase(idiom))
-  borrowed = as_calls(voice.fragments(notebook, meaning))
-  picked = as_calls(voice.telling_words(notebook, meaning))
+  borrowed = as_calls(fragments(notebook, meaning))
+  picked = as_calls(telling_words(notebook, meaning))
   choices = own + borrowed + [Phrase(meaning.plain())] + picked
-  choices.filter(choice => {
-    is_whole(choice, meaning)
-      or (notebook.can_convey(choice, meaning) and not may_say_opposite(notebook, choice, meaning))
-  })
-}
-
-// A word may if it's only been heard along with a negative, like the "continue" of "I can't
-// continue".
-fn may_say_opposite(notebook: Notebook, choice: Phrase, meaning: Meaning) -> Bool {
-  :call(call) = meaning else return false
-  if calls_in(choice).has(call) or notebook.knows(choice, meaning) { return false }
-
-  choice.keys.any(key => not notebook.entries.any(entry => {
-    entry.meaning == meaning and entry.phrase.keys.has(key) and not has_negative(entry.phrase)
-  }))
+  choices.filter(choice => is_whole(choice, meaning) or can_request_with(notebook, choice, meaning))
 }
 
 fn as_calls(phrases: [Phrase]) -> List<Phrase> {

@@ -1,3 +1,4 @@
+import ./borrowing
 import ./fixtures { agree, cello, slack, three_sentences, tight }
 import ./meaning { Call }
 import ./voice
@@ -61,7 +62,7 @@ fn uses_of(fragment: Str, words: [Text]) -> Text {
   agree(edit notebook, fragment, cello)
   steps = words.map(word => notebook.is_small_step(Phrase(word)))
   recalled = words.map(word => notebook.near_misses(Phrase("{word} is on my mind")).size)
-  borrowed = voice.fragments(notebook, cello).map(phrase => phrase.keys)
+  borrowed = borrowing.fragments(notebook, cello).map(phrase => phrase.keys)
   at_camp = Stage.all.map(stage => voice.keepsake(notebook, stage.allowance)?.phrase.keys else [])
   on_summit = Talk().fresh_word(notebook, slack)?.phrase.keys else []
   hint = guide.at_camp(notebook, none, :high_camp)

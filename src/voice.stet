@@ -1,7 +1,8 @@
 // What the partner would like to say. Each function lists her choices, best first, and she says the
 // first that she has breath for.
+import ./borrowing { fragments, telling_words }
 import ./listener { Footing }
-import ./meaning { Call, Meaning, is_lone_answer, is_telling }
+import ./meaning { Call }
 import ./notebook { Entry, Notebook }
 import ./phrase { Phrase, closed_word, is_one_word }
 import ./script { Script }
@@ -80,21 +81,6 @@ pub fn reply(notebook: Notebook, heard: Entry, footing: Footing) -> List<Text> {
   echo = heard.phrase.ending_in(".")
   is_clear = notebook.can_only_mean(heard.phrase, heard.meaning)
   if is_clear { ["{echo} {short}", echo, "Yes."] } else { [short, "Yes."] }
-}
-
-// The agreed fragments that can only mean this, shortest first.
-pub fn fragments(notebook: Notebook, meaning: Meaning) -> List<Phrase> {
-  notebook.shorthand(meaning).map(entry => entry.phrase).filter(phrase => not phrase.is_sentence())
-}
-
-// The single words of this meaning's phrases that belong to nothing else, longest first. She
-// leaves out words like "right", which the player needs for answering her.
-pub fn telling_words(notebook: Notebook, meaning: Meaning) -> List<Phrase> {
-  notebook.entries_for(meaning)
-    .flat_map(entry => entry.phrase.words().map(word => Phrase(word)))
-    .filter(word => word.keys.all(key => is_telling(key)) and notebook.can_convey(word, meaning))
-    .filter(word => not is_lone_answer(word))
-    .sorted_by(word => -word.text.size)
 }
 
 table call_replies(call: Call) -> (Text, Text) {

@@ -1,4 +1,5 @@
 import ./fixtures { agree, cello, slack, three_sentences, tight }
+import ./meaning { Meaning }
 import ./script { Stage }
 
 fn said_at(stage: Stage, choices: [Text]) -> Text {
@@ -29,6 +30,13 @@ test "she doesn't ask about a tight rope with the word 'slack'" {
   var notebook = Notebook()
   agree(edit notebook, "No slack in the rope, ever", tight)
   expect said_at(:ridge, question(notebook, heard(notebook, "rope", tight))) == "Ever?"
+}
+
+test "a check can point with a word that she wouldn't lift from a negative for a request" {
+  var notebook = Notebook()
+  agree(edit notebook, "I can't continue", :call(:rest))
+  expect said_at(:ridge, question(notebook, heard(notebook, "I", :call(:rest)))) == "Continue?"
+  expect not borrowing.can_request_with(notebook, Phrase("Continue!"), :call(:rest))
 }
 
 test "she says a fragment back, unless it's ambiguous" {
