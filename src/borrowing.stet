@@ -1,5 +1,7 @@
 // Which words she may borrow from the phrases that have worked, to put in a check or a request.
-import ./meaning { Meaning, calls_in, has_negative, is_hedge, is_lone_answer, is_telling }
+import ./answers { is_lone_answer }
+import ./meaning { Meaning, calls_in, is_telling }
+import ./negation { has_negative, is_hedge }
 import ./notebook { Notebook }
 import ./phrase { Phrase }
 

@@ -1,7 +1,8 @@
 // The climb as it's played: takes the player's lines, and adds what follows to the script.
+import ./answers { answer_in, without_opening_no }
 import ./guide
 import ./listener { Focus, Footing, Listener, could_mean_two, is_untold }
-import ./meaning { Meaning, answer_in, without_opening_no }
+import ./meaning { Meaning }
 import ./notebook { Entry }
 import ./phrase { Phrase, closed_word }
 import ./request { Action, action_in, serves }

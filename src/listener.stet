@@ -1,9 +1,10 @@
 // How the partner makes sense of a line, and when she lets it into the notebook. No other module
 // can change her notebook.
-import ./meaning {
-  Answer, Call, Meaning, answer_in, answer_to, calls_in, has_hedges_in, has_same_wording, is_hedge,
-  is_hedged, is_lone_answer, mentions_home, objects_to, restates, without_opening_no,
+import ./answers {
+  Answer, answer_in, answer_to, is_lone_answer, objects_to, restates, without_opening_no,
 }
+import ./meaning { Call, Meaning, calls_in, mentions_home }
+import ./negation { has_hedges_in, has_same_wording, is_hedge, is_hedged }
 import ./notebook { Entry, Notebook }
 import ./phrase { Phrase, min_sentence_words }
 import ./request { Action, serves }

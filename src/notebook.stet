@@ -1,5 +1,6 @@
 // The phrases that have worked between the two climbers, and what each one stood for.
-import ./meaning { Meaning, has_same_hedges, has_same_wording, is_telling }
+import ./meaning { Meaning, is_telling }
+import ./negation { has_same_hedges, has_same_wording }
 import ./phrase { Phrase }
 import ./script { Speaker, Stage }
 

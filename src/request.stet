@@ -1,6 +1,7 @@
 // When the partner needs something herself: how she puts it, and what the player can do about it.
 import ./borrowing { can_request_with, fragments, telling_words }
-import ./meaning { Call, Meaning, calls_in, has_negative, is_hedge }
+import ./meaning { Call, Meaning, calls_in }
+import ./negation { has_negative, is_hedge }
 import ./notebook { Notebook }
 import ./phrase { Phrase }
 import ./stories { lemon_sentence }

@@ -1,5 +1,6 @@
 // Slips of the finger: lines that are one step from a word that's been agreed.
-import ./meaning { answer_in, calls_in, is_objection }
+import ./answers { answer_in, is_objection }
+import ./meaning { calls_in }
 import ./notebook { Entry }
 import ./phrase { Phrase }
 

@@ -1,4 +1,6 @@
-import ./meaning { answer_in, calls_in, is_hedged }
+import ./answers { answer_in }
+import ./meaning { calls_in }
+import ./negation { is_hedged }
 import ./request
 import ./script { Stage }
 

@@ -1,6 +1,7 @@
 // The conversation on the summit, kept so that it can be printed twice.
+import ./answers { answer_in }
 import ./guide { quoted }
-import ./meaning { Meaning, answer_in }
+import ./meaning { Meaning }
 import ./notebook { Entry, Notebook }
 import ./phrase { Phrase }
 import ./script { Speaker, Stage }
