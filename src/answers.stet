@@ -31,7 +31,7 @@ const thanks_keys: List<Text> = Phrase(thanks).keys
 
 const denial_keys: Set<Text> = Set.of(Phrase(denials).keys + Phrase(denial_padding).keys)
 
-const no_keys: List<Text> = ["no", "nope", "nah"]
+const plain_no_keys: List<Text> = ["no", "nope", "nah"]
 const yes_keys: Set<Text> = Set.of(Phrase(yeses).keys)
 const lone_yes_keys: Set<Text> = Set.of(Phrase(lone_yeses).keys)
 
@@ -41,8 +41,10 @@ pub type Answer = yes | no
 // correction, which needs to be heard for itself, so it isn't an answer.
 pub fn answer_in(phrase: Phrase) -> Answer? {
   first = try phrase.keys.first()
-  if is_only_denial(phrase) or (opens_with_no(phrase) and not phrase.is_sentence()) { return :no }
-  if has_denial(phrase) or is_hedged(phrase) or phrase.keys.has("but") { return none }
+  if is_roundabout_no(phrase) or (opens_with_no(phrase) and not phrase.is_sentence()) { return :no }
+  if has_negative_or_complaint(phrase) or is_hedged(phrase) or phrase.keys.has("but") {
+    return none
+  }
 
   if yes_keys.has(first) or is_lone_yes(phrase) { :yes } else { none }
 }
@@ -70,59 +72,71 @@ pub fn is_lone_answer(phrase: Phrase) -> Bool {
 // What she goes by when she hears a line for itself: "slack" for "No, slack", but all of "No
 // slack".
 pub fn without_opening_no(line: Phrase) -> Phrase {
-  claim result == line or (line.size() > 1 and no_keys.has(line.keys[0]))
+  claim result == line or (line.size() > 1 and plain_no_keys.has(line.keys[0]))
 
-  if line.size() > 1 and no_keys.has(line.keys[0]) { line.after_opening(no_keys) } else { line }
+  if line.size() > 1 and plain_no_keys.has(line.keys[0]) {
+    line.after_opening(plain_no_keys)
+  } else {
+    line
+  }
 }
 
-// Whether `next` says that `earlier` didn't mean `reading`.
-pub fn objects_to(next: Phrase, earlier: Phrase, reading: Meaning) -> Bool {
-  // A no always counts, and a yes never does.
-  claim if answer_to(next, earlier, reading) is some(answer) { result == (answer == :no) }
+// Whether the line says that `earlier` didn't mean `reading`. That reading is either waiting to
+// stand, or has missed and won't be kept anyway.
+pub fn objects_to(line: Phrase, earlier: Phrase, reading: Meaning, is_waiting: Bool) -> Bool {
+  // A yes never objects. A no always does, unless it only shortens a line that's waiting to stand.
+  claim if answer_to(line, earlier, reading) is some(answer) {
+    result == (answer == :no and not (is_waiting and only_shortens(line, earlier, is_waiting)))
+  }
 
-  if answer_to(next, earlier, reading) is some(answer) { return answer == :no }
-  if opens_with_no(next) { return true }
-
-  // "Never calls" only shortens "My brother never calls".
-  is_shortening = next.is_part_of(earlier) and not earlier.is_part_of(next)
-  is_objection(next) and not is_shortening
+  (sounds_like_no(line) or has_objection_words(line))
+    and answer_to(line, earlier, reading) != :yes
+    and not only_shortens(line, earlier, is_waiting)
 }
 
-// Whether `next` says `earlier` again, or half of it or more, with each negative before the same
-// word. A no that's set off isn't before any word, and to repeat an objection is to insist on it.
-pub fn restates(next: Phrase, earlier: Phrase) -> Bool {
-  next.different_words >= 2
-    and 2 * next.different_words >= earlier.different_words
-    and next.is_part_of(earlier)
-    and without_opening_no(next) == next
-    and not (is_objection(next) and earlier.is_part_of(next))
-    and has_negatives_in(next, earlier)
+// Whether the line only says some of `earlier` again, and so is no objection, whatever its words.
+fn only_shortens(line: Phrase, earlier: Phrase, is_waiting: Bool) -> Bool {
+  if not line.is_part_of(earlier) { return false }
+
+  // To say all of an objection again is to insist on it.
+  if has_objection_words(line) and earlier.is_part_of(line) { return false }
+  if not sounds_like_no(line) { return true }
+
+  // A no that she overlooked would let a wrong reading stand for good, so it has to be clearly the
+  // earlier line's own, as "I can't be there" is of "I can't be there for her birthday".
+  is_waiting
+    and line.different_words >= 2
+    and 2 * line.different_words >= earlier.different_words
+    and without_opening_no(line) == line
+    and has_negatives_in(line, earlier)
 }
 
-// Whether the line has the words of an objection, other than a plain no.
-pub fn is_objection(phrase: Phrase) -> Bool {
-  has_cue(phrase, complaint_phrases) or denies_reading(phrase) or is_correction(phrase)
-}
-
-// "Not that dog" and "I didn't mean that dog" do. Most negatives are just talk, as in "I can't
-// wait".
-fn denies_reading(phrase: Phrase) -> Bool {
+// "Not that dog", "I didn't mean that dog" and "You misheard" have them, whatever came before. Most
+// negatives are just talk, as in "I can't wait".
+pub fn has_objection_words(phrase: Phrase) -> Bool {
   phrase.keys.first() is some("not")
     or (has_negative(phrase) and phrase.keys.any(key => key is "mean" | "meant"))
+    or has_cue(phrase, complaint_phrases)
+    or is_correction(phrase)
 }
+
+// Unlike `answer_in`, this counts a whole sentence that begins with a no.
+fn sounds_like_no(phrase: Phrase) -> Bool { opens_with_no(phrase) or is_roundabout_no(phrase) }
 
 fn is_lone_yes(phrase: Phrase) -> Bool { lone_yes_phrases.has(Set.of(phrase.keys).keys()) }
 
+// "N" and "wrong" say no as well. But they can also be part of what's meant, as in "N. Ireland is
+// home", so only a plain no is ever cut off the front of a line.
 fn opens_with_no(phrase: Phrase) -> Bool {
-  phrase.keys.first() is some("no" | "n" | "nope" | "nah" | "wrong")
+  phrase.keys.first() is some(key) and (plain_no_keys.has(key) or key is "n" | "wrong")
 }
 
-fn has_denial(phrase: Phrase) -> Bool { has_cue(phrase, denial_phrases) }
+fn has_negative_or_complaint(phrase: Phrase) -> Bool { has_cue(phrase, denial_phrases) }
 
 // As in "That's not what I meant", which names nothing in place of what it denies.
-fn is_only_denial(phrase: Phrase) -> Bool {
+fn is_roundabout_no(phrase: Phrase) -> Bool {
   phrase.different_words > 1
-    and has_denial(phrase)
+    and has_negative_or_complaint(phrase)
     and phrase.keys.all(key => not is_telling(key) or denial_keys.has(key))
 }
 

@@ -33,7 +33,7 @@ spec fn Game.was_understood(self, entry: Entry, line: Phrase) -> Bool {
     and entry.meaning == :call(call)
   met_need =
     @request == entry and action_in(line.text) is some(action) and serves(action, entry.meaning)
-  went_on = @is_silent(line) or (@is_speech(line) and not @listener.hears_objection(line))
+  went_on = @is_silent(line) or (@is_speech(line) and not @listener.drops_reading_on(line))
 
   (@is_speech(line) and (said_yes or got_need))
     or met_need

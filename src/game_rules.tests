@@ -679,13 +679,14 @@ test "a line that keeps half of mine and its negatives lets it stand, and a plai
   for line in lines {
     var game = copy waiting, patient = copy waiting
     exchange = game.exchange(line)
-    is_insisting = words_of(line) == words_of(memory) and answers.is_objection(Phrase(line))
+    is_insisting = words_of(line) == words_of(memory) and answers.has_objection_words(Phrase(line))
     if keeps_half(line, memory) and not is_insisting {
       _ = patient.exchange("ok")
       expect exchange.lines == patient.exchange(line).lines and game == patient
     } else {
+      // It's no better off than if nothing were waiting to stand.
       expect (exchange.note_with("She lets") is not none)
-        == answers.objects_to(Phrase(line), Phrase(memory), :memory(memory))
+        == answers.objects_to(Phrase(line), Phrase(memory), :memory(memory), is_waiting: false)
     }
   }
 

@@ -1,8 +1,6 @@
 // How the partner makes sense of a line, and when she lets it into the notebook. No other module
 // can change her notebook.
-import ./answers {
-  Answer, answer_in, answer_to, is_lone_answer, objects_to, restates, without_opening_no,
-}
+import ./answers { Answer, answer_in, answer_to, is_lone_answer, objects_to, without_opening_no }
 import ./meaning { Call, Meaning, calls_in, mentions_home }
 import ./negation { has_hedges_in, has_same_wording, is_hedge, is_hedged }
 import ./notebook { Entry, Notebook }
@@ -88,8 +86,8 @@ pub fn Listener.intended(self, typed: Phrase, focus: Focus) -> List<Phrase> {
     .map(entry => entry.phrase)
 }
 
-// Whether the line objects to her latest reading.
-pub fn Listener.hears_objection(self, line: Phrase) -> Bool {
+// Whether she lets her latest reading go on hearing the line, because it objects to that.
+pub fn Listener.drops_reading_on(self, line: Phrase) -> Bool {
   // A plain no always objects to a reading that's waiting to stand, however often it's said.
   claim if @provisional is not none
       and line.different_words == 1
@@ -97,16 +95,16 @@ pub fn Listener.hears_objection(self, line: Phrase) -> Bool {
     result
   }
 
-  if @provisional is some(entry) and restates(line, entry.phrase) { return false }
   latest = @provisional else @unkept
-  latest is some(entry) and objects_to(line, entry.phrase, entry.meaning)
+  latest is some(entry)
+    and objects_to(line, entry.phrase, entry.meaning, is_waiting: @provisional is not none)
 }
 
 // Call this with each thing that the player says, before `hear`, and with none when they act or
 // keep silent. Returns her latest reading if the player objects to it.
 pub fn Listener.settle(edit self, next: Phrase?) -> Entry? {
   spec latest = (old @provisional) else old @unkept
-  spec objects = next is some(phrase) and (old self).hears_objection(phrase)
+  spec objects = next is some(phrase) and (old self).drops_reading_on(phrase)
 
   claim @notebook.entries.starts_with(old @notebook.entries)
   claim every entry in @notebook.entries {
@@ -122,7 +120,7 @@ pub fn Listener.settle(edit self, next: Phrase?) -> Entry? {
   claim @question == if next is none { none } else { old @question }
 
   if next is none { @question = none }
-  is_taken_back = next is some(phrase) and @hears_objection(phrase)
+  is_taken_back = next is some(phrase) and @drops_reading_on(phrase)
   pending = @provisional.take()
   missed = @unkept.take()
   entry = try (pending else missed)

@@ -1,5 +1,5 @@
 // Slips of the finger: lines that are one step from a word that's been agreed.
-import ./answers { answer_in, is_objection }
+import ./answers { answer_in, has_objection_words }
 import ./meaning { calls_in }
 import ./notebook { Entry }
 import ./phrase { Phrase }
@@ -12,7 +12,7 @@ const min_letters = 4
 pub fn intended(typed: Phrase, agreed: [Entry], pending: Entry?) -> List<Entry> {
   spec can_slip = typed.size() == 1
     and answer_in(typed) is none
-    and not is_objection(typed)
+    and not has_objection_words(typed)
     and calls_in(typed).is_empty()
     and not (pending is some(entry) and typed.is_part_of(entry.phrase))
     and every entry in agreed { not typed.is_part_of(entry.phrase) }
@@ -39,7 +39,7 @@ pub fn intended(typed: Phrase, agreed: [Entry], pending: Entry?) -> List<Entry> 
 }
 
 fn speaks_for_itself(line: Phrase) -> Bool {
-  answer_in(line) is not none or is_objection(line) or not calls_in(line).is_empty()
+  answer_in(line) is not none or has_objection_words(line) or not calls_in(line).is_empty()
 }
 
 // Whether the entry is for a word by itself that's long enough, and one step from any of these.
