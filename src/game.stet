@@ -1,7 +1,7 @@
 // The climb as it's played: takes the player's lines, and adds what follows to the script.
 import ./answers { answer_in, without_opening_no }
 import ./guide
-import ./listener { Focus, Footing, Listener, could_mean_two, is_untold }
+import ./listener { Focus, Footing, Listener, Question, could_mean_two, is_untold }
 import ./meaning { Meaning }
 import ./notebook { Entry }
 import ./phrase { Phrase, closed_word }
@@ -66,20 +66,20 @@ pub fn Game.prompt(self) -> Text {
   "  You [{@script.stage.allowance}]: "
 }
 
-pub fn Game.play(edit self, line: Str) {
+pub fn Game.play(edit self, input: Str) {
   require not @is_over
 
   // The rules go by what I say aloud, which for a slip is an agreed word.
-  spec intended = (old self).intended(Phrase(line))
-  spec said = intended.first() else Phrase(line)
+  spec intended = (old self).intended(Phrase(input))
+  spec line = intended.first() else Phrase(input)
 
   // I'm told what she heard in place of a slip.
   claim if not intended.is_empty() {
-    @has_noted(old self, guide.slip(Phrase(line), said, intended[1..]))
+    @has_noted(old self, guide.slip(Phrase(input), line, intended[1..]))
   }
 
   // A fragment gains a meaning only through an exchange that we both understood.
-  claim @has_learned_fairly(old self, said)
+  claim @has_learned_fairly(old self, line)
 
   // While I need something, no reading is left to stand. It gets me that, or she asks, or it's
   // lost.
@@ -92,42 +92,41 @@ pub fn Game.play(edit self, line: Str) {
   claim @has_shown_miss(old self)
 
   // If what I say could stand for two established things, she asks before she acts.
-  claim if (old self).is_heard(said) { @has_asked_if_ambiguous(old self, said) }
-  claim if intended.size > 1 and (old self).is_heard(said) {
-    @has_asked_if_in_doubt(old self, said, intended[1..])
+  claim if (old self).is_heard(line) { @has_asked_if_ambiguous(old self, line) }
+  claim if intended.size > 1 and (old self).is_heard(line) {
+    @has_asked_if_in_doubt(old self, line, intended[1..])
   }
 
   // Agreed shorthand that fits only one thing gets me what I need.
-  claim if (old self).is_heard(said) and intended.size <= 1 { @has_met_clear_need(old self, said) }
+  claim if (old self).is_heard(line) and intended.size <= 1 { @has_met_clear_need(old self, line) }
 
   // A question that I ask at a camp never becomes a new memory.
-  claim @has_kept_question_out(old self, said)
+  claim @has_kept_question_out(old self, line)
 
   // We never leave a camp on a guess.
-  claim @has_left_camp_only_if_told(old self, said)
+  claim @has_left_camp_only_if_told(old self, line)
 
   // However the stay on the summit ends, the conversation is printed twice.
   claim @has_printed_twice_if_over()
 
-  phrase = Phrase(line)
-  words = @intended(phrase)
-  if phrase.text.is_empty() {
+  typed = Phrase(input)
+  words = @intended(typed)
+  if typed.text.is_empty() {
     @keep_silent()
-  } else if phrase.text.strip_prefix("/") is some(command) {
+  } else if typed.text.strip_prefix("/") is some(command) {
     @run_command(command)
-  } else if @scene().task is :request(meaning, outcomes)
-      and action_in(phrase.text) is some(action) {
+  } else if @scene().task is :request(meaning, outcomes) and action_in(typed.text) is some(action) {
     @take_action(action, meaning, outcomes)
-  } else if phrase.size() == 0 {
+  } else if typed.size() == 0 {
     @script.note("There are no words in that. An empty line says nothing, and moves on.")
   } else if words.first() is some(word) {
     _ = @script.say(:player, word)
-    @script.note(guide.slip(phrase, word, words[1..]))
+    @script.note(guide.slip(typed, word, words[1..]))
     @hear(word, words[1..])
-  } else if @script.say(:player, phrase) {
-    @hear(phrase, [])
+  } else if @script.say(:player, typed) {
+    @hear(typed, [])
   } else {
-    @script.note(guide.out_of_breath(phrase, @script.stage))
+    @script.note(guide.out_of_breath(typed, @script.stage))
   }
 }
 
@@ -221,6 +220,14 @@ fn Game.next_scene(edit self) {
 // A word on the summit gets its meaning only once her reading has stood. Returns the reading if
 // the player objects to it.
 fn Game.settle(edit self, next: Phrase?) -> Entry? {
+  // Shorthand that was clear still is, once her reading is settled.
+  claim if next is some(line) and @focus() is :need(call) {
+    heard = without_opening_no(line)
+    not (old self).is_clear(heard, :call(call)) or @is_clear(heard, :call(call))
+  }
+
+  claim if next is some(line) { @listener.answer(line) == (old @listener).answer(line) }
+
   pending = @listener.provisional
   dropped = @listener.settle(next)
   if pending is some(entry) and dropped is none { @talk.explain(entry) }
@@ -239,82 +246,65 @@ fn Game.keep_silent(edit self) {
   }
 }
 
-// After a slip, `rivals` are the other agreed words that it may have been for.
-fn Game.hear(edit self, phrase: Phrase, rivals: [Phrase]) {
-  proved require @is_speech(phrase) and (rivals.is_empty() or phrase.size() == 1)
+// All that follows from a line that the player has said aloud. After a slip, `rivals` are the other
+// agreed words that it may have been for.
+fn Game.hear(edit self, line: Phrase, rivals: [Phrase]) {
+  proved require @is_speech(line) and (rivals.is_empty() or line.size() == 1)
   claim if not old @is_over { @has_printed_twice_if_over() }
-  claim @has_learned_fairly(old self, phrase)
+  claim @has_learned_fairly(old self, line)
   claim @has_shown_reading(old self) and @has_explained_question(old self)
-  claim @has_shown_miss(old self) and @has_left_camp_only_if_told(old self, phrase)
-  claim @has_kept_question_out(old self, phrase)
+  claim @has_shown_miss(old self) and @has_left_camp_only_if_told(old self, line)
+  claim @has_kept_question_out(old self, line)
   claim if (old self).scene().task is :need(_, _) { @listener.provisional is none }
-  claim if (old self).is_heard(phrase) { @has_asked_if_ambiguous(old self, phrase) }
-  claim if (old self).is_heard(phrase) { @has_asked_if_in_doubt(old self, phrase, rivals) }
-  claim if (old self).is_heard(phrase) and rivals.is_empty() {
-    @has_met_clear_need(old self, phrase)
-  }
+  claim if (old self).is_heard(line) { @has_asked_if_ambiguous(old self, line) }
+  claim if (old self).is_heard(line) { @has_asked_if_in_doubt(old self, line, rivals) }
+  claim if (old self).is_heard(line) and rivals.is_empty() { @has_met_clear_need(old self, line) }
 
-  dropped = @settle(phrase)
-  @record(:player, phrase, :unshared)
+  dropped = @settle(line)
+  @record(:player, line, :unshared)
   if dropped is some(entry) {
     @script.note("She lets {guide.quoted(entry.phrase.text)} go. It stands for nothing new.")
 
     // Anything but a plain no goes on to say something else, and so does shorthand like "no slack".
-    if answer_in(phrase) == :no and not @listener.notebook.has(phrase) { return }
+    if answer_in(line) == :no and not @listener.notebook.has(line) { return }
   }
 
-  if @scene().task is :request(meaning, _) {
-    @script.note("Talk won't help, so she tries again.")
-    return @make_request(meaning)
-  }
+  if @scene().task is :request(meaning, _) { return @repeat_request(meaning) }
 
-  if @listener.reply(phrase, @script.stage, @focus()) is some(reply) { return @give_reply(reply) }
-
-  // Shorthand that was clear still is, now that her reading is settled, so she acts on it.
-  spec heard = without_opening_no(phrase)
-  spec is_clear =
-    (old self).scene().task is :need(call, _) and (old self).is_clear(heard, :call(call))
-  prove if is_clear {
-    @focus() is :need(call)
-      and @listener.notebook.knows(heard, :call(call))
-      and @listener.notebook.can_only_mean(heard, :call(call))
-  }
-
-  prove @listener.answer(phrase) == (old @listener).answer(phrase)
-
-  denied = if @listener.answer(phrase) == :no { @listener.question?.guess.phrase } else { none }
-  response = @listener.doubt(phrase, rivals, @script.stage, @focus())
-    else @listener.hear(phrase, @script.stage, @focus())
-  prove if is_clear and rivals.is_empty() and (old self).is_heard(phrase) {
-    response is :acts(entry, _) and @focus().wants(entry.meaning)
-  }
-
-  match response {
-    :acts(entry, footing) => {
-      if @scene().task is :summit {
-        @answer_on_summit(entry, footing)
-      } else {
-        @act_on(entry, footing)
-      }
-    }
-    :asks(question) => {
-      if denied is some(word) and word != question.guess.phrase { @try_word(question.guess.phrase) }
-      spoken = voice.speak(edit @script, voice.question(@listener.notebook, question.guess))
-      @record(:partner, spoken, :asked(question.guess))
-      if @script.stage is :ridge | :last_step and not @has_checked {
-        @lose_minute("Checking takes time, up here.")
-      }
-
-      @has_checked = true
-      @script.note(guide.asking(@listener.notebook, question.guess, spoken))
-    }
+  match @listener.respond(line, rivals, @script.stage, @focus()) {
+    :acts(entry, footing) if @scene().task is :summit => @answer_on_summit(entry, footing)
+    :acts(entry, footing) => @act_on(entry, footing)
+    :asks(question) => @put_check(question)
+    :replies(reply) => @give_reply(reply)
     :nods => @script.note("She nods, and waits for more.")
-    :puzzled => {
-      proof closed_word("What?")
-      @speak(voice.puzzlement, :puzzled)
-      @miss()
-    }
+    :puzzled => @fail_to_follow()
   }
+}
+
+fn Game.put_check(edit self, question: Question) {
+  guess = question.guess
+  if question.is_retry { @try_word(guess.phrase) }
+  spoken = voice.speak(edit @script, voice.question(@listener.notebook, guess))
+  @record(:partner, spoken, :asked(guess))
+  @charge_for_check()
+  @script.note(guide.asking(@listener.notebook, guess, spoken))
+}
+
+fn Game.charge_for_check(edit self) {
+  if @script.stage is :ridge | :last_step and not @has_checked {
+    @lose_minute("Checking takes time, up here.")
+  }
+
+  @has_checked = true
+}
+
+fn Game.fail_to_follow(edit self) {
+  claim if (old self).scene().task is not :need(_, _) { @position == old @position }
+  claim if not old @is_over { @has_printed_twice_if_over() }
+
+  proof closed_word("What?")
+  @speak(voice.puzzlement, :puzzled)
+  @miss()
 }
 
 // The player says the next word that a slip may have been for, so that a yes is about what was
@@ -422,6 +412,13 @@ fn Game.make_request(edit self, meaning: Meaning) {
 
   @script.note("What do you do? Answer with a number.")
   for row in guide.action_menu() { @script.row(row) }
+}
+
+fn Game.repeat_request(edit self, meaning: Meaning) {
+  proved require @is_requesting(meaning)
+
+  @script.note("Talk won't help, so she tries again.")
+  @make_request(meaning)
 }
 
 fn Game.take_action(edit self, action: Action, meaning: Meaning, outcomes: Outcomes) {

@@ -2,7 +2,7 @@
 // can change her notebook.
 import ./answers { Answer, answer_in, answer_to, is_lone_answer, objects_to, without_opening_no }
 import ./meaning { Call, Meaning, calls_in, mentions_home }
-import ./negation { has_hedges_in, has_same_wording, is_hedge, is_hedged }
+import ./negation { has_hedges_in, has_same_wording, is_hedged }
 import ./notebook { Entry, Notebook }
 import ./phrase { Phrase, min_sentence_words }
 import ./request { Action, serves }
@@ -22,7 +22,18 @@ pub data Reading { phrase: Phrase, meaning: Meaning }
 
 // She's asking whether the player meant `guess`. After a no, she tries the others in turn. They're
 // all of the same phrase, unless it was a slip that's near several words.
-pub data Question { guess: Entry, others: List<Reading> }
+pub data Question {
+  guess: Entry,
+  others: List<Reading>,
+  is_retry: Bool,  // A no has brought her to another of those words, which hasn't been said yet.
+}
+
+// What the player has said aloud. Only the whole `line` can answer her check. When she takes it for
+// itself, she goes by `heard`, which leaves out an opening no.
+type Utterance { line: Phrase, heard: Phrase }
+  claim @heard == without_opening_no(@line)
+
+fn Utterance.new(line: Phrase) -> Utterance { Utterance { line, heard: without_opening_no(line) } }
 
 pub type Footing =
   | known        // It was already in the notebook.
@@ -33,7 +44,8 @@ pub type Footing =
 pub type Response =
   | acts(Entry, Footing)
   | asks(Question)
-  | nods  // It was a yes or a no, but nothing had been asked.
+  | replies(Reply)  // It was a question about her life.
+  | nods            // It was a yes or a no, but nothing had been asked.
   | puzzled
 
 pub type Listener {
@@ -73,8 +85,8 @@ pub spec fn Listener.may_keep_memory(self) -> Bool {
 
 pub fn Listener.new() -> Listener { Listener { notebook: Notebook() } }
 
-// If the line is a slip, the agreed words that it may be for, likeliest first. Call this before
-// `settle`, since the player says the first in place of the line.
+// If the line is a slip, the agreed words that it may be for, likeliest first. The player says the
+// first of them in place of what was typed.
 pub fn Listener.intended(self, typed: Phrase, focus: Focus) -> List<Phrase> {
   claim result.size == slips.intended(typed, @notebook.entries, @provisional).size
   claim every word in result {
@@ -100,11 +112,11 @@ pub fn Listener.drops_reading_on(self, line: Phrase) -> Bool {
     and objects_to(line, entry.phrase, entry.meaning, is_waiting: @provisional is not none)
 }
 
-// Call this with each thing that the player says, before `hear`, and with none when they act or
-// keep silent. Returns her latest reading if the player objects to it.
+// Her latest reading stands or falls by the player's next line, which is none if they act or keep
+// silent. Returns the reading if the player objects to it.
 pub fn Listener.settle(edit self, next: Phrase?) -> Entry? {
   spec latest = (old @provisional) else old @unkept
-  spec objects = next is some(phrase) and (old self).drops_reading_on(phrase)
+  spec objects = next is some(line) and (old self).drops_reading_on(line)
 
   claim @notebook.entries.starts_with(old @notebook.entries)
   claim every entry in @notebook.entries {
@@ -120,7 +132,7 @@ pub fn Listener.settle(edit self, next: Phrase?) -> Entry? {
   claim @question == if next is none { none } else { old @question }
 
   if next is none { @question = none }
-  is_taken_back = next is some(phrase) and @drops_reading_on(phrase)
+  is_taken_back = next is some(line) and @drops_reading_on(line)
   pending = @provisional.take()
   missed = @unkept.take()
   entry = try (pending else missed)
@@ -129,60 +141,149 @@ pub fn Listener.settle(edit self, next: Phrase?) -> Entry? {
   none
 }
 
-pub fn Listener.hear(edit self, line: Phrase, stage: Stage, focus: Focus) -> Response {
+// What she makes of a line, once her last reading is settled. After a slip, `rivals` are the other
+// agreed words that it may have been for.
+pub fn Listener.respond(
+  edit self,
+  line: Phrase,
+  rivals: [Phrase],
+  stage: Stage,
+  focus: Focus,
+) -> Response {
   proved require @provisional is none and @unkept is none
 
-  // Only the whole line can answer her. Otherwise she goes by what follows any opening no.
-  spec is_answer = (old self).answer(line) is not none
-  spec is_confirmation = (old self).answer(line) == :yes
-  spec phrase = without_opening_no(line)
+  // Agreed shorthand that fits only what the player needs is acted on.
+  spec heard = without_opening_no(line)
+  claim if focus is :need(call)
+      and rivals.is_empty()
+      and (old self).answer(line) is none
+      and (old @notebook).knows(heard, :call(call))
+      and (old @notebook).can_only_mean(heard, :call(call)) {
+    result is :acts(entry, _) and entry.meaning == :call(call)
+  }
+
+  said = Utterance(line)
+  if @reply(said, stage, focus) is some(reply) { return :replies(reply) }
+  if @doubt(line, rivals, stage, focus) is some(check) { return check }
+  @hear(said, stage, focus)
+}
+
+// Her reply, if the line asks about her life.
+fn Listener.reply(edit self, said: Utterance, stage: Stage, focus: Focus) -> Reply? {
+  proved require @provisional is none and @unkept is none
+
+  // Nothing is learned yet, and only what she goes on to say can be left for `settle`.
+  claim @notebook == old @notebook and @unkept is none
+  claim @provisional == if result is some(:offers(entry)) { some(entry) } else { none }
+  claim @question == if result is none { old @question } else { none }
+  claim if result is some(reply) {
+    reply == stories.reply_to(@notebook, said.heard, stage) and not @may_keep_memory()
+  }
+
+  // She replies to just the questions at a camp that aren't an answer, shorthand or a call.
+  claim (result is not none)
+    == (focus is :home | :camp
+      and is_question(said.heard)
+      and (old self).answer(said.line) is none
+      and answer_in(said.line) != :yes
+      and answer_in(said.heard) != :no
+      and calls_in(said.heard).is_empty()
+      and every entry in @notebook.entries { not said.heard.is_part_of(entry.phrase) })
+
+  if not focus.invites(said.heard)
+      or @answer(said.line) is not none
+      or answer_in(said.line) == :yes  // What follows a no is never a yes.
+      or answer_in(said.heard) == :no
+      or @notebook.entries.any(entry => said.heard.is_part_of(entry.phrase))
+      or not calls_in(said.heard).is_empty() {
+    return none
+  }
+
+  reply = stories.reply_to(@notebook, said.heard, stage)
+  @question = none
+  if reply is :offers(entry) { @provisional = entry }
+  reply
+}
+
+// Her check, if a slip was near words that stand for different things.
+fn Listener.doubt(
+  edit self,
+  word: Phrase,
+  rivals: [Phrase],
+  stage: Stage,
+  focus: Focus,
+) -> Response? {
+  claim @notebook == old @notebook and @provisional == old @provisional and @unkept == old @unkept
+  claim if result is none { @question == old @question }
+  claim if result is some(response) {
+    response is :asks(question)
+      and @question == question
+      and not rivals.is_empty()
+      and (@provisional is not none or not @may_keep_memory())
+  }
+
+  claim if could_mean_two(@notebook, word, rivals) { result is not none }
+
+  if rivals.all(rival => rival.keys == word.keys) { return none }
+  readings = readings_of(@notebook, [word] + rivals, focus)
+  if readings.size > 1 { @ask_in_turn(readings, stage) } else { none }
+}
+
+// Whether the word fits one established thing, and a different word among its rivals fits another.
+pub spec fn could_mean_two(notebook: Notebook, word: Phrase, rivals: [Phrase]) -> Bool {
+  any rival in rivals {
+    rival.keys != word.keys and any a in notebook.entries {
+      any b in notebook.entries {
+        word.is_part_of(a.phrase) and rival.is_part_of(b.phrase) and a.meaning != b.meaning
+      }
+    }
+  }
+}
+
+// Takes the line as the answer to her check, or else works out what it means.
+fn Listener.hear(edit self, said: Utterance, stage: Stage, focus: Focus) -> Response {
+  proved require @provisional is none and @unkept is none
+
+  spec is_answer = (old self).answer(said.line) is not none
+  spec is_confirmation = (old self).answer(said.line) == :yes
   spec before = old @notebook.entries
 
   // If it could stand for two established things, she asks.
   claim every a in before {
     every b in before {
-      if phrase.is_part_of(a.phrase) and phrase.is_part_of(b.phrase) and a.meaning != b.meaning {
-        is_answer or result is :asks(_) or (is_lone_answer(phrase) and result is :nods)
+      if said.heard.is_part_of(a.phrase)
+          and said.heard.is_part_of(b.phrase)
+          and a.meaning != b.meaning {
+        is_answer or result is :asks(_) or (is_lone_answer(said.heard) and result is :nods)
       }
     }
   }
 
   // Without a yes, she never acts on one thing when the words were part of another.
   claim if result is :acts(entry, _) and not is_confirmation {
-    entry.phrase == phrase and every earlier in before {
-      if phrase.is_part_of(earlier.phrase) { earlier.meaning == entry.meaning }
+    entry.phrase == said.heard and every earlier in before {
+      if said.heard.is_part_of(earlier.phrase) { earlier.meaning == entry.meaning }
     }
   }
 
   // She takes a new fragment without a check only if its different words are half of those in a
   // phrase that has worked.
   claim if result is :acts(_, :agreed | :provisional | :unkept) and not is_confirmation {
-    kept = Set.of(phrase.keys).size
+    kept = Set.of(said.heard.keys).size
     kept >= min_sentence_words or any longer in before {
-      phrase.is_part_of(longer.phrase) and 2 * kept >= longer.phrase.different_words
+      said.heard.is_part_of(longer.phrase) and 2 * kept >= longer.phrase.different_words
     }
   }
 
-  // Nor does she take a shortening without a check if it leaves out a word like "not" or "too".
-  claim if result is :acts(_, :agreed | :provisional | :unkept)
-      and not is_confirmation
-      and any earlier in before { phrase.is_part_of(earlier.phrase) } {
-    any longer in before {
-      phrase.is_part_of(longer.phrase) and every key in longer.phrase.keys {
-        if is_hedge(key) { phrase.keys.has(key) }
-      }
-    }
-  }
-
-  // Nor if any such word has moved, so that it belongs with another word.
+  // Nor does she take a shortening without a check if it drops or moves a word like "not" or "too".
   claim if result is :acts(entry, _)
       and not is_confirmation
-      and any earlier in before { phrase.is_part_of(earlier.phrase) } {
+      and any earlier in before { said.heard.is_part_of(earlier.phrase) } {
     any longer in before {
       longer.meaning == entry.meaning
-        and phrase.is_part_of(longer.phrase)
-        and has_hedges_in(phrase, longer.phrase)
-        and has_hedges_in(longer.phrase, phrase)
+        and said.heard.is_part_of(longer.phrase)
+        and has_hedges_in(said.heard, longer.phrase)
+        and has_hedges_in(longer.phrase, said.heard)
     }
   }
 
@@ -219,35 +320,41 @@ pub fn Listener.hear(edit self, line: Phrase, stage: Stage, focus: Focus) -> Res
 
   // Without a yes, only words that were already agreed can end a camp.
   claim if focus is :camp and result is :acts(entry, _) and entry.meaning == :call(:onward) {
-    is_confirmation or (old @notebook).knows(phrase, entry.meaning)
+    is_confirmation or (old @notebook).knows(said.heard, entry.meaning)
   }
 
   // A question at a camp is never taken for a new memory, nor any line for a story that's untold.
-  claim if focus is :home | :camp and is_question(phrase) and not is_answer {
+  claim if focus is :home | :camp and is_question(said.heard) and not is_answer {
     not @may_keep_memory()
   }
 
   claim if @provisional is some(entry) { not is_untold(@notebook, entry.meaning) }
 
+  // Her stories are left to `reply`.
+  claim result is not :replies(_)
+
   // Nothing is forgotten, and agreed shorthand that fits only one thing works as agreed.
   claim @notebook.entries.starts_with(before)
   claim every agreed in before {
-    if has_same_wording(agreed.phrase, phrase)
+    if has_same_wording(agreed.phrase, said.heard)
         and not is_answer
-        and (old @notebook).can_only_mean(phrase, agreed.meaning) {
+        and (old @notebook).can_only_mean(said.heard, agreed.meaning) {
       result is :acts(entry, :known) and entry.meaning == agreed.meaning
     }
   }
 
-  answer = @answer(line)
+  answer = @answer(said.line)
   if @question.take() is some(asked) and answer is not none {
-    if answer == :no { return @ask_in_turn(asked.others, stage) }
+    if answer == :no {
+      return @ask_in_turn(asked.others, stage, denied: asked.guess.phrase)
+    }
+
     footing: Footing = if @knows(asked.guess) { :known } else { :agreed }
     @notebook.add(asked.guess)
     return :acts(asked.guess, footing)
   }
 
-  heard = without_opening_no(line)
+  heard = said.heard
   if is_lone_answer(heard) and not @notebook.has(heard) { return :nods }
 
   meaning = sure_meaning(@notebook, heard, focus)
@@ -272,94 +379,17 @@ pub fn Listener.hear(edit self, line: Phrase, stage: Stage, focus: Focus) -> Res
   :acts(entry, :provisional)
 }
 
-// Call this before `hear`, with any other words that a slip may have been for. If the words stand
-// for different things, she asks, and there's nothing more to hear.
-pub fn Listener.doubt(
-  edit self,
-  phrase: Phrase,
-  rivals: [Phrase],
-  stage: Stage,
-  focus: Focus,
-) -> Response? {
-  claim @notebook == old @notebook and @provisional == old @provisional and @unkept == old @unkept
-  claim if result is none { @question == old @question }
-  claim if result is some(response) {
-    response is :asks(question)
-      and @question == question
-      and not rivals.is_empty()
-      and (@provisional is not none or not @may_keep_memory())
-  }
-
-  claim if could_mean_two(@notebook, phrase, rivals) { result is not none }
-
-  if rivals.all(rival => rival.keys == phrase.keys) { return none }
-  readings = readings_of(@notebook, [phrase] + rivals, focus)
-  if readings.size > 1 { @ask_in_turn(readings, stage) } else { none }
-}
-
-// Whether the word fits one established thing, and a different word among its rivals fits another.
-pub spec fn could_mean_two(notebook: Notebook, word: Phrase, rivals: [Phrase]) -> Bool {
-  any rival in rivals {
-    rival.keys != word.keys and any a in notebook.entries {
-      any b in notebook.entries {
-        word.is_part_of(a.phrase) and rival.is_part_of(b.phrase) and a.meaning != b.meaning
-      }
-    }
-  }
-}
-
-// How the phrase answers her open question, if it does.
-pub fn Listener.answer(self, phrase: Phrase) -> Answer? {
+// How the line answers her open question, if it does.
+pub fn Listener.answer(self, line: Phrase) -> Answer? {
   claim result
     == if @question is some(asked) {
-      answer_to(phrase, asked.guess.phrase, asked.guess.meaning)
+      answer_to(line, asked.guess.phrase, asked.guess.meaning)
     } else {
       none
     }
 
   asked = try @question
-  answer_to(phrase, asked.guess.phrase, asked.guess.meaning)
-}
-
-// Call this before `hear`. If the line asks about her life, this is her reply, and there's nothing
-// more to hear. A question that's an answer, shorthand or a call is left for `hear`.
-pub fn Listener.reply(edit self, line: Phrase, stage: Stage, focus: Focus) -> Reply? {
-  proved require @provisional is none and @unkept is none
-
-  spec phrase = without_opening_no(line)
-
-  // Nothing is learned yet, and only what she goes on to say can be left for `settle`.
-  claim @notebook == old @notebook and @unkept is none
-  claim @provisional == if result is some(:offers(entry)) { some(entry) } else { none }
-  claim @question == if result is none { old @question } else { none }
-  claim if result is some(reply) {
-    reply == stories.reply_to(@notebook, phrase, stage) and not @may_keep_memory()
-  }
-
-  // She replies to just the questions at a camp that aren't an answer, shorthand or a call.
-  claim (result is not none)
-    == (focus is :home | :camp
-      and is_question(phrase)
-      and (old self).answer(line) is none
-      and answer_in(line) != :yes
-      and answer_in(phrase) != :no
-      and calls_in(phrase).is_empty()
-      and every entry in @notebook.entries { not phrase.is_part_of(entry.phrase) })
-
-  heard = without_opening_no(line)
-  if not focus.invites(heard)
-      or @answer(line) is not none
-      or answer_in(line) == :yes  // What follows a no is never a yes.
-      or answer_in(heard) == :no
-      or @notebook.entries.any(entry => heard.is_part_of(entry.phrase))
-      or not calls_in(heard).is_empty() {
-    return none
-  }
-
-  reply = stories.reply_to(@notebook, heard, stage)
-  @question = none
-  if reply is :offers(entry) { @provisional = entry }
-  reply
+  answer_to(line, asked.guess.phrase, asked.guess.meaning)
 }
 
 // She has said something, and sees what the player does about it. Returns whether that was right.
@@ -384,13 +414,20 @@ fn Listener.ask(edit self, phrase: Phrase, meanings: [Meaning], stage: Stage) ->
   @ask_in_turn(read_as(phrase, meanings), stage)
 }
 
-fn Listener.ask_in_turn(edit self, readings: [Reading], stage: Stage) -> Response {
+// `denied` is the phrase of her last guess, if the player has just said no to that.
+fn Listener.ask_in_turn(
+  edit self,
+  readings: [Reading],
+  stage: Stage,
+  denied: Phrase? = none,
+) -> Response {
   proved require every reading in readings { not is_untold(@notebook, reading.meaning) }
 
   first = readings.first() else return :puzzled
   question = Question {
     guess: @notebook.draft(first.phrase, first.meaning, :player, stage),
     others: copy readings[1..],
+    is_retry: denied is some(word) and word != first.phrase,
   }
 
   @question = question

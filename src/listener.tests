@@ -11,9 +11,10 @@ fn Listener.try_line(
 ) -> Text {
   phrase = Phrase(line)
   _ = @settle(phrase)
-  match @hear(phrase, stage, focus) {
+  match @hear(Utterance(phrase), stage, focus) {
     :acts(entry, footing) => "{footing.name} {name_of(entry.meaning)}"
     :asks(question) => "{name_of(question.guess.meaning)}?"
+    :replies(_) => panic("only `respond` tells stories")
     :nods => "nods"
     :puzzled => "puzzled"
   }
