@@ -12,7 +12,7 @@ import ./stories { Reply, is_rightly_credited }
 import ./summit { Memento, Row, Sense, Talk, Turn }
 import ./voice
 
-part game_requests, game_rules, game_stories, game_summit
+part game_requests, game_rules, game_slips, game_stories, game_summit
 
 // After this many lines that don't get a need across, the player manages without.
 const max_misses = 3
@@ -166,22 +166,6 @@ fn Game.focus(self) -> Focus {
   }
 }
 
-// A command is no slip, and nor is anything while she waits for an action.
-fn Game.intended(self, typed: Phrase) -> List<Phrase> {
-  claim result.is_empty() or @is_speech(typed)
-  claim every word in result { @is_speech(word) and word.size() == 1 }
-
-  // Shorthand, or a part of it, is always said as it was typed.
-  claim if any entry in @listener.notebook.entries { typed.is_part_of(entry.phrase) } {
-    result.is_empty()
-  }
-
-  if typed.text.starts_with("/") or @scene().task is :request(_, _) { return [] }
-  words = @listener.intended(typed, @focus())
-  if words.any(word => word.text.starts_with("/")) { panic("no agreed word is a command") }
-  words
-}
-
 fn Game.open_scene(edit self) {
   scene = @scene()
   @script.climb_to(scene.stage)
@@ -305,14 +289,6 @@ fn Game.fail_to_follow(edit self) {
   proof closed_word("What?")
   @speak(voice.puzzlement, :puzzled)
   @miss()
-}
-
-// The player says the next word that a slip may have been for, so that a yes is about what was
-// said.
-fn Game.try_word(edit self, word: Phrase) {
-  _ = @script.say(:player, word)
-  @record(:player, word, :unshared)
-  @script.note("You try {guide.quoted(word.text)} instead.")
 }
 
 fn Game.speak(edit self, choices: [Text], sense: Sense) {
