@@ -1,3 +1,5 @@
+// The helpers for every part of the game, and the tests of needs, camps and commands. Each part has
+// the tests of its own subject.
 import ./meaning { Call }
 import ./script { Stage }
 
@@ -64,17 +66,36 @@ fn at_camp_with_dog() -> Game {
   game
 }
 
+// "Opera" is agreed for a memory of the player's.
+fn with_aunt() -> Game {
+  var game = asked_about_home()
+  _ = game.after(["My aunt hates the opera", "opera", "yes"])
+  game
+}
+
+// The second printing of the summit conversation, after I say just this word there.
+fn Game.meant_by(edit self, word: Str) -> Text {
+  expect @script.stage == :summit and not @after([word]).contains("Yes or no?")
+  @after([""]).cut_text("AS MEANT == ").1 else panic("it's printed twice")
+}
+
+// At the first camp, with "cello" and "slack" agreed.
+fn with_two_words() -> Game {
+  var game = asked_about_home()
+  _ = game.after(["My daughter is learning the cello", "cello", "yes", "slack", "yes"])
+  game
+}
+
+const ask_father = "Tell me about your father"
+const opera = "My father sings opera to the gulls while he mends his nets."
+const own_sentence_only = "Say it in a sentence of your own.)"
+
+// --- Needs ---
+
 test "a need that's understood moves the climb on" {
   var game = Game()
   expect game.after(["Could I have some slack?"]).contains("The rope eases")
   expect game.position == 1
-}
-
-test "a line that's too long isn't spoken, and changes nothing" {
-  var game = Game()
-  expect game.after(["slack-".repeat(15)])
-    == "(That's 15 words, and you have breath for 14. Nothing comes out.)"
-  expect game.position == 0 and game.misses == 0 and game.listener == Listener()
 }
 
 test "after three misses the player manages without" {
@@ -85,21 +106,6 @@ test "after three misses the player manages without" {
   expect game.listener.notebook.entries.is_empty()
 }
 
-test "a camp lasts until the player is ready" {
-  var game = Game()
-  game.walk_to(:evening(:base_camp))
-  expect game.after(["My son keeps bees", "bees", "yes", "bees"])
-    == "You: bees Ines: Bees. I remember. (Between you, that's “My son keeps bees.”)"
-  expect game.after(["I'm ready to go on", "yes"]).contains("THE GLACIER")
-}
-
-test "she remembers a memory that's told again in the same words" {
-  var game = Game()
-  game.walk_to(:evening(:base_camp))
-  expect game.after(["My son keeps bees", "My son keeps bees"])
-    == "You: My son keeps bees Ines: I remember. I was thinking of it too."
-}
-
 test "words that were never agreed on are no use high up" {
   var game = Game()
   game.walk_to(:start_of(:ridge))
@@ -107,41 +113,45 @@ test "words that were never agreed on are no use high up" {
     .contains("Ines: Say again? (You still need this. You never agreed on words for this")
 }
 
-test "the word list shows each sentence with its fragments, and warns of ambiguous ones" {
-  var game = Game()
-  expect game.after(["/words"]) == "You have no words in common yet."
-  _ = game.after(["more rope over here", "2", "rope", "yes"])
-  expect game.after(["/words"])
-    == """
-      ROPES More rope over here.
-      Take in the rope! Reel me in like one of my father's sardines.
-      = Rope (fits something else too, so she'll ask)
-      """.replace("\n", " ")
+// --- Hints ---
+
+test "a need opens with a hint as far as Camp One, and above that only a miss brings one" {
+  var game = at_camp_with_dog()
+  expect game.after([""])
+    .ends_with("(“Give me some slack” has worked before. Try fewer of the same words.)")
+  game.walk_to(:start_of(:icefall))
+  expect game.printed().ends_with("The rope hangs in a loop.")
+  expect game.after(["banana", "no"]).ends_with(
+    "(You still need this. “Keep the rope tight” has worked before. Try fewer of the same words.)"
+  )
 }
 
-test "a command takes no breath, and leaves a question open" {
-  var game = Game()
-  _ = game.after(["banana", each("/words", "/HELP", "/dance")])
-  expect game.after(["yes"]).contains("The rope eases")
-  expect game.after(["/quit"]).contains("next year") and game.is_over
+test "the hint doesn't offer a sentence that she would take for another call" {
+  var game = at_camp_with_dog()
+  _ = game.after(["", "Give me some slack", "3"])
+  var plain = copy game
+  expect game.after(["I need to rest, my hands are freezing", "yes"]).ends_with(own_sentence_only)
+  expect game.after(["My fingers have gone numb"]).contains("She holds your hands")
+  expect plain.after(["I need to rest"]).ends_with("or try “My hands are freezing.”)")
 }
 
-test "at a camp she brings up the player's memory, in the player's shorthand" {
+test "the hint doesn't offer a sentence that she would take for a memory, even after a miss" {
+  var game = asked_about_home()
+  _ = game.after(["I'm so glad you're here with me"])
+  game.walk_to(:my_need(:camp_one, :glad))
+  expect game.printed().ends_with("thank her. ({own_sentence_only}")
+  expect game.after(["I'm glad you're here"]).ends_with("You still need this. {own_sentence_only}")
+  expect game.after(["Thank you for the socks"]).contains("There's nobody else I'd tie on to.")
+}
+
+// --- Camps ---
+
+test "a camp lasts until the player is ready" {
   var game = Game()
   game.walk_to(:evening(:base_camp))
-  _ = game.after(["my son keeps bees", "bees", "yes"])
-  game.jump_to(:high_camp)
-  expect game.after(["", "", ""]).contains("daylight. Ines: Bees.")
-}
-
-test "she uses a word that was first agreed as 'bees, bees'" {
-  var game = Game()
-  game.walk_to(:evening(:base_camp))
-  _ = game.after(["my son keeps bees", "bees, bees", "yes", "my dog snores loudly", "dog", "yes"])
-  game.jump_to(:high_camp)
-  expect not game.after(["", "", ""]).contains("try fewer words")
-  game.jump_to(:summit)
-  expect game.after(["dog"]) == "You: dog Ines: Bees."
+  expect game.after(["My son keeps bees", "bees", "yes", "bees"])
+    == "You: bees Ines: Bees. I remember. (Between you, that's “My son keeps bees.”)"
+  expect game.after(["I'm ready to go on", "yes"]).contains("THE GLACIER")
 }
 
 test "she asks before leaving a camp on new words, and only a yes leaves" {
@@ -172,47 +182,38 @@ test "at every camp, a shortening of the words for going on is checked once" {
   expect game.listener.notebook.has(Phrase("we set off")) == (reply == "yes")
 }
 
-const ask_father = "Tell me about your father"
-const opera = "My father sings opera to the gulls while he mends his nets."
-
-// "Opera" is agreed for a memory of the player's.
-fn with_aunt() -> Game {
-  var game = asked_about_home()
-  _ = game.after(["My aunt hates the opera", "opera", "yes"])
-  game
+test "she remembers a memory that's told again in the same words" {
+  var game = Game()
+  game.walk_to(:evening(:base_camp))
+  expect game.after(["My son keeps bees", "My son keeps bees"])
+    == "You: My son keeps bees Ines: I remember. I was thinking of it too."
 }
 
-// The second printing of the summit conversation, after I say just this word there.
-fn Game.meant_by(edit self, word: Str) -> Text {
-  expect @script.stage == :summit and not @after([word]).contains("Yes or no?")
-  @after([""]).cut_text("AS MEANT == ").1 else panic("it's printed twice")
+test "at a camp she brings up the player's memory, in the player's shorthand" {
+  var game = Game()
+  game.walk_to(:evening(:base_camp))
+  _ = game.after(["my son keeps bees", "bees", "yes"])
+  game.jump_to(:high_camp)
+  expect game.after(["", "", ""]).contains("daylight. Ines: Bees.")
 }
 
-// At the first camp, with "cello" and "slack" agreed.
-fn with_two_words() -> Game {
-  var game = asked_about_home()
-  _ = game.after(["My daughter is learning the cello", "cello", "yes", "slack", "yes"])
-  game
+test "she uses a word that was first agreed as 'bees, bees'" {
+  var game = Game()
+  game.walk_to(:evening(:base_camp))
+  _ = game.after(["my son keeps bees", "bees, bees", "yes", "my dog snores loudly", "dog", "yes"])
+  game.jump_to(:high_camp)
+  expect not game.after(["", "", ""]).contains("try fewer words")
+  game.jump_to(:summit)
+  expect game.after(["dog"]) == "You: dog Ines: Bees."
 }
 
-const own_sentence_only = "Say it in a sentence of your own.)"
+// --- Lines that aren't spoken ---
 
-test "the hint doesn't offer a sentence that she would take for another call" {
-  var game = at_camp_with_dog()
-  _ = game.after(["", "Give me some slack", "3"])
-  var plain = copy game
-  expect game.after(["I need to rest, my hands are freezing", "yes"]).ends_with(own_sentence_only)
-  expect game.after(["My fingers have gone numb"]).contains("She holds your hands")
-  expect plain.after(["I need to rest"]).ends_with("or try “My hands are freezing.”)")
-}
-
-test "the hint doesn't offer a sentence that she would take for a memory, even after a miss" {
-  var game = asked_about_home()
-  _ = game.after(["I'm so glad you're here with me"])
-  game.walk_to(:my_need(:camp_one, :glad))
-  expect game.printed().ends_with("thank her. ({own_sentence_only}")
-  expect game.after(["I'm glad you're here"]).ends_with("You still need this. {own_sentence_only}")
-  expect game.after(["Thank you for the socks"]).contains("There's nobody else I'd tie on to.")
+test "a line that's too long isn't spoken, and changes nothing" {
+  var game = Game()
+  expect game.after(["slack-".repeat(15)])
+    == "(That's 15 words, and you have breath for 14. Nothing comes out.)"
+  expect game.position == 0 and game.misses == 0 and game.listener == Listener()
 }
 
 test "a line with no words isn't spoken, and leaves her check open" {
@@ -222,13 +223,21 @@ test "a line with no words isn't spoken, and leaves her check open" {
   expect game.after(["yes"]).contains("(“banana” now stands for “Give me some slack.”)")
 }
 
-test "a need opens with a hint as far as Camp One, and above that only a miss brings one" {
-  var game = at_camp_with_dog()
-  expect game.after([""])
-    .ends_with("(“Give me some slack” has worked before. Try fewer of the same words.)")
-  game.walk_to(:start_of(:icefall))
-  expect game.printed().ends_with("The rope hangs in a loop.")
-  expect game.after(["banana", "no"]).ends_with(
-    "(You still need this. “Keep the rope tight” has worked before. Try fewer of the same words.)"
-  )
+test "a command takes no breath, and leaves a question open" {
+  var game = Game()
+  _ = game.after(["banana", each("/words", "/HELP", "/dance")])
+  expect game.after(["yes"]).contains("The rope eases")
+  expect game.after(["/quit"]).contains("next year") and game.is_over
+}
+
+test "the word list shows each sentence with its fragments, and warns of ambiguous ones" {
+  var game = Game()
+  expect game.after(["/words"]) == "You have no words in common yet."
+  _ = game.after(["more rope over here", "2", "rope", "yes"])
+  expect game.after(["/words"])
+    == """
+      ROPES More rope over here.
+      Take in the rope! Reel me in like one of my father's sardines.
+      = Rope (fits something else too, so she'll ask)
+      """.replace("\n", " ")
 }
