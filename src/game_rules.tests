@@ -202,7 +202,7 @@ fn climb(moves: [Move], opening: List<Text> = []) -> List<Exchange> {
     line = if is_silent { "" } else { game.line_for(moves[next % moves.size], her_latest) }
     if not is_silent { next += 1 }
 
-    // A slip is judged as the word that was said. The last test checks that they come to the same.
+    // A slip is judged as the word that was said. `judge_fumble` checks that they come to the same.
     var exchange = game.exchange(line)
     if exchange.note_with("You typed") is not none { exchange.line = exchange.said_by(:player)[0] }
     if exchange.said_by(:partner).last() is some(text) { her_latest = text }
@@ -232,57 +232,74 @@ fn keeps_half(line: Str, earlier: Str) -> Bool {
     and negated_in(earlier).has_all(negated_in(line))
 }
 
+// What the player's next line may be answering, going only by what has been printed. Each Set has
+// the words of a phrase, and is empty if there's no such phrase.
+type Seen {
+  checked: Set<Text> = Set(),     // The line that her open check is about.
+  waiting: Set<Text> = Set(),     // The phrase that will stand unless the player objects.
+  explanation: Text = "",         // What the player was told that this phrase means.
+  her_latest: Set<Text> = Set(),  // What she said last, which may be a request.
+}
+
+// An entry that's new in this exchange must have come in one of the four ways of rule 2.
+fn Seen.judge_new_entry(self, exchange: Exchange, entry: Entry) {
+  words = words_of(entry.phrase.text)
+  heard = words_of(exchange.heard())
+  if words == @waiting {
+    // The player let it stand.
+    expect not objections.has(exchange.line)
+      or (heard != @waiting and keeps_half(exchange.line, entry.phrase.text))
+    expect [entry.origin.sentence, entry.meaning.plain(), "piece of home"].any(
+      sense => @explanation.contains(sense)
+    )
+  } else if exchange.task is :request(meaning, outcomes) {
+    // The player did what she needed.
+    expect words == @her_latest and entry.meaning == meaning
+    expect exchange.lines.any(line => line is :story(text) and text.ends_with(outcomes.understood))
+  } else if words == heard {
+    // It got the player what was needed.
+    expect exchange.task is :need(call, _) and entry.meaning == :call(call)
+    expect needs_no_check(exchange.after.filter(other => other != entry), exchange.heard())
+  } else {
+    // The player said yes to it.
+    expect words == @checked and heard.has_any(words_of("yes right"))
+  }
+}
+
+fn Seen.take_in(edit self, exchange: Exchange) {
+  if exchange.said_by(:partner).last() is some(text) { @her_latest = words_of(text) }
+
+  // A command, or a line that's refused, leaves everything open.
+  if not exchange.is_spoken() and exchange.lines.all(line => line is :row(_) | :note(_)) { return }
+
+  // After a no, her next question is still about the line before it.
+  if exchange.note_with("Yes or no?") is none {
+    @checked = Set()
+  } else if @checked.is_empty() or answer_in(Phrase(exchange.line)) != :no {
+    @checked = words_of(exchange.heard())
+  }
+
+  @explanation = exchange.note_with("unless you say no") else ""
+  if @explanation.is_empty() {
+    @waiting = Set()
+  } else if exchange.asks_for_story() {
+    // What may stand is what she said. A whole story explains itself.
+    @waiting = @her_latest
+    if @her_latest.size > 1 { @explanation.add(exchange.said_by(:partner)[0]) }
+  } else {
+    @waiting = words_of(exchange.heard())
+    expect needs_no_check(exchange.after, exchange.heard())
+  }
+}
+
 test "a phrase is learned only from an exchange that the player saw and went along with" (
   moves: List<Move>,
 ) {
-  var asked_about = Set<Text>(), shown = Set<Text>(), reading = "", hers = Set<Text>()
+  var seen = Seen {}
   for exchange in climb(moves) {
-    typed = words_of(exchange.heard())
     expect exchange.after.starts_with(exchange.before)
-    for entry in exchange.after[exchange.before.size..] {
-      words = words_of(entry.phrase.text)
-      if words == shown {
-        expect not objections.has(exchange.line)
-          or (typed != shown and keeps_half(exchange.line, entry.phrase.text))
-        expect [entry.origin.sentence, entry.meaning.plain(), "piece of home"].any(
-          sense => reading.contains(sense)
-        )
-      } else if exchange.task is :request(meaning, outcomes) {
-        expect words == hers and entry.meaning == meaning
-        expect exchange.lines.any(
-          line => line is :story(text) and text.ends_with(outcomes.understood)
-        )
-      } else if words == typed {
-        expect exchange.task is :need(call, _) and entry.meaning == :call(call)
-        expect needs_no_check(exchange.after.filter(other => other != entry), exchange.heard())
-      } else {
-        expect words == asked_about and typed.has_any(words_of("yes right"))
-      }
-    }
-
-    if exchange.said_by(:partner).last() is some(text) { hers = words_of(text) }
-    if not exchange.is_spoken() and exchange.lines.all(line => line is :row(_) | :note(_)) {
-      continue
-    }
-
-    // After a no, her next question is still about the line before it.
-    if exchange.note_with("Yes or no?") is none {
-      asked_about = Set()
-    } else if asked_about.is_empty() or answer_in(Phrase(exchange.line)) != :no {
-      asked_about = typed
-    }
-
-    reading = exchange.note_with("unless you say no") else ""
-    if reading.is_empty() {
-      shown = Set()
-    } else if exchange.asks_for_story() {
-      // What may stand is what she said. A whole story explains itself.
-      shown = hers
-      if hers.size > 1 { reading.add(exchange.said_by(:partner)[0]) }
-    } else {
-      shown = typed
-      expect needs_no_check(exchange.after, exchange.heard())
-    }
+    for entry in exchange.after[exchange.before.size..] { seen.judge_new_entry(exchange, entry) }
+    seen.take_in(exchange)
   }
 }
 
@@ -535,7 +552,7 @@ test "she answers a question with the story, its word or other words that fit on
   }
 }
 
-// The agreed words that a line of one word is a slip for, by the ticket's words.
+// The agreed words that a line of one word is a slip for, as NOTES.md defines a slip.
 fn slipped_from(entries: [Entry], line: Str) -> List<Text> {
   [typed] = words_in_order(line) else return []
   if typed == "not"
