@@ -18,6 +18,11 @@ fn Game.after(edit self, lines: [Str]) -> Text {
   @printed()
 }
 
+// These let climbs.tests, which is outside the game, choose its moves.
+pub fn scene_of(game: Game) -> Scene { game.scene() }
+
+pub fn agreed_in(game: Game) -> List<Entry> { game.listener.notebook.entries }
+
 // A scene of the route.
 type Place =
   | start_of(Stage)

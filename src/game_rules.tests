@@ -1,104 +1,11 @@
-// Generated climbs, with a referee who holds each turn to rules 2 to 13 of NOTES.md. It goes by
+// A referee who holds each turn of the generated climbs to rules 2 to 13 of NOTES.md. It goes by
 // what was typed and printed, and matches words by itself, so it also covers what the proofs take
 // as given: what's a yes, an objection or a part of a phrase.
 import random
+import ./climbs { Exchange, Move, climb, objections, own_words, pick, play, questions }
 import ./fixtures { steps_from }
 import ./meaning { Call }
 import ./notebook { Entry }
-
-type Move =
-  | fitting  // What the scene calls for, so that there's something to shorten.
-  | own_words(u8)
-  | cut(entry: u8, kept: u8)  // Keeps the words of an agreed phrase that `kept` has a bit for.
-  | stammer(entry: u8, word: u8, times: u8)
-  | rotate(entry: u8, word: u8)  // Begins an agreed phrase at another of its words.
-  | agreed(u8)
-  | ask(u8)
-  | parrot  // Says her latest line back to her.
-  | yes
-  | objection(u8)
-  | act(u8)
-  | command
-
-// These share words with each other, and with her idioms.
-const own_words: List<Text> = [
-  "Take in the slack",
-  "Pay out right now",
-  "My mother hates sardines",
-  "My dog snores loudly",
-  "dog snores",
-  "My brother never calls",
-  "no slack",
-  "slack, not tight",
-  "Stop pulling on the rope",
-  "Are you ready for tomorrow?",
-  "Does your dog like tea?",
-  "rope",
-  "banana",
-  "My aunt hates the opera",
-  "opera",
-]
-
-// Each has the word of the story that it asks for, or none if it names no subject.
-const questions: List<(Text, Text?)> = [
-  ("Tell me about your father", "opera"),
-  ("Your dad?", "opera"),
-  ("Your mother?", "lemon"),
-  ("Do you miss your family?", "bishops"),
-  ("And you?", "lighthouse"),
-  ("And yourself?", "lighthouse"),
-  ("Do you like jazz?", none),
-  ("What's the highest you've been?", none),
-]
-
-const objections: List<Text> = [
-  "no",
-  "wrong",
-  "not that",
-  "not the rope",
-  "That's not what I meant",
-  "You misunderstood me",
-  "I meant the other one",
-  "No, I need to stop",
-]
-
-fn pick<T: Copy>(items: [T], n: u8) -> T { items[Int(n) % items.size] }
-
-fn Game.line_for(self, move: Move, her_latest: Str) -> Text {
-  agreed = @listener.notebook.entries.map(entry => entry.phrase.text) + ["rope"]
-  match move {
-    :fitting => match @scene().task {
-      :need(call, _) => call.plain
-      :request(meaning, _) =>
-        "{1 + (Action.all.find_where(action => serves(action, meaning)) else 0)}"
-      :home(_) | :camp => "My dog snores loudly"
-      :summit => "dog"
-    }
-    :own_words(n) => pick(own_words, n)
-    :cut(entry, kept) => {
-      var words = List<Text>()
-      for at, word in pick(agreed, entry).words().list() {
-        if ((Int(kept) >> (at % 8)) & 1) == 1 { words.push(word) }
-      }
-
-      words.first_items(@script.stage.allowance).join(" ")
-    }
-    :stammer(entry, word, times) =>
-      "{pick(pick(agreed, entry).words().list(), word)} ".repeat(1 + Int(times) % 4)
-    :rotate(entry, word) => {
-      words = pick(agreed, entry).words().list()
-      start = Int(word) % words.size
-      (words[start..] + words[..start]).join(" ")
-    }
-    :agreed(entry) => pick(agreed.sorted_by(text => text.size), entry)
-    :ask(n) => pick(questions, n).0
-    :parrot => her_latest
-    :yes => "yes"
-    :objection(n) => pick(objections, n)
-    :act(n) => "{1 + n % 6}"
-    :command => "/words"
-  }
-}
 
 // Every line here is ASCII.
 fn words_in_order(text: Str) -> List<Text> {
@@ -112,23 +19,25 @@ fn words_in_order(text: Str) -> List<Text> {
 
 fn words_of(text: Str) -> Set<Text> { Set.of(words_in_order(text)) }
 
-// Each of the negatives that these climbs use, with the word after it or a period.
-fn negated_in(text: Str) -> Set<Text> {
+// These are the negatives that the climbs use, and the other words that can turn a line around.
+const negatives: List<Text> = ["no", "not", "never", "none", "nobody", "cant", "dont", "wouldnt"]
+const hedges: List<Text> = negatives + ["too", "enough"]
+
+// Each use of one of those words, with the word after it or a period.
+fn uses_of(wanted: [Text], text: Str) -> Set<Text> {
   words = words_in_order(text) + ["."]
-  var negated = Set<Text>()
+  var uses = Set<Text>()
   for at, word in words {
-    if word is "no" | "not" | "never" | "none" | "nobody" | "cant" | "dont" | "wouldnt" {
-      negated.add("{word} {words[at + 1]}")
-    }
+    if wanted.has(word) { uses.add("{word} {words[at + 1]}") }
   }
 
-  negated
+  uses
 }
 
 fn is_as_agreed(entries: [Entry], line: Str) -> Bool {
   entries.any(entry => {
     words_of(entry.phrase.text) == words_of(line)
-      and negated_in(entry.phrase.text) == negated_in(line)
+      and uses_of(hedges, entry.phrase.text) == uses_of(hedges, line)
   })
 }
 
@@ -138,35 +47,12 @@ fn meanings_fitting(entries: [Entry], text: Str) -> List<Meaning> {
   Set.of(fitting.map(entry => entry.meaning)).keys()
 }
 
-// One typed line, and all that came of it.
-data Exchange {
-  line: Text,
-  task: route.Task,
-  before: List<Entry>,
-  after: List<Entry>,
-  lines: List<Line>,
-}
-
-fn Exchange.said_by(self, speaker: Speaker) -> List<Text> {
-  @lines.filter_map(line => if line is :speech(said) and said.speaker == speaker {
-    some(said.phrase.text)
-  } else {
-    none
-  })
-}
-
 // What she goes by if she hears the line for itself. The moves have no other opening no.
 fn after_no(line: Str) -> Str { line.trim_prefix("No, ") }
 
 fn Exchange.heard(self) -> Str { after_no(@line) }
 
 fn Exchange.is_spoken(self) -> Bool { not @said_by(:player).is_empty() }
-
-fn Exchange.note_with(self, part: Str) -> Text? {
-  @lines
-    .filter_map(line => if line is :note(text) and text.contains(part) { some(text) } else { none })
-    .first()
-}
 
 // It's a question at a camp, and isn't shorthand, a call, a yes or a no.
 fn Exchange.asks_for_story(self) -> Bool {
@@ -184,42 +70,14 @@ fn is_question(line: Str) -> Bool {
       and words_of(line).has_any(words_of("you your you've you're you'd you'll yourself")))
 }
 
-fn Game.exchange(edit self, line: Str) -> Exchange {
-  task = @scene().task
-  before = @listener.notebook.entries
-  @play(line)
-  after = @listener.notebook.entries
-  Exchange { line, task, before, after, lines: @take_lines() }
-}
-
-// The moves are dealt out over the whole route, with a silence after each hand.
-fn climb(moves: [Move], opening: List<Text> = []) -> List<Exchange> {
-  var game = Game(), exchanges = List<Exchange>(), next = 0, her_latest = ""
-  for line in opening { game.play(line) }
-  _ = game.take_lines()
-  while not game.is_over {
-    is_silent = moves.is_empty() or exchanges.size % 7 == 6
-    line = if is_silent { "" } else { game.line_for(moves[next % moves.size], her_latest) }
-    if not is_silent { next += 1 }
-
-    // A slip is judged as the word that was said. `judge_fumble` checks that they come to the same.
-    var exchange = game.exchange(line)
-    if exchange.note_with("You typed") is not none { exchange.line = exchange.said_by(:player)[0] }
-    if exchange.said_by(:partner).last() is some(text) { her_latest = text }
-    exchanges.push(exchange)
-  }
-
-  exchanges
-}
-
-// A new sentence, or at least half of a phrase that had worked, with the same things negated.
+// A new sentence, or at least half of a phrase that had worked, with the same hedges.
 fn needs_no_check(entries: [Entry], line: Str) -> Bool {
   words = words_of(line)
   words.size >= 4 or entries.any(entry => {
     longer = words_of(entry.phrase.text)
     longer.has_all(words)
       and 2 * words.size >= longer.size
-      and negated_in(entry.phrase.text) == negated_in(line)
+      and uses_of(hedges, entry.phrase.text) == uses_of(hedges, line)
   })
 }
 
@@ -229,7 +87,7 @@ fn keeps_half(line: Str, earlier: Str) -> Bool {
   kept.size >= 2
     and 2 * kept.size >= words_of(earlier).size
     and words_of(earlier).has_all(kept)
-    and negated_in(earlier).has_all(negated_in(line))
+    and uses_of(negatives, earlier).has_all(uses_of(negatives, line))
 }
 
 // What the player's next line may be answering, going only by what has been printed. Each Set has
@@ -428,9 +286,7 @@ test "the summit credits a sentence only to someone who said it, at the place th
   moves: List<Move>,
 ) {
   exchanges = climb(moves)
-  speeches = exchanges
-    .flat_map(exchange => exchange.lines)
-    .filter_map(line => if line is :speech(speech) { some(speech) } else { none })
+  speeches = exchanges.flat_map(exchange => exchange.speeches())
   turns = speeches.filter(speech => speech.stage == script.Stage.summit)
   for at, line in exchanges[exchanges.size - 1].lines.last_items(turns.size) {
     row = line.text().words().list()[1..].join(" ")
@@ -574,7 +430,7 @@ fn slipped_from(entries: [Entry], line: Str) -> List<Text> {
 fn Game.judge_fumble(self, line: Str, agreed: [Entry]) {
   words = if @scene().task is :request(_, _) { List<Text>() } else { slipped_from(agreed, line) }
   var fumbling = copy self, careful = copy self
-  fumbled = fumbling.exchange(line)
+  fumbled = play(edit fumbling, line)
   expect (fumbled.note_with("You typed “{line}”") is none) == words.is_empty()
   if words.is_empty() {
     expect fumbled.said_by(:player).all(said => said == line)
@@ -587,14 +443,14 @@ fn Game.judge_fumble(self, line: Str, agreed: [Entry]) {
       and Set.of(words.flat_map(word => meanings_fitting(agreed, word))).size > 1 {
     expect fumbled.note_with("Yes or no?") is not none and fumbling.position == @position
   } else {
-    expect fumbled.lines[..1] + fumbled.lines[2..] == careful.exchange(said).lines
+    expect fumbled.lines[..1] + fumbled.lines[2..] == play(edit careful, said).lines
     expect fumbling == careful
   }
 
   for answers in ["yes", "no yes", "no no yes"] {
     var game = copy fumbling, hers = fumbled.said_by(:partner)
     for answer in answers.words() {
-      if game.listener.question is not none { hers += game.exchange(answer).said_by(:partner) }
+      if game.listener.question is not none { hers += play(edit game, answer).said_by(:partner) }
     }
 
     // Her own sentences may happen to have the word in them.
@@ -614,7 +470,7 @@ test "at any point of a climb, a slip does what its word does, and any other lin
   // "Bold" is a step from both of these.
   opening: List<Text> = ["fold", "yes", "2", "bolt", "yes"]
   var game = Game(), rng = random.new(seed)
-  for line in opening { _ = game.exchange(line) }
+  for line in opening { _ = play(edit game, line) }
   for exchange in climb(moves, opening) {
     var agreed = copy game.listener.notebook.entries
     if game.listener.provisional is some(entry) { agreed.push(entry) }
@@ -623,7 +479,7 @@ test "at any point of a climb, a slip does what its word does, and any other lin
     fumbles = steps_from(word, "bt")
     game.judge_fumble(fumbles[rng.below(fumbles.size)], agreed)
     game.judge_fumble("bold", agreed)
-    _ = game.exchange(exchange.line)
+    _ = play(edit game, exchange.line)
   }
 }
 
@@ -631,7 +487,7 @@ test "at any point of a climb, a slip does what its word does, and any other lin
 fn Game.judge_correction(self, opening: Str, rest: Str) {
   line = "{opening}{rest}"
   var corrected = copy self, apart = copy self
-  correction = corrected.exchange(line)
+  correction = play(edit corrected, line)
   if words_in_order(line).size > @script.stage.allowance {
     expect not correction.is_spoken() and corrected == self
     return
@@ -650,7 +506,7 @@ fn Game.judge_correction(self, opening: Str, rest: Str) {
 
   expect correction.lines[1..] == apart.take_lines() and corrected == apart
 
-  _ = corrected.exchange("yes")
+  _ = play(edit corrected, "yes")
   expect corrected.listener.notebook.entries.all(entry => entry.phrase.text != line)
 }
 
@@ -663,10 +519,10 @@ test "at any point of a climb, a no that's set off is no part of what she hears 
   rests += own_words + questions.map(((question, _)) => question)
 
   var game = Game(), rng = random.new(seed)
-  for line in ["rope", "yes"] { _ = game.exchange(line) }
+  for line in ["rope", "yes"] { _ = play(edit game, line) }
   for exchange in climb(moves, ["rope", "yes"]) {
     game.judge_correction(openings[rng.below(openings.size)], rests[rng.below(rests.size)])
-    _ = game.exchange(exchange.line)
+    _ = play(edit game, exchange.line)
   }
 }
 
@@ -681,7 +537,7 @@ test "a line that keeps half of mine and its negatives lets it stand, and a plai
   words = wording.map(word => copy word.name) + ["for", "her", "birthday"]
   memory = words.join(" ")
   var waiting = Game()
-  for line in ["", "", "", "", memory] { _ = waiting.exchange(line) }
+  for line in ["", "", "", "", memory] { _ = play(edit waiting, line) }
 
   // Each run of its words, as they are, from another word round, and with a word added.
   var lines = List<Text>()
@@ -695,11 +551,11 @@ test "a line that keeps half of mine and its negatives lets it stand, and a plai
 
   for line in lines {
     var game = copy waiting, patient = copy waiting
-    exchange = game.exchange(line)
+    exchange = play(edit game, line)
     is_insisting = words_of(line) == words_of(memory) and answers.has_objection_words(Phrase(line))
     if keeps_half(line, memory) and not is_insisting {
-      _ = patient.exchange("ok")
-      expect exchange.lines == patient.exchange(line).lines and game == patient
+      _ = play(edit patient, "ok")
+      expect exchange.lines == play(edit patient, line).lines and game == patient
     } else {
       // It's no better off than if nothing were waiting to stand.
       expect (exchange.note_with("She lets") is not none)
@@ -709,7 +565,7 @@ test "a line that keeps half of mine and its negatives lets it stand, and a plai
 
   for line in ["no", "No!", "nope", "nah", "no no", "no, nope", "no, {words[1..].join(" ")}"] {
     var game = copy waiting
-    exchange = game.exchange(line)
+    exchange = play(edit game, line)
     expect exchange.note_with("She lets") is not none and exchange.after.is_empty()
   }
 }
@@ -736,7 +592,7 @@ test "what a hint quotes gets me what I need, and it holds back only a sentence 
 
   var game = Game()
   for line in opening + climb(moves, opening).map(exchange => exchange.line) {
-    exchange = game.exchange(line)
+    exchange = play(edit game, line)
     :need(call, _) = game.scene().task else continue
     hint =
       exchange.note_with("sentence of your own") else exchange.note_with("has worked") else continue
