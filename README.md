@@ -124,7 +124,7 @@ took a line to mean, and a *check* is her asking whether she has it right. After
 statements are about the word that she heard. After an opening no that's set off, as in "no, slack",
 they're about the rest of the line.
 
-**Nobody runs out of breath.** Neither of you ever says more words than the altitude allows. She
+**The limit on words holds.** Neither of you ever says more words than the altitude allows. She
 always has a check or a reply that fits, though for a request she may have no words, and waves an arm.
 A word is whatever has a letter or a digit in it, between spaces and punctuation.
 
